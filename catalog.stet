@@ -1,0 +1,48 @@
+// Checks a caller's tests, and numbers them. The rest of the package knows a test by its position.
+import ./formula { PlanError, Test }
+
+pub type Catalog { pub readonly tests: List<Test>, positions: Map<Text, Size> }
+
+// The tests that all have to pass for one test to count as passed: itself, its guard, that one's
+// guard and so on.
+pub data Chain {
+  // The only one that may run now.
+  next: Size,
+  // The others. Each is guarded by the one after it, and the last by `next`.
+  waiting: List<Size> = [],
+}
+
+pub fn Catalog.new(tests: [Test]) -> Catalog fails PlanError {
+  var positions = Map<Text, Size>(), total_cost = 0.0
+  for position, test in tests {
+    if not (test.cost.is_finite() and test.cost >= 0.0) { fail :bad_cost(test.name) }
+    if not 0.0 <= test.chance <= 1.0 { fail :bad_chance(test.name) }
+    if positions.has(test.name) { fail :duplicate_test(test.name) }
+    positions[test.name] = position
+    total_cost += test.cost
+  }
+
+  // No run costs more than the total. Doubling it leaves room for rounding.
+  if not (2.0 * total_cost).is_finite() { fail :costs_overflow }
+
+  catalog = Catalog { tests, positions }
+
+  // A bad guard is refused even on a test that the formula doesn't use.
+  for test in tests { _ = catalog.chain_to(test.name) }
+  catalog
+}
+
+pub fn Catalog.chain_to(self, name: Str) -> Chain fails PlanError {
+  var chain = Chain { next: @position_of(name) }
+  while @tests[chain.next].guard is some(guard) {
+    if chain.waiting.size >= @tests.size { fail :guard_cycle(name) }
+    chain.waiting.push(chain.next)
+    chain.next = @position_of(guard)
+  }
+
+  chain
+}
+
+fn Catalog.position_of(self, name: Str) -> Size fails PlanError {
+  @positions.get(name) else fail :unknown_test(name)
+}

@@ -1,0 +1,41 @@
+// What a caller describes: the tests, and the condition that they make up.
+
+// One check that passes or fails, independently of the others.
+pub data Test {
+  name: Text,
+  // Any unit will do, as long as all the tests use the same one.
+  cost: F64,
+  // The chance that it passes, from 0 to 1. With a guard, it's the chance once that has passed.
+  chance: F64,
+  // The test that has to pass before this one may run. If that fails, this one counts as failed.
+  guard: Text? = none,
+}
+
+// A condition on tests, which it names.
+pub type Formula =
+  | test(Text)
+  | all_of(List<Formula>)
+  | any_of(List<Formula>)
+  | at_least(Int, List<Formula>)
+
+// Why a plan was refused. A case that holds a text holds the name of the test at fault.
+pub type PlanError =
+  | duplicate_test(Text)
+  | unknown_test(Text)
+  | bad_cost(Text)
+  | bad_chance(Text)
+  | guard_cycle(Text)
+  | costs_overflow
+
+PlanError is Shown {
+  fn text(self) -> Text {
+    match self {
+      :duplicate_test(name) => "two tests are named \"{name}\""
+      :unknown_test(name) => "no test is named \"{name}\""
+      :bad_cost(name) => "the cost of \"{name}\" has to be finite, and 0 or more"
+      :bad_chance(name) => "the chance of \"{name}\" has to be from 0 to 1"
+      :guard_cycle(name) => "the guards of \"{name}\" go round in a circle"
+      :costs_overflow => "the tests' costs are too large to add up"
+    }
+  }
+}
