@@ -18,6 +18,9 @@ pub type Formula =
   | any_of(List<Formula>)
   | at_least(Int, List<Formula>)
 
+// Planning recurses over a formula, so its nesting has to fit on the stack.
+pub const max_nesting = 2_000
+
 // Why a plan was refused. A case that holds a text holds the name of the test at fault.
 pub type PlanError =
   | duplicate_test(Text)
@@ -26,6 +29,7 @@ pub type PlanError =
   | bad_chance(Text)
   | guard_cycle(Text)
   | costs_overflow
+  | too_deep
 
 PlanError is Shown {
   fn text(self) -> Text {
@@ -36,6 +40,7 @@ PlanError is Shown {
       :bad_chance(name) => "the chance of \"{name}\" has to be from 0 to 1"
       :guard_cycle(name) => "the guards of \"{name}\" go round in a circle"
       :costs_overflow => "the tests' costs are too large to add up"
+      :too_deep => "the formula is nested more than {max_nesting} deep"
     }
   }
 }

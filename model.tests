@@ -1,0 +1,77 @@
+// Random problems, and slow, plain answers to them. It shares no logic with the package.
+import random
+import ./formula { Formula, Test }
+
+pub data Problem { formula: Formula, tests: List<Test> }
+
+// Up to `most_tests` tests, with repeats, guards, ties, free tests and certain ones.
+pub fn random_problem(seed: Int, most_tests: Int) -> Problem {
+  var rng = random.new(seed), tests = List<Test>()
+  count = rng.between(2, most_tests)
+  for at in 0..count {
+    cost = if rng.chance(0.3) { F64(rng.below(3)) } else { 100.0 * rng.float().powi(3) }
+    chance = if rng.chance(0.3) { F64(rng.below(3)) / 2.0 } else { rng.float() }
+    guard: Text? = if at > 0 and rng.chance(0.3) { "t{rng.below(at)}" } else { none }
+    tests.push(Test { name: "t{at}", cost, chance, guard })
+  }
+
+  rng.shuffle(edit tests)
+  Problem { formula: random_group(edit rng, count, 3), tests }
+}
+
+fn random_group(edit rng: random.Rng, test_count: Int, levels: Int) -> Formula {
+  var parts = List<Formula>()
+  for _ in 0..if rng.chance(0.03) { rng.below(2) } else { rng.between(2, 4) } {
+    parts.push(
+      if levels > 1 and rng.chance(0.4) {
+        random_group(edit rng, test_count, levels - 1)
+      } else {
+        :test("t{rng.below(test_count)}")
+      }
+    )
+  }
+
+  match rng.below(20) {
+    0 => :at_least(rng.between(-1, parts.size + 1), parts)
+    1..=5 => :at_least(2, parts)
+    6..=12 => :all_of(parts)
+    else => :any_of(parts)
+  }
+}
+
+// One way that the tests could turn out, if every one of them could be run.
+pub data World { passing: Set<Text>, chance: F64 }
+
+pub fn Problem.worlds(self) -> List<World> {
+  var worlds: List<World> = [World { passing: Set(), chance: 1.0 }]
+  for test in @tests {
+    worlds = worlds.flat_map(world => [
+      World {
+        passing: world.passing.union(Set.of([test.name])),
+        chance: world.chance * test.chance,
+      },
+      World { passing: world.passing, chance: world.chance * (1.0 - test.chance) },
+    ])
+  }
+
+  worlds
+}
+
+pub fn Problem.test_named(self, name: Str) -> Test {
+  @tests.first_where(test => test.name == name) else panic("no test is named {name}")
+}
+
+// Evaluates the whole formula.
+pub fn Problem.answer(self, world: World) -> Bool { @is_true(@formula, world) }
+
+fn Problem.is_true(self, formula: Formula, world: World) -> Bool {
+  match formula {
+    :test(name) => match @test_named(name).guard {
+      some(guard) => @is_true(:test(guard), world) and world.passing.has(name)
+      none => world.passing.has(name)
+    }
+    :all_of(parts) => parts.all(part => @is_true(part, world))
+    :any_of(parts) => parts.any(part => @is_true(part, world))
+    :at_least(count, parts) => parts.count(part => @is_true(part, world)) >= count
+  }
+}

@@ -1,0 +1,62 @@
+import random
+import ./formula { Test }
+import ./model
+
+// Tests 0, 1 and 2 are a, b and c, and c is guarded by a.
+fn start_abc(formula: Formula) -> State {
+  start(formula, Catalog([
+    Test { name: "a", cost: 1.0, chance: 0.5 },
+    Test { name: "b", cost: 1.0, chance: 0.5 },
+    Test { name: "c", cost: 1.0, chance: 0.5, guard: "a" },
+  ]))
+}
+
+fn only(test: Size) -> State { :open(:chain(Chain { next: test })) }
+
+test "a formula that needs no tests is settled from the start" {
+  expect start_abc(:all_of([])) == :settled(true)
+  expect start_abc(:any_of([])) == :settled(false)
+  expect start_abc(:at_least(each(0, Int.min_value()), [:all_of([]), :test("a")])) == :settled(true)
+  expect start_abc(:at_least(each(2, Int.max_value()), [:test("a")])) == :settled(false)
+}
+
+test "an unknown test is refused, even where it couldn't matter" {
+  expect start_abc(:at_least(0, [:test("z")])) fails :unknown_test("z")
+}
+
+test "one result settles every mention of a test" {
+  :open(residual) = start_abc(:at_least(2, [:test("a"), :test("b"), :test("a")])) else panic("open")
+  expect residual.after(0, true) == :settled(true)
+  expect residual.after(0, false) == :settled(false)
+}
+
+test "a guarded test is ready once its guard passes, and fails with it" {
+  :open(residual) = start_abc(:all_of([:test("a"), :test("c")])) else panic("open")
+  expect residual.ready_tests().keys() == [0]
+  expect residual.after(0, true) == only(2)
+  expect residual.after(0, false) == :settled(false)
+}
+
+test "nesting is limited only by the stack" {
+  var formula = Formula.test("b")
+  for _ in 0..2_000 { formula = :all_of([formula]) }
+  expect start_abc(formula) == only(1)
+  expect start_abc(:all_of([formula])) fails :too_deep
+}
+
+test "running ready tests in any order shrinks a formula to its answer" (seed: Int) {
+  problem = model.random_problem(seed, 6)
+  first = start(problem.formula, Catalog(problem.tests))
+  var rng = random.new(seed)
+  for world in problem.worlds() {
+    var state = copy first
+    while state is :open(residual) {
+      test = rng.choice(residual.ready_tests().keys()) else panic("some test is ready")
+      next = residual.after(test, world.passing.has(problem.tests[test].name))
+      if next is :open(smaller) { expect smaller.size() < residual.size() }
+      state = next
+    }
+
+    expect state == :settled(problem.answer(world))
+  }
+}
