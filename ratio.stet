@@ -1,0 +1,93 @@
+// The ratio rule: run the test that pays least for its chance of settling the formula.
+//
+// It's the best order for one "and", "or" or "at least" of different, unguarded tests. A nested
+// part is treated as one large test, and repeats as if they were independent, so there it's only a
+// good guess.
+import ./catalog { Chain }
+import ./formula { Test }
+import ./residual { Residual }
+
+// What it would take to evaluate one part of a formula.
+type Outlook {
+  first_test: Size,
+  cost: F64,
+  pass_chance: F64,
+  // Cost over chance, for showing that the part is true, and for showing that it's false.
+  confirm_ratio: F64,
+  refute_ratio: F64,
+}
+
+pub fn next_test(residual: Residual, tests: [Test]) -> Size {
+  match residual {
+    :chain(chain) => chain.next
+    :at_least(count, parts) => first_test_among(count, outlooks_of(parts, tests))
+  }
+}
+
+// Before it can pass, `count` parts have to, so it may as well start with one of the `count` that
+// are cheapest to confirm. The one of those that's cheapest to refute is just as safe a start if
+// it's going to fail. This is Salloum and Breuer's rule.
+fn first_test_among(count: Int, take parts: List<Outlook>) -> Size {
+  if count < parts.size { parts.sort_by(part => part.confirm_ratio) }
+  best = parts[..count].min_by(part => part.refute_ratio) else panic("an open group needs a part")
+  best.first_test
+}
+
+fn outlooks_of(parts: [Residual], tests: [Test]) -> List<Outlook> {
+  parts.map(part => match part {
+    :chain(chain) => chain_outlook(chain, tests)
+    :at_least(count, inner) => group_outlook(count, outlooks_of(inner, tests))
+  })
+}
+
+fn chain_outlook(chain: Chain, tests: [Test]) -> Outlook {
+  var cost = tests[chain.next].cost, pass_chance = tests[chain.next].chance
+  var refute_ratio = ratio(cost, 1.0 - pass_chance)
+  for test in reverse chain.waiting {
+    cost += pass_chance * tests[test].cost
+    pass_chance *= tests[test].chance
+
+    // A guard that often fails is worth running, however slow the test behind it is.
+    refute_ratio = min(refute_ratio, ratio(cost, 1.0 - pass_chance))
+  }
+
+  confirm_ratio = ratio(cost, pass_chance)
+  Outlook { first_test: chain.next, cost, pass_chance, confirm_ratio, refute_ratio }
+}
+
+fn group_outlook(count: Int, take parts: List<Outlook>) -> Outlook {
+  first_test = first_test_among(count, parts)
+  fails_sooner = 2 * count > parts.size + 1
+  parts.sort_by(part => if fails_sooner { part.refute_ratio } else { part.confirm_ratio })
+  (cost, pass_chance, fail_chance) = evaluate_in_order(count, parts)
+
+  // One part is enough to confirm an "or" or to refute an "and", so there the best part's ratio
+  // stands for the group. That ranks `a and (b and c)` as it would `a and b and c`.
+  confirm_ratio = if count == 1 { parts[0].confirm_ratio } else { ratio(cost, pass_chance) }
+  refute_ratio = if count == parts.size { parts[0].refute_ratio } else { ratio(cost, fail_chance) }
+  Outlook { first_test, cost, pass_chance, confirm_ratio, refute_ratio }
+}
+
+// The expected cost of going through the parts until the answer is known, the chance that at least
+// `count` pass, and the chance that fewer do.
+fn evaluate_in_order(count: Int, parts: [Outlook]) -> (F64, F64, F64) {
+  // `chances[n]` is the chance that n parts have passed so far. It stops changing once n settles
+  // the group.
+  var chances = List.filled(count + 1, 0.0), cost = 0.0
+  chances[0] = 1.0
+  for done, part in parts {
+    fewest_passes = max(count - (parts.size - done), 0)
+    for passes in reverse fewest_passes..min(done + 1, count) {
+      cost += chances[passes] * part.cost
+      chances[passes + 1] += chances[passes] * part.pass_chance
+      chances[passes] *= 1.0 - part.pass_chance
+    }
+  }
+
+  (cost, chances[count], chances[..count].sum())
+}
+
+// What can't happen is never worth paying for. Rounding can leave such a chance just below 0.
+fn ratio(cost: F64, chance: F64) -> F64 {
+  if cost == 0.0 { 0.0 } else if chance <= 0.0 { F64.infinity() } else { cost / chance }
+}

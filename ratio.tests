@@ -1,0 +1,57 @@
+import ./catalog { Catalog }
+import ./formula { Formula }
+import ./residual as residuals
+
+const tests: List<Test> = [
+  Test { name: "likely", cost: 2.0, chance: 0.9 },
+  Test { name: "even", cost: 3.0, chance: 0.5 },
+  Test { name: "unlikely", cost: 4.0, chance: 0.1 },
+  Test { name: "slow", cost: 900.0, chance: 0.5 },
+  Test { name: "guarded", cost: 900.0, chance: 0.5, guard: "unlikely" },
+  Test { name: "certain", cost: 0.1, chance: 1.0 },
+]
+
+fn first_test(formula: Formula) -> Text {
+  :open(residual) = residuals.start(formula, Catalog(tests)) else panic("the formula is open")
+  tests[next_test(residual, tests)].name
+}
+
+const three: List<Formula> = [:test("likely"), :test("even"), :test("unlikely")]
+
+test "an and starts with a likely failure, and an or with a likely pass" {
+  expect first_test(:all_of(three)) == "unlikely"
+  expect first_test(:any_of(three)) == "likely"
+}
+
+test "a majority starts with a test that's needed either way" {
+  expect first_test(:at_least(2, three)) == "even"
+}
+
+test "a test that can't settle the formula waits, however cheap it is" {
+  expect first_test(:all_of([:test("certain"), :test("slow")])) == "slow"
+}
+
+test "brackets don't hide a good test behind a slow one" {
+  expect first_test(:all_of([:test("even"), :all_of([:test("slow"), :test("unlikely")])]))
+    == "unlikely"
+  expect first_test(:any_of([:test("even"), :any_of([:test("slow"), :test("likely")])])) == "likely"
+}
+
+test "a guard runs early if it may settle the formula alone, and otherwise with its test" {
+  expect first_test(:all_of([:test("even"), :test("guarded")])) == "unlikely"
+  expect first_test(:any_of([:test("guarded"), :test("even")])) == "even"
+}
+
+test "a group's cost counts only the parts that it reaches" {
+  coin = Outlook {
+    first_test: 0,
+    cost: 1.0,
+    pass_chance: 0.5,
+    confirm_ratio: 2.0,
+    refute_ratio: 2.0,
+  }
+
+  expect evaluate_in_order(1, [coin, coin, coin]) == (1.75, 0.875, 0.125)
+  expect evaluate_in_order(2, [coin, coin, coin]) == (2.5, 0.5, 0.5)
+  expect evaluate_in_order(3, [coin, coin, coin]) == (1.75, 0.125, 0.875)
+}
