@@ -4,34 +4,31 @@
 pub module
 
 import ./catalog { Catalog }
+import ./costs
+import ./decisions { Link, Table }
 import ./formula as formulas
 import ./ratio
-import ./residual as residuals { Residual, State }
+import ./residual as residuals
 
 pub type Test = formulas.Test
 pub type Formula = formulas.Formula
 pub type PlanError = formulas.PlanError
 
 // Says which test to run next, given the results so far.
-pub type Strategy { tests: List<Test>, first: Position }
-
-// How far a run has got.
-type Position = settled(Bool) | unplanned(Residual, Size)
+pub type Strategy {
+  pub readonly expected_cost: F64,
+  // The most that any run costs, even one whose results were given no chance.
+  pub readonly worst_cost: F64,
+  tests: List<Test>,
+  steps: Table,
+}
 
 // `tests` has to have each test that the formula names, and their guards. It may have others.
 pub fn plan(formula: Formula, tests: [Test]) -> Strategy fails PlanError {
-  state = residuals.start(formula, Catalog(tests))
-  Strategy { tests, first: by_ratio_rule(state, tests) }
-}
-
-fn by_ratio_rule(take state: State, tests: [Test]) -> Position {
-  match take state {
-    :settled(answer) => :settled(answer)
-    :open(residual) => {
-      test = ratio.next_test(residual, tests)
-      :unplanned(residual, test)
-    }
-  }
+  start = residuals.start(formula, Catalog(tests))
+  steps = decisions.tabulate(start, residual => ratio.next_test(residual, tests))
+  exact = costs.of_table(steps, tests)
+  Strategy { expected_cost: exact.expected, worst_cost: exact.worst, tests, steps }
 }
 
 // Returns the formula's answer. It calls `passes` with the name of each test that it needs, and
@@ -48,17 +45,17 @@ pub fn Strategy.evaluate<E>(self, passes: fn(Str) -> Bool fails E) -> Bool fails
 
 // One evaluation, for a caller who runs the tests in a loop of their own. A copy carries on by
 // itself, so copies can explore both results of a test.
-pub type Run { strategy: read Strategy, position: Position }
+pub type Run { strategy: read Strategy, position: Link }
 
 pub type Next = check(Str) | answer(Bool)
 
-pub fn Strategy.start(self) -> Run { Run { strategy: self, position: @first } }
+pub fn Strategy.start(self) -> Run { Run { strategy: self, position: @steps.first } }
 
 // The name of the test to run now, or else the formula's answer.
 pub fn Run.next(self) -> Next {
   match @position {
     :settled(answer) => :answer(answer)
-    :unplanned(_, test) => :check(@strategy.tests[test].name)
+    :step(place) => :check(@strategy.tests[@strategy.steps.step_at(place).test].name)
   }
 }
 
@@ -66,8 +63,7 @@ pub fn Run.next(self) -> Next {
 pub fn Run.record(edit self, passed: Bool) {
   require @next() is :check(_)
 
-  @position = match @position {
-    :settled(_) => panic("a run that has its answer has no test to record")
-    :unplanned(residual, test) => by_ratio_rule(residual.after(test, passed), @strategy.tests)
-  }
+  :step(place) = @position else panic("a run that has its answer has no test to record")
+  step = @strategy.steps.step_at(place)
+  @position = if passed { step.if_passed } else { step.if_failed }
 }

@@ -66,8 +66,32 @@ test "a copy of a run carries on by itself" {
   expect passed.next() == :answer(true) and failed.next() == :answer(false)
 }
 
-test "every run gives the whole formula's answer, repeats no test and obeys guards" (seed: Int) {
+fn is_close(a: F64, b: F64) -> Bool { (a - b).abs() <= 1e-9 * max(a, b) }
+
+test "every run keeps the rules, and the costs are those of all the runs" (seed: Int) {
   problem = model.random_problem(seed, 7)
   strategy = plan(problem.formula, problem.tests)
-  for world in problem.worlds() { _ = checked_cost(strategy, problem, world) }
+  var expected = 0.0, worst = 0.0
+  for world in problem.worlds() {
+    cost = checked_cost(strategy, problem, world)
+    expected += world.chance * cost
+    worst = max(worst, cost)
+  }
+
+  expect is_close(strategy.expected_cost, expected) and is_close(strategy.worst_cost, worst)
+}
+
+test "a formula that needs no tests costs nothing" {
+  strategy = plan(:all_of([]), [])
+  expect strategy.start().next() == :answer(true)
+  expect strategy.expected_cost == 0.0 and strategy.worst_cost == 0.0
+}
+
+test "runs that are left with the same formula share their steps" {
+  tests = List.filled_by(40, at => Test { name: "t{at}", cost: 1.0, chance: 0.5 })
+  strategy = plan(:at_least(20, tests.map(test => Formula.test(test.name))), tests)
+
+  // Before it's settled, up to 19 tests can have passed and up to 20 can have failed.
+  expect strategy.steps.layers.sum(layer => layer.size) == 20 * 21
+  expect strategy.worst_cost == 40.0
 }
