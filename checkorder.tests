@@ -68,9 +68,8 @@ test "a copy of a run carries on by itself" {
 
 fn is_close(a: F64, b: F64) -> Bool { (a - b).abs() <= 1e-9 * max(a, b) }
 
-test "every run keeps the rules, and the costs are those of all the runs" (seed: Int) {
-  problem = model.random_problem(seed, 7)
-  strategy = plan(problem.formula, problem.tests)
+// Checks the run in every world, and returns the expected and worst costs that were seen.
+fn measure(strategy: Strategy, problem: Problem) -> (F64, F64) {
   var expected = 0.0, worst = 0.0
   for world in problem.worlds() {
     cost = checked_cost(strategy, problem, world)
@@ -78,13 +77,39 @@ test "every run keeps the rules, and the costs are those of all the runs" (seed:
     worst = max(worst, cost)
   }
 
-  expect is_close(strategy.expected_cost, expected) and is_close(strategy.worst_cost, worst)
+  (expected, worst)
+}
+
+fn is_exactly(cost: Cost, amount: F64) -> Bool { cost is :exact(known) and is_close(known, amount) }
+
+test "every run keeps the rules, and the costs are those of all the runs" (seed: Int) {
+  problem = model.random_problem(seed, 7)
+  strategy = plan(problem.formula, problem.tests)
+  (expected, worst) = measure(strategy, problem)
+  expect is_exactly(strategy.expected_cost, expected) and is_exactly(strategy.worst_cost, worst)
+}
+
+test "a strategy with no table keeps the rules too, and its costs are near the real ones" {
+  problem = model.random_problem(each(0..12), 7)
+  strategy = plan(problem.formula, problem.tests, Limits { table_size: 0 })
+  (expected, worst) = measure(strategy, problem)
+
+  // The standard error of 10,000 samples is at most 0.005 of their range, so this is four of them.
+  expect (strategy.expected_cost.amount() - expected).abs() <= 0.02 * worst
+  expect worst <= strategy.worst_cost.amount() or is_close(worst, strategy.worst_cost.amount())
+}
+
+test "costs that aren't exact say so" {
+  strategy = plan(spam, spam_tests, Limits { table_size: 3 })
+  expect strategy.expected_cost is :about(_)
+  expect "{strategy.expected_cost}".starts_with("about ")
+  expect "{strategy.worst_cost}" == "at most 145"
 }
 
 test "a formula that needs no tests costs nothing" {
   strategy = plan(:all_of([]), [])
   expect strategy.start().next() == :answer(true)
-  expect strategy.expected_cost == 0.0 and strategy.worst_cost == 0.0
+  expect strategy.expected_cost == :exact(0.0) and strategy.worst_cost == :exact(0.0)
 }
 
 test "runs that are left with the same formula share their steps" {
@@ -93,5 +118,5 @@ test "runs that are left with the same formula share their steps" {
 
   // Before it's settled, up to 19 tests can have passed and up to 20 can have failed.
   expect strategy.steps.layers.sum(layer => layer.size) == 20 * 21
-  expect strategy.worst_cost == 40.0
+  expect strategy.worst_cost == :exact(40.0)
 }
