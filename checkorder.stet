@@ -9,6 +9,7 @@ import ./decisions { Link, Table }
 import ./formula as formulas
 import ./ratio
 import ./residual as residuals { Residual, State }
+import ./search { Search }
 
 pub type Test = formulas.Test
 pub type Formula = formulas.Formula
@@ -18,6 +19,9 @@ pub type Cost = costs.Cost
 // How much memory planning may use. A formula's size is how many times it names a test, guards
 // included. Reaching a limit never makes a plan fail.
 pub data Limits {
+  // For the search: the sizes of the partly evaluated formulas, added up. Past this, the ratio rule
+  // takes over. The default is usually enough for about 14 tests.
+  search_size: Int = 1_000_000,
   // For writing the strategy out: its steps, plus the sizes of the formulas that wait for a step.
   // Past this, each run applies the ratio rule as it goes, and the costs aren't exact.
   table_size: Int = 1_000_000,
@@ -28,6 +32,8 @@ pub type Strategy {
   pub readonly expected_cost: Cost,
   // The most that any run costs, even one whose results were given no chance.
   pub readonly worst_cost: Cost,
+  // Whether the search finished, so that no strategy has a lower expected cost.
+  pub readonly is_known_best: Bool,
   tests: List<Test>,
   steps: Table,
   first: Position,
@@ -39,21 +45,27 @@ type Position = planned(Link) | unplanned(Residual, Size)
 // `tests` has to have each test that the formula names, and their guards. It may have others.
 pub fn plan(formula: Formula, tests: [Test], limits: Limits = Limits {}) -> Strategy
     fails PlanError {
-  match residuals.start(formula, Catalog(tests)) {
-    :settled(answer) => with_table(Table.empty(), :settled(answer), tests)
-    :open(start) => {
-      written = decisions.tabulate(start, limits.table_size, left => ratio.next_test(left, tests))
-      (steps, first) = written else return without_table(start, tests)
-      with_table(steps, first, tests)
-    }
+  start = match residuals.start(formula, Catalog(tests)) {
+    :settled(answer) => return with_table(Table.empty(), :settled(answer), tests, true)
+    :open(residual) => residual
   }
+
+  var search = Search(limits.search_size)
+  is_known_best = search.best_test(start, tests) is not none
+  written = decisions.tabulate(start, limits.table_size, left => {
+    search.best_test(left, tests) else ratio.next_test(left, tests)
+  })
+
+  (steps, first) = written else return without_table(start, tests)
+  with_table(steps, first, tests, is_known_best)
 }
 
-fn with_table(take steps: Table, first: Link, tests: [Test]) -> Strategy {
+fn with_table(take steps: Table, first: Link, tests: [Test], is_known_best: Bool) -> Strategy {
   exact = costs.of_table(steps, first, tests)
   Strategy {
     expected_cost: :exact(exact.expected),
     worst_cost: :exact(exact.worst),
+    is_known_best,
     tests,
     steps,
     first: :planned(first),
@@ -64,6 +76,7 @@ fn without_table(start: Residual, tests: [Test]) -> Strategy {
   Strategy {
     expected_cost: :about(costs.sampled_mean(start, tests)),
     worst_cost: :at_most(costs.of_every_test(start, tests)),
+    is_known_best: false,
     tests,
     steps: Table.empty(),
     first: by_ratio_rule(:open(start), tests),

@@ -84,7 +84,9 @@ fn is_exactly(cost: Cost, amount: F64) -> Bool { cost is :exact(known) and is_cl
 
 test "every run keeps the rules, and the costs are those of all the runs" (seed: Int) {
   problem = model.random_problem(seed, 7)
-  strategy = plan(problem.formula, problem.tests)
+
+  // The ratio rule alone, a search that's cut short, and a full one.
+  strategy = plan(problem.formula, problem.tests, Limits { search_size: each(0, 60, 1_000_000) })
   (expected, worst) = measure(strategy, problem)
   expect is_exactly(strategy.expected_cost, expected) and is_exactly(strategy.worst_cost, worst)
 }
@@ -119,4 +121,59 @@ test "runs that are left with the same formula share their steps" {
   // Before it's settled, up to 19 tests can have passed and up to 20 can have failed.
   expect strategy.steps.layers.sum(layer => layer.size) == 20 * 21
   expect strategy.worst_cost == :exact(40.0)
+}
+
+test "no strategy is cheaper than the one that the search finds" (seed: Int) {
+  problem = model.random_problem(seed, 5)
+  strategy = plan(problem.formula, problem.tests)
+  expect strategy.is_known_best
+  expect is_exactly(strategy.expected_cost, problem.lowest_expected_cost())
+}
+
+test "the search sees what a repeated test is worth, where the ratio rule doesn't" {
+  tests: List<Test> = [
+    Test { name: "shared", cost: 3.0, chance: 0.5 },
+    Test { name: "a", cost: 2.0, chance: 0.5 },
+    Test { name: "b", cost: 2.0, chance: 0.5 },
+  ]
+
+  formula =
+    Formula.any_of([:all_of([:test("a"), :test("shared")]), :all_of([:test("b"), :test("shared")])])
+
+  best = plan(formula, tests)
+  expect best.start().next() == :check("shared") and best.expected_cost == :exact(4.5)
+  guessed = plan(formula, tests, Limits { search_size: 0 })
+  expect guessed.expected_cost == :exact(5.25) and not guessed.is_known_best
+}
+
+test "of two tests with the same expected cost, the one with the lower worst cost is first" {
+  tests = ["a", "b", "c", "d"].map(name => Test { name, cost: 1.0, chance: 1.0 })
+  strategy = plan(
+    :any_of([
+      :all_of([:test("a"), :test("b")]),
+      :all_of([:test("b"), :test("c")]),
+      :all_of([:test("c"), :test("d")]),
+    ]),
+    tests,
+  )
+
+  // Starting with a would also cost 2 on average, but if it failed, all four might have to run.
+  expect strategy.start().next() == :check("b")
+  expect strategy.expected_cost == :exact(2.0) and strategy.worst_cost == :exact(3.0)
+}
+
+test "a search that's cut short does no worse than the ratio rule" (seed: Int, budget: u8) {
+  problem = model.random_problem(seed, 7)
+  partial = plan(problem.formula, problem.tests, Limits { search_size: budget }).expected_cost
+  guessed = plan(problem.formula, problem.tests, Limits { search_size: 0 }).expected_cost
+  expect partial.amount() <= guessed.amount() or is_close(partial.amount(), guessed.amount())
+}
+
+test "the ratio rule is the best order for one group of unguarded tests" (seed: Int) {
+  tests = model.random_problem(seed, 7).tests.map(test => Test { ..test, guard: none })
+  for count in 1..=tests.size {
+    formula = Formula.at_least(count, tests.map(test => Formula.test(test.name)))
+    guessed = plan(formula, tests, Limits { search_size: 0 })
+    expect is_exactly(guessed.expected_cost, plan(formula, tests).expected_cost.amount())
+  }
 }

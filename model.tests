@@ -75,3 +75,31 @@ fn Problem.is_true(self, formula: Formula, world: World) -> Bool {
     :at_least(count, parts) => parts.count(part => @is_true(part, world)) >= count
   }
 }
+
+// The lowest expected cost of any strategy. It tries every order of the tests, and never looks at
+// the formula other than to evaluate it.
+pub fn Problem.lowest_expected_cost(self) -> F64 { @lowest_cost(@worlds(), Map()) }
+
+// `worlds` are those that agree with the results so far.
+fn Problem.lowest_cost(self, worlds: [World], results: Map<Text, Bool>) -> F64 {
+  answer = @answer(worlds[0])
+  if worlds.all(world => @answer(world) == answer) { return 0.0 }
+
+  var lowest = F64.infinity()
+  for test in @tests {
+    if results.has(test.name) { continue }
+    if test.guard is some(guard) and results.get(guard) != true { continue }
+
+    var cost = test.cost
+    for (passed, chance) in [(true, test.chance), (false, 1.0 - test.chance)] {
+      var more_results = copy results
+      more_results[test.name] = passed
+      left = worlds.filter(world => world.passing.has(test.name) == passed)
+      cost += chance * @lowest_cost(left, more_results)
+    }
+
+    lowest = min(lowest, cost)
+  }
+
+  lowest
+}
