@@ -1,0 +1,69 @@
+// Formulas that are too wide, too deep or too tangled to search, planned as a user would.
+import checkorder { Formula, Limits, Strategy, Test }
+import random
+
+// Small enough that an unoptimized build soon reaches them.
+const limits = Limits { search_size: 20_000, table_size: 50_000 }
+
+fn coins(count: Size) -> List<Test> {
+  List.filled_by(count, at => Test { name: "{at}", cost: 1.0, chance: 0.5 })
+}
+
+// Runs the strategy, checks that no test runs twice, and returns the answer.
+fn answer_when(strategy: Strategy, passes: fn(Int) -> Bool) -> Bool {
+  var ran = Set<Text>()
+  strategy.evaluate(name => {
+    expect ran.add(name)
+    passes(name.to_int() else panic("the tests are named by number"))
+  })
+}
+
+test "an or of a thousand tests has exact costs" {
+  tests = coins(1_000)
+  strategy = checkorder.plan(:any_of(tests.map(test => Formula.test(test.name))), tests, limits)
+  expect strategy.expected_cost == :exact(2.0) and strategy.worst_cost == :exact(1_000.0)
+  expect answer_when(strategy, at => at == 999) and not answer_when(strategy, _ => false)
+}
+
+test "a chain of a thousand guards runs in order" {
+  var tests = coins(1_000)
+  for at in 1..1_000 { tests[at].guard = "{at - 1}" }
+  strategy = checkorder.plan(:test("999"), tests)
+  expect strategy.is_known_best and strategy.worst_cost == :exact(1_000.0)
+
+  var ran = List<Text>()
+  expect strategy.evaluate(name => {
+    ran.push(name)
+    true
+  })
+
+  expect ran == tests.map(test => test.name)
+}
+
+test "the deepest formula that's allowed can be planned and run" {
+  var formula = Formula.test("0")
+  for level in 1..=2_000 {
+    parts: List<Formula> = [formula, :test("{level % 3}")]
+    formula = if level % 2 == 0 { :all_of(parts) } else { :any_of(parts) }
+  }
+
+  strategy = checkorder.plan(formula, coins(3))
+  expect answer_when(strategy, at => at != 0) and not answer_when(strategy, at => at != 2)
+}
+
+test "a tangle of repeated tests that fits in no table is still answered" {
+  set_time_limit(120s)
+  var rng = random.new(1)
+  clauses = List.filled_by(80, _ => List.filled_by(6, _ => rng.below(50)))
+  formula = Formula.any_of(clauses.map(clause => {
+    Formula.all_of(clause.map(at => Formula.test("{at}")))
+  }))
+
+  strategy = checkorder.plan(formula, coins(50), limits)
+  expect strategy.expected_cost is :about(_) and strategy.worst_cost == :at_most(50.0)
+  for _ in 0..100 {
+    results = List.filled_by(50, _ => rng.chance(0.5))
+    expect answer_when(strategy, at => results[at])
+      == clauses.any(clause => clause.all(at => results[at]))
+  }
+}
