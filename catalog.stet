@@ -1,7 +1,11 @@
 // Checks a caller's tests, and numbers them. The rest of the package knows a test by its position.
-import ./formula { PlanError, Test }
+import ./formula { PlanError, Test, have_different_names, is_possible }
 
 pub type Catalog { pub readonly tests: List<Test>, positions: Map<Text, Size> }
+  claim have_different_names(@tests)
+  claim every name, position in @positions {
+    position < @tests.size and @tests[position].name == name
+  }
 
 // The tests that all have to pass for one test to count as passed: itself, its guard, that one's
 // guard and so on.
@@ -13,8 +17,13 @@ pub data Chain {
 }
 
 pub fn Catalog.new(tests: [Test]) -> Catalog fails PlanError {
+  claim if succeeds { identical(result.tests, tests) }
+
   var positions = Map<Text, Size>(), total_cost = 0.0
   for position, test in tests {
+    invariant every i in 0..position { positions.get(tests[i].name) == i }
+    invariant every name, i in positions { i < position and tests[i].name == name }
+
     if not (test.cost.is_finite() and test.cost >= 0.0) { fail :bad_cost(test.name) }
     if not 0.0 <= test.chance <= 1.0 { fail :bad_chance(test.name) }
     if positions.has(test.name) { fail :duplicate_test(test.name) }
@@ -33,8 +42,23 @@ pub fn Catalog.new(tests: [Test]) -> Catalog fails PlanError {
 }
 
 pub fn Catalog.chain_to(self, name: Str) -> Chain fails PlanError {
+  claim if succeeds {
+    result.is_linked(@tests) and is_unguarded(result.next, @tests)
+  }
+
+  claim every passing: Set<Text> {
+    if succeeds and is_possible(passing, @tests) {
+      result.holds(passing, @tests) == passing.has(name)
+    }
+  }
+
   var chain = Chain { next: @position_of(name) }
   while @tests[chain.next].guard is some(guard) {
+    invariant chain.next < @tests.size and chain.is_linked(@tests)
+    invariant every passing: Set<Text> {
+      if is_possible(passing, @tests) { chain.holds(passing, @tests) == passing.has(name) }
+    }
+
     if chain.waiting.size >= @tests.size { fail :guard_cycle(name) }
     chain.waiting.push(chain.next)
     chain.next = @position_of(guard)
@@ -45,4 +69,24 @@ pub fn Catalog.chain_to(self, name: Str) -> Chain fails PlanError {
 
 fn Catalog.position_of(self, name: Str) -> Size fails PlanError {
   @positions.get(name) else fail :unknown_test(name)
+}
+
+pub spec fn passes(test: Int, passing: Set<Text>, tests: [Test]) -> Bool {
+  0 <= test < tests.size and passing.has(tests[test].name)
+}
+
+pub spec fn is_unguarded(test: Int, tests: [Test]) -> Bool {
+  0 <= test < tests.size and tests[test].guard is none
+}
+
+pub spec fn is_guarded_by(test: Int, guard: Int, tests: [Test]) -> Bool {
+  0 <= test < tests.size and 0 <= guard < tests.size and tests[test].guard == tests[guard].name
+}
+
+pub spec fn Chain.holds(self, passing: Set<Text>, tests: [Test]) -> Bool {
+  passes(@next, passing, tests) and every test in @waiting { passes(test, passing, tests) }
+}
+
+pub spec fn Chain.is_linked(self, tests: [Test]) -> Bool {
+  every at, test in @waiting { is_guarded_by(test, @waiting.get(at + 1) else @next, tests) }
 }

@@ -44,3 +44,29 @@ PlanError is Shown {
     }
   }
 }
+
+// What follows defines the terms that the claims use. `passing` names the tests that count as
+// passed, in one of the ways that things could turn out.
+
+// The answer that evaluating the whole formula gives.
+pub spec fn Formula.holds(self, passing: Set<Text>) -> Bool {
+  match self {
+    :test(name) => passing.has(name)
+    :all_of(parts) => every part in parts { part.holds(passing) }
+    :any_of(parts) => any part in parts { part.holds(passing) }
+    :at_least(count, parts) => parts.count(part => part.holds(passing)) >= count
+  }
+}
+
+// A test counts as passed only if its guard does.
+pub spec fn is_possible(passing: Set<Text>, tests: [Test]) -> Bool {
+  every test in tests {
+    if passing.has(test.name) and test.guard is some(guard) { passing.has(guard) }
+  }
+}
+
+pub spec fn have_different_names(tests: [Test]) -> Bool {
+  every j in 0..tests.size {
+    every i in 0..j { tests[i].name != tests[j].name }
+  }
+}

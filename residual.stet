@@ -1,6 +1,6 @@
 // Partly evaluated formulas: what's left to find out once some tests have run.
-import ./catalog { Catalog, Chain }
-import ./formula { Formula, PlanError, max_nesting }
+import ./catalog { Catalog, Chain, is_guarded_by, is_unguarded, passes }
+import ./formula { Formula, PlanError, Test, is_possible, max_nesting }
 
 // A formula that can still go either way. "And" and "or" are the two extremes of `at_least`.
 // Parts that are settled have been dropped, so the count is from 1 to the number of parts.
@@ -10,6 +10,13 @@ pub type State = settled(Bool) | open(Residual)
 
 // The state before any test has run.
 pub fn start(formula: Formula, catalog: Catalog, depth: Int = 0) -> State fails PlanError {
+  claim if succeeds { result.is_fresh(catalog.tests) }
+  claim every passing: Set<Text> {
+    if succeeds and is_possible(passing, catalog.tests) {
+      result.holds(passing, catalog.tests) == formula.holds(passing)
+    }
+  }
+
   if depth > max_nesting { fail :too_deep }
 
   match formula {
@@ -22,25 +29,75 @@ pub fn start(formula: Formula, catalog: Catalog, depth: Int = 0) -> State fails 
 
 fn start_group(count: Int, parts: [Formula], catalog: Catalog, depth: Int) -> State
     fails PlanError {
+  claim if succeeds { result.is_fresh(catalog.tests) }
+  claim every passing: Set<Text> {
+    if succeeds and is_possible(passing, catalog.tests) {
+      result.holds(passing, catalog.tests) == (parts.count(part => part.holds(passing)) >= count)
+    }
+  }
+
   var group = Group { needed: count }
-  for part in parts { group.add(start(part, catalog, depth + 1)) }
+  for at, part in parts {
+    invariant every kept in group.parts { State.open(kept).is_fresh(catalog.tests) }
+    invariant every passing: Set<Text> {
+      if is_possible(passing, catalog.tests) {
+        group.surplus(passing, catalog.tests)
+          == parts[..at].count(done => done.holds(passing)) - count
+      }
+    }
+
+    group.add(start(part, catalog, depth + 1))
+  }
+
   group.into_state()
 }
 
 // The state once `test`, which has to be ready, has passed or failed.
 pub fn Residual.after(self, test: Size, passed: Bool) -> State {
+  claim every tests: List<Test> {
+    if @is_linked(tests) { @leads_to(result, test, passed, tests) }
+  }
+
   match self {
     :chain(chain) => chain_after(chain, test, passed)
     :at_least(count, parts) => {
       var group = Group { needed: count }
       group.parts.reserve(parts.size)
-      for part in parts { group.add(part.after(test, passed)) }
+      for at, part in parts {
+        invariant every tests: List<Test> {
+          if @is_linked(tests) {
+            every kept in group.parts { kept.is_linked(tests) }
+          }
+        }
+
+        invariant every tests: List<Test>, other: Size {
+          if @is_linked(tests) and any kept in group.parts { kept.is_ready(other) } {
+            @may_be_ready_after(other, test, passed, tests)
+          }
+        }
+
+        invariant every tests: List<Test>, passing: Set<Text> {
+          if @is_linked(tests) and passes(test, passing, tests) == passed {
+            group.surplus(passing, tests)
+              == parts[..at].count(done => done.holds(passing, tests)) - count
+          }
+        }
+
+        group.add(part.after(test, passed))
+      }
+
       group.into_state()
     }
   }
 }
 
 fn chain_after(take chain: Chain, test: Size, passed: Bool) -> State {
+  claim every tests: List<Test> {
+    if (old chain).is_linked(tests) {
+      Residual.chain(old chain).leads_to(result, test, passed, tests)
+    }
+  }
+
   if chain.next != test { return :open(:chain(chain)) }
   if not passed { return :settled(false) }
   chain.next = chain.waiting.pop() else return :settled(true)
@@ -51,6 +108,12 @@ fn chain_after(take chain: Chain, test: Size, passed: Bool) -> State {
 type Group { needed: Int, parts: List<Residual> = [] }
 
 fn Group.add(edit self, take part: State) {
+  claim @parts == if old part is :open(residual) { old @parts + [residual] } else { old @parts }
+  claim every tests: List<Test>, passing: Set<Text> {
+    @surplus(passing, tests)
+      == (old self).surplus(passing, tests) + Int((old part).holds(passing, tests))
+  }
+
   match take part {
     :settled(true) => @needed -= 1
     :settled(false) => {}
@@ -59,6 +122,20 @@ fn Group.add(edit self, take part: State) {
 }
 
 fn Group.into_state(take self) -> State {
+  claim every tests: List<Test>, passing: Set<Text> {
+    result.holds(passing, tests) == ((old self).surplus(passing, tests) >= 0)
+  }
+
+  claim every tests: List<Test> {
+    if every part in old @parts { part.is_linked(tests) } { result.is_linked(tests) }
+  }
+
+  claim every test: Size {
+    if result.is_ready(test) {
+      any part in old @parts { part.is_ready(test) }
+    }
+  }
+
   if @needed <= 0 { return :settled(true) }
   if @needed > @parts.size { return :settled(false) }
   if @parts.size == 1 { return :open(@parts.remove(0)) }
@@ -67,12 +144,16 @@ fn Group.into_state(take self) -> State {
 
 // The tests that the formula still names, and that aren't waiting for a guard.
 pub fn Residual.ready_tests(self) -> Set<Size> {
+  claim every test in result { @is_ready(test) }
+
   var ready = Set<Size>()
   @add_ready_tests(edit ready)
   ready
 }
 
 fn Residual.add_ready_tests(self, edit ready: Set<Size>) {
+  claim every test in ready { (old ready).has(test) or @is_ready(test) }
+
   match self {
     :chain(chain) => ready.add(chain.next)
     :at_least(_, parts) => for part in parts { part.add_ready_tests(edit ready) }
@@ -85,4 +166,78 @@ pub fn Residual.size(self) -> Int {
     :chain(chain) => 1 + chain.waiting.size
     :at_least(_, parts) => parts.sum(part => part.size())
   }
+}
+
+// What follows defines the terms that the claims use.
+
+pub spec fn Residual.holds(self, passing: Set<Text>, tests: [Test]) -> Bool {
+  match self {
+    :chain(chain) => chain.holds(passing, tests)
+    :at_least(count, parts) => parts.count(part => part.holds(passing, tests)) >= count
+  }
+}
+
+pub spec fn Residual.is_ready(self, test: Int) -> Bool {
+  match self {
+    :chain(chain) => chain.next == test
+    :at_least(_, parts) => any part in parts { part.is_ready(test) }
+  }
+}
+
+pub spec fn Residual.is_linked(self, tests: [Test]) -> Bool {
+  match self {
+    :chain(chain) => chain.is_linked(tests)
+    :at_least(_, parts) => every part in parts { part.is_linked(tests) }
+  }
+}
+
+// Whether `state` can stand for this formula, once `test` has had this result.
+pub spec fn Residual.leads_to(self, state: State, test: Int, passed: Bool, tests: [Test]) -> Bool {
+  state.is_linked(tests)
+    and (every passing: Set<Text> {
+      if passes(test, passing, tests) == passed {
+        state.holds(passing, tests) == @holds(passing, tests)
+      }
+    })
+    and every other: Size {
+      if state.is_ready(other) { @may_be_ready_after(other, test, passed, tests) }
+    }
+}
+
+// The test that ran is no longer ready, and only its passing can make another test ready.
+pub spec fn Residual.may_be_ready_after(
+  self,
+  other: Int,
+  test: Int,
+  passed: Bool,
+  tests: [Test],
+) -> Bool {
+  (@is_ready(other) and other != test) or (passed and is_guarded_by(other, test, tests))
+}
+
+pub spec fn State.holds(self, passing: Set<Text>, tests: [Test]) -> Bool {
+  match self {
+    :settled(answer) => answer
+    :open(residual) => residual.holds(passing, tests)
+  }
+}
+
+pub spec fn State.is_ready(self, test: Int) -> Bool {
+  self is :open(residual) and residual.is_ready(test)
+}
+
+pub spec fn State.is_linked(self, tests: [Test]) -> Bool {
+  if self is :open(residual) { residual.is_linked(tests) }
+}
+
+// Whether it's fit to start from: no guarded test is ready yet.
+pub spec fn State.is_fresh(self, tests: [Test]) -> Bool {
+  @is_linked(tests) and every test: Size {
+    if @is_ready(test) { is_unguarded(test, tests) }
+  }
+}
+
+// How many more of the group's parts hold than it needs.
+spec fn Group.surplus(self, passing: Set<Text>, tests: [Test]) -> Int {
+  @parts.count(part => part.holds(passing, tests)) - @needed
 }
