@@ -1,5 +1,6 @@
 // A strategy that's written out in full, as a table with one step for each formula that a run may
 // be left with. Runs that are left with the same formula share its step.
+import ./formula { Test }
 import ./residual { Residual, State }
 
 // A step's layer is the size of its formula, so every step leads to lower layers.
@@ -9,50 +10,133 @@ pub type Link = settled(Bool) | step(Place)
 
 pub data Step { test: Size, if_passed: Link, if_failed: Link }
 
-pub type Table { pub readonly layers: List<List<Step>> }
+// The formula that each place stands for. Only proofs keep it.
+type Meanings = SpecMap<Place, Residual>
 
-pub fn Table.empty() -> Table { Table { layers: [] } }
+pub type Table { pub readonly layers: List<List<Step>>, meanings: ProofOnly<Meanings> }
+  claim every layer, steps in @layers { is_right_layer(layer, steps, @meanings) }
+
+pub fn Table.empty() -> Table { Table { layers: [], meanings: proof_only(Meanings()) } }
 
 // Returns the table and the link to its start. `choose` picks one of a formula's ready tests.
 // Gives up if the steps so far and the sizes of the formulas that wait for one add up to more than
 // `limit`.
 pub fn tabulate(start: Residual, limit: Int, choose: fn(Residual) -> Size) -> (Table, Link)? {
+  claim if result is some((steps, first)) { steps.state_at(first) == State.open(start) }
+
   layer_count = start.size() + 1
-  var backlog = Backlog { layers: List.filled(layer_count, Set<Residual>()) }
+  var backlog = Backlog {
+    layers: List.filled(layer_count, Set<Residual>()),
+    meanings: proof_only(Meanings()),
+  }
+
   var layers = List.filled(layer_count, List<Step>()), step_count = 0
   first = backlog.link_to(:open(start))
 
   // Nothing leads back to a layer that's done, so its formulas needn't be kept.
   while backlog.layers.pop() is some(residuals) {
-    for residual in residuals {
+    invariant state_of(first, backlog.meanings) == State.open(start)
+    invariant every layer, steps in layers { is_right_layer(layer, steps, backlog.meanings) }
+
+    var steps = List<Step>()
+    layer = backlog.layers.size
+    for index in 0..residuals.size {
+      invariant backlog.layers.size == layer and steps.size == index
+      invariant state_of(first, backlog.meanings) == State.open(start)
+      invariant every done, done_steps in layers {
+        is_right_layer(done, done_steps, backlog.meanings)
+      }
+
+      invariant is_right_layer(layer, steps, backlog.meanings)
+      invariant every at in 0..residuals.size {
+        backlog.meanings.get(Place { layer, index: at }) == residuals.key_at(at)
+      }
+
       if step_count + backlog.total_size > limit { return none }
+      residual = residuals.key_at(index)
       test = choose(residual)
       if_passed = backlog.link_to(residual.after(test, true))
       if_failed = backlog.link_to(residual.after(test, false))
-      layers[backlog.layers.size].push(Step { test, if_passed, if_failed })
+      steps.push(Step { test, if_passed, if_failed })
       step_count += 1
     }
 
-    backlog.total_size -= backlog.layers.size * residuals.size
+    layers[layer] = steps
+    backlog.total_size -= layer * residuals.size
   }
 
-  (Table { layers }, first)
+  (Table { layers, meanings: backlog.meanings }, first)
 }
 
 // The formulas that have no step yet, each in the place that its step will have.
-type Backlog { layers: List<Set<Residual>>, total_size: Int = 0 }
+type Backlog { layers: List<Set<Residual>>, total_size: Int = 0, meanings: ProofOnly<Meanings> }
+  claim every layer, residuals in @layers {
+    every index in 0..residuals.size {
+      @meanings.get(Place { layer, index }) == residuals.key_at(index)
+    }
+  }
+  claim every place: Place {
+    if @meanings.has(place) and place.layer < @layers.size {
+      place.index < @layers[place.layer].size
+    }
+  }
 
 fn Backlog.link_to(edit self, take state: State) -> Link {
+  claim state_of(result, @meanings) == old state
+  claim @layers.size == old @layers.size
+  claim every place: Place {
+    if (old @meanings).has(place) { @meanings.get(place) == (old @meanings).get(place) }
+  }
+
   match take state {
     :settled(answer) => :settled(answer)
     :open(residual) => {
       layer = residual.size()
       if @layers[layer].position(residual) is some(index) { return :step(Place { layer, index }) }
+      place = Place { layer, index: @layers[layer].size }
+      @meanings = proof_only(@meanings.with_entry(place, residual))
       @layers[layer].put(residual)
       @total_size += layer
-      :step(Place { layer, index: @layers[layer].size - 1 })
+      :step(place)
     }
   }
 }
 
-pub fn Table.step_at(self, place: Place) -> read Step { @layers[place.layer][place.index] }
+pub fn Table.step_at(self, place: Place) -> Step {
+  claim @is_right_at(place, result)
+
+  @layers[place.layer][place.index]
+}
+
+// What follows defines the terms that the claims use.
+
+pub spec fn Table.state_at(self, link: Link) -> State? { state_of(link, @meanings) }
+
+pub spec fn Table.is_right_at(self, place: Place, step: Step) -> Bool {
+  is_right_step(place, step, @meanings)
+}
+
+spec fn state_of(link: Link, meanings: Meanings) -> State? {
+  match link {
+    :settled(answer) => State.settled(answer)
+    :step(place) => State.open(try meanings.get(place))
+  }
+}
+
+spec fn is_right_layer(layer: Size, steps: [Step], meanings: Meanings) -> Bool {
+  every index, step in steps { is_right_step(Place { layer, index }, step, meanings) }
+}
+
+// A step runs a test that's ready, and each of its links leads to what that result leaves.
+spec fn is_right_step(place: Place, step: Step, meanings: Meanings) -> Bool {
+  meanings.get(place) is some(residual)
+    and residual.is_ready(step.test)
+    and state_of(step.if_passed, meanings) is some(if_passed)
+    and state_of(step.if_failed, meanings) is some(if_failed)
+    and every tests: List<Test> {
+      if residual.is_linked(tests) {
+        residual.leads_to(if_passed, step.test, true, tests)
+          and residual.leads_to(if_failed, step.test, false, tests)
+      }
+    }
+}

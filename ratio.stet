@@ -18,6 +18,8 @@ type Outlook {
 }
 
 pub fn next_test(residual: Residual, tests: [Test]) -> Size {
+  claim residual.is_ready(result)
+
   match residual {
     :chain(chain) => chain.next
     :at_least(count, parts) => first_test_among(count, outlooks_of(parts, tests))
@@ -28,12 +30,17 @@ pub fn next_test(residual: Residual, tests: [Test]) -> Size {
 // are cheapest to confirm. The one of those that's cheapest to refute is just as safe a start if
 // it's going to fail. This is Salloum and Breuer's rule.
 fn first_test_among(count: Int, take parts: List<Outlook>) -> Size {
+  claim any part in old parts { part.first_test == result }
+
   if count < parts.size { parts.sort_by(part => part.confirm_ratio) }
   best = parts[..count].min_by(part => part.refute_ratio) else panic("an open group needs a part")
   best.first_test
 }
 
 fn outlooks_of(parts: [Residual], tests: [Test]) -> List<Outlook> {
+  claim result.size == parts.size
+  claim every at, outlook in result { parts[at].is_ready(outlook.first_test) }
+
   parts.map(part => match part {
     :chain(chain) => chain_outlook(chain, tests)
     :at_least(count, inner) => group_outlook(count, outlooks_of(inner, tests))
@@ -56,6 +63,8 @@ fn chain_outlook(chain: Chain, tests: [Test]) -> Outlook {
 }
 
 fn group_outlook(count: Int, take parts: List<Outlook>) -> Outlook {
+  claim any part in old parts { part.first_test == result.first_test }
+
   first_test = first_test_among(count, parts)
   fails_sooner = 2 * count > parts.size + 1
   parts.sort_by(part => if fails_sooner { part.refute_ratio } else { part.confirm_ratio })

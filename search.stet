@@ -5,6 +5,7 @@ import ./residual { Residual, State }
 
 // The formulas that have been solved, and how much more may be spent on others.
 pub type Search { solved: Map<Residual, Choice>, budget: Int }
+  claim every residual, choice in @solved { residual.is_ready(choice.test) }
 
 data Choice { test: Size, costs: Costs }
 
@@ -14,10 +15,14 @@ pub fn Search.new(budget: Int) -> Search { Search { solved: Map(), budget } }
 // The test that leads to the lowest expected cost, or none if the budget runs out. Once a formula
 // has been solved, so has every formula that it could leave.
 pub fn Search.best_test(edit self, residual: Residual, tests: [Test]) -> Size? {
+  claim if result is some(test) { residual.is_ready(test) }
+
   @solve(residual, tests)?.test
 }
 
 fn Search.solve(edit self, residual: Residual, tests: [Test]) -> Choice? {
+  claim if result is some(choice) { residual.is_ready(choice.test) }
+
   if @solved.get(residual) is some(choice) { return choice }
 
   // Charging first also keeps the recursion shallow: to go n deep costs at least n * n / 2.
@@ -27,6 +32,8 @@ fn Search.solve(edit self, residual: Residual, tests: [Test]) -> Choice? {
 
   var best: Choice? = none
   for test in residual.ready_tests() {
+    invariant if best is some(choice) { residual.is_ready(choice.test) }
+
     if_passed = try @costs_from(residual.after(test, true), tests)
     if_failed = try @costs_from(residual.after(test, false), tests)
     choice = Choice { test, costs: costs.starting_with(tests[test], if_passed, if_failed) }
