@@ -6,7 +6,9 @@ pub module
 import ./catalog { Catalog }
 import ./costs
 import ./decisions { Link, Table }
-import ./formula as formulas
+import ./formula as formulas {
+  Outcome, agrees_with, guard_has_passed, has_run, have_different_names, is_possible,
+}
 import ./ratio
 import ./residual as residuals { Residual, State }
 import ./search { Search }
@@ -37,7 +39,10 @@ pub type Strategy {
   tests: List<Test>,
   steps: Table,
   first: Position,
+  formula: ProofOnly<Formula>,
 }
+  claim have_different_names(@tests)
+  claim state_at(@first, @steps) is some(state) and state.follows([], @formula, @tests)
 
 // How far a run has got. Without a table, that's the formula that's left and its next test.
 type Position = planned(Link) | unplanned(Residual, Size)
@@ -45,8 +50,10 @@ type Position = planned(Link) | unplanned(Residual, Size)
 // `tests` has to have each test that the formula names, and their guards. It may have others.
 pub fn plan(formula: Formula, tests: [Test], limits: Limits = Limits {}) -> Strategy
     fails PlanError {
+  claim if succeeds { result.formula == formula and identical(result.tests, tests) }
+
   start = match residuals.start(formula, Catalog(tests)) {
-    :settled(answer) => return with_table(Table.empty(), :settled(answer), tests, true)
+    :settled(answer) => return with_table(Table.empty(), :settled(answer), formula, tests, true)
     :open(residual) => residual
   }
 
@@ -56,11 +63,20 @@ pub fn plan(formula: Formula, tests: [Test], limits: Limits = Limits {}) -> Stra
     search.best_test(left, tests) else ratio.next_test(left, tests)
   })
 
-  (steps, first) = written else return without_table(start, tests)
-  with_table(steps, first, tests, is_known_best)
+  (steps, first) = written else return without_table(start, formula, tests)
+  with_table(steps, first, formula, tests, is_known_best)
 }
 
-fn with_table(take steps: Table, first: Link, tests: [Test], is_known_best: Bool) -> Strategy {
+fn with_table(
+  take steps: Table,
+  first: Link,
+  formula: Formula,
+  tests: [Test],
+  is_known_best: Bool,
+) -> Strategy {
+  proved require have_different_names(tests)
+  proved require steps.state_at(first) is some(state) and state.follows([], formula, tests)
+
   exact = costs.of_table(steps, first, tests)
   Strategy {
     expected_cost: :exact(exact.expected),
@@ -69,10 +85,13 @@ fn with_table(take steps: Table, first: Link, tests: [Test], is_known_best: Bool
     tests,
     steps,
     first: :planned(first),
+    formula: proof_only(formula),
   }
 }
 
-fn without_table(start: Residual, tests: [Test]) -> Strategy {
+fn without_table(start: Residual, formula: Formula, tests: [Test]) -> Strategy {
+  proved require have_different_names(tests) and State.open(start).follows([], formula, tests)
+
   Strategy {
     expected_cost: :about(costs.sampled_mean(start, tests)),
     worst_cost: :at_most(costs.of_every_test(start, tests)),
@@ -80,6 +99,7 @@ fn without_table(start: Residual, tests: [Test]) -> Strategy {
     tests,
     steps: Table.empty(),
     first: by_ratio_rule(:open(start), tests),
+    formula: proof_only(formula),
   }
 }
 
@@ -96,25 +116,77 @@ fn by_ratio_rule(take state: State, tests: [Test]) -> Position {
 // Returns the formula's answer. It calls `passes` with the name of each test that it needs, and
 // stops if that fails.
 pub fn Strategy.evaluate<E>(self, passes: fn(Str) -> Bool fails E) -> Bool fails E {
+  // The answer is the whole formula's, whatever the tests that didn't run would have said.
+  claim every passing: Set<Text> {
+    if succeeds
+        and is_possible(passing, @tests)
+        and every run_test(name, _) returned passed { passing.has(name) == passed } {
+      result == @formula.holds(passing)
+    }
+  }
+
+  // No test runs twice.
+  claim before run_test(name, _) { not run_test(name, _) called }
+
+  // A guarded test runs only after its guard has passed.
+  claim before run_test(name, _) {
+    every test in @tests {
+      if test.name == name and test.guard is some(guard) { run_test(guard, _) returned true }
+    }
+  }
+
   var run = @start()
   loop {
+    invariant identical(run.strategy, self)
+    invariant every outcome in run.history {
+      any run_test(name, _) returned passed { name == outcome.name and passed == outcome.passed }
+    }
+
+    invariant every run_test(name, _) returned _ { has_run(name, run.history) }
+    invariant run_test never failed
+
     match run.next() {
       :answer(answer) => return answer
-      :check(name) => run.record(passes(name))
+      :check(name) => run.record(run_test(name, passes))
     }
   }
 }
 
+// Claims can't name a closure's calls, so every call of `passes` has to go through here.
+fn run_test<E>(name: Str, passes: fn(Str) -> Bool fails E) -> Bool fails E { passes(name) }
+
 // One evaluation, for a caller who runs the tests in a loop of their own. A copy carries on by
 // itself, so copies can explore both results of a test.
-pub type Run { strategy: read Strategy, position: Position }
+pub type Run { strategy: read Strategy, position: Position, history: ProofOnly<List<Outcome>> }
+  claim state_at(@position, @strategy.steps) is some(state)
+    and state.follows(@history, @strategy.formula, @strategy.tests)
+  claim every outcome in @history { guard_has_passed(outcome.name, @history, @strategy.tests) }
 
 pub type Next = check(Str) | answer(Bool)
 
-pub fn Strategy.start(self) -> Run { Run { strategy: self, position: @first } }
+pub fn Strategy.start(self) -> Run {
+  claim identical(result.strategy, self) and result.history.is_empty()
+
+  Run { strategy: self, position: @first, history: proof_only([]) }
+}
 
 // The name of the test to run now, or else the formula's answer.
 pub fn Run.next(self) -> Next {
+  // The answer is the whole formula's, whatever the tests that didn't run would have said.
+  claim every passing: Set<Text> {
+    if result is :answer(answer)
+        and is_possible(passing, @strategy.tests)
+        and agrees_with(passing, @history) {
+      answer == @strategy.formula.holds(passing)
+    }
+  }
+
+  // No test runs twice.
+  claim if result is :check(name) { not has_run(name, @history) }
+
+  // A guarded test runs only after its guard has passed.
+  claim if result is :check(name) { guard_has_passed(name, @history, @strategy.tests) }
+
   match @position {
     :planned(:settled(answer)) => :answer(answer)
     :planned(:step(place)) => :check(@strategy.tests[@strategy.steps.step_at(place).test].name)
@@ -125,7 +197,12 @@ pub fn Run.next(self) -> Next {
 // Moves on, given the result of the test that `next` names.
 pub fn Run.record(edit self, passed: Bool) {
   require @next() is :check(_)
+  claim (old self).next() is :check(name) and @history == old @history + [Outcome { name, passed }]
+  claim identical(@strategy, old @strategy)
 
+  spec next = @next()
+  @history =
+    proof_only(if next is :check(name) { @history + [Outcome { name, passed }] } else { @history })
   @position = match @position {
     :planned(:settled(_)) => panic("a run that has its answer has no test to record")
     :planned(:step(place)) => {
@@ -133,5 +210,13 @@ pub fn Run.record(edit self, passed: Bool) {
       :planned(if passed { step.if_passed } else { step.if_failed })
     }
     :unplanned(residual, test) => by_ratio_rule(residual.after(test, passed), @strategy.tests)
+  }
+}
+
+// What's left to find out at a position. It's none for a position that makes no sense.
+spec fn state_at(position: Position, steps: Table) -> State? {
+  match position {
+    :planned(link) => steps.state_at(link)
+    :unplanned(residual, test) => if residual.is_ready(test) { State.open(residual) } else { none }
   }
 }

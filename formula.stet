@@ -70,3 +70,23 @@ pub spec fn have_different_names(tests: [Test]) -> Bool {
     every i in 0..j { tests[i].name != tests[j].name }
   }
 }
+
+// One test that has run.
+pub data Outcome { name: Text, passed: Bool }
+
+pub spec fn agrees_with(passing: Set<Text>, history: [Outcome]) -> Bool {
+  every outcome in history { passing.has(outcome.name) == outcome.passed }
+}
+
+pub spec fn has_run(name: Str, history: [Outcome]) -> Bool {
+  any outcome in history { outcome.name == name }
+}
+
+// Whether the test with this name has no guard, or one that has run and passed.
+pub spec fn guard_has_passed(name: Str, history: [Outcome], tests: [Test]) -> Bool {
+  every test in tests {
+    if test.name == name and test.guard is some(guard) {
+      any outcome in history { outcome.name == guard and outcome.passed }
+    }
+  }
+}

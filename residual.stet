@@ -1,6 +1,9 @@
 // Partly evaluated formulas: what's left to find out once some tests have run.
 import ./catalog { Catalog, Chain, is_guarded_by, is_unguarded, passes }
-import ./formula { Formula, PlanError, Test, is_possible, max_nesting }
+import ./formula {
+  Formula, Outcome, PlanError, Test, agrees_with, guard_has_passed, has_run, is_possible,
+  max_nesting,
+}
 
 // A formula that can still go either way. "And" and "or" are the two extremes of `at_least`.
 // Parts that are settled have been dropped, so the count is from 1 to the number of parts.
@@ -235,6 +238,23 @@ pub spec fn State.is_fresh(self, tests: [Test]) -> Bool {
   @is_linked(tests) and every test: Size {
     if @is_ready(test) { is_unguarded(test, tests) }
   }
+}
+
+// Whether this is what's left of `formula` after the tests in `history`.
+pub spec fn State.follows(self, history: [Outcome], formula: Formula, tests: [Test]) -> Bool {
+  @is_linked(tests)
+    and (every passing: Set<Text> {
+      if is_possible(passing, tests) and agrees_with(passing, history) {
+        @holds(passing, tests) == formula.holds(passing)
+      }
+    })
+    and every test: Size {
+      if @is_ready(test) {
+        test < tests.size
+          and not has_run(tests[test].name, history)
+          and guard_has_passed(tests[test].name, history, tests)
+      }
+    }
 }
 
 // How many more of the group's parts hold than it needs.
