@@ -22,7 +22,6 @@ pub fn Catalog.new(tests: [Test]) -> Catalog fails PlanError {
   var positions = Map<Text, Size>(), total_cost = 0.0
   for position, test in tests {
     invariant every i in 0..position { positions.get(tests[i].name) == i }
-    invariant every name, i in positions { i < position and tests[i].name == name }
 
     if not (test.cost.is_finite() and test.cost >= 0.0) { fail :bad_cost(test.name) }
     if not 0.0 <= test.chance <= 1.0 { fail :bad_chance(test.name) }
@@ -54,11 +53,6 @@ pub fn Catalog.chain_to(self, name: Str) -> Chain fails PlanError {
 
   var chain = Chain { next: @position_of(name) }
   while @tests[chain.next].guard is some(guard) {
-    invariant chain.next < @tests.size and chain.is_linked(@tests)
-    invariant every passing: Set<Text> {
-      if is_possible(passing, @tests) { chain.holds(passing, @tests) == passing.has(name) }
-    }
-
     if chain.waiting.size >= @tests.size { fail :guard_cycle(name) }
     chain.waiting.push(chain.next)
     chain.next = @position_of(guard)

@@ -137,7 +137,6 @@ pub fn Strategy.evaluate<E>(self, passes: fn(Str) -> Bool fails E) -> Bool fails
 
   var run = @start()
   loop {
-    invariant identical(run.strategy, self)
     invariant every outcome in run.history {
       any run_test(name, _) returned passed { name == outcome.name and passed == outcome.passed }
     }

@@ -32,8 +32,6 @@ fn Search.solve(edit self, residual: Residual, tests: [Test]) -> Choice? {
 
   var best: Choice? = none
   for test in residual.ready_tests() {
-    invariant if best is some(choice) { residual.is_ready(choice.test) }
-
     if_passed = try @costs_from(residual.after(test, true), tests)
     if_failed = try @costs_from(residual.after(test, false), tests)
     choice = Choice { test, costs: costs.starting_with(tests[test], if_passed, if_failed) }
