@@ -19,7 +19,7 @@ pub type Formula =
   | at_least(Int, List<Formula>)
 
 // Planning recurses over a formula, so its nesting has to fit on the stack.
-pub const max_nesting = 2_000
+pub const max_nesting = 10_000
 
 // Why a plan was refused. A case that holds a text holds the name of the test at fault.
 pub type PlanError =

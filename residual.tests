@@ -39,7 +39,7 @@ test "a guarded test is ready once its guard passes, and fails with it" {
 
 test "nesting is limited only by the stack" {
   var formula = Formula.test("b")
-  for _ in 0..2_000 { formula = :all_of([formula]) }
+  for _ in 0..10_000 { formula = :all_of([formula]) }
   expect start_abc(formula) == only(1)
   expect start_abc(:all_of([formula])) fails :too_deep
 }

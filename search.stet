@@ -32,6 +32,7 @@ fn Search.solve(edit self, residual: Residual, tests: [Test]) -> Choice? {
 
   var best: Choice? = none
   for test in residual.ready_tests() {
+    // allow(may-not-terminate): each level spends some of the budget.
     if_passed = try @costs_from(residual.after(test, true), tests)
     if_failed = try @costs_from(residual.after(test, false), tests)
     choice = Choice { test, costs: costs.starting_with(tests[test], if_passed, if_failed) }
