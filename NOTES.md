@@ -16,7 +16,7 @@
 - A test that appears twice among the parts of an at-least counts twice, though it runs once.
 - An empty `all_of` is true, and an empty `any_of` is false. An `at_least` of 0 or fewer is true, and one of more than its number of parts is false.
 - A test whose chance is 0 or 1 is still run when the answer depends on it. Chances only affect the order and the expected cost, so the worst cost includes results that were given no chance.
-- Where two next tests have the same expected cost, the search takes the one with the lower worst cost, and then the one that's first in the formula.
+- Where two next tests have the same expected cost, the search takes the one with the lower worst cost, and then the one that's first in what's left of the formula.
 - A test that the formula neither names nor needs as a guard is never run, but is still refused if it makes no sense.
 - The same input always gives the same strategy and costs, even where they're sampled.
 - A strategy with no table uses only the ratio rule, even if the search had finished.

@@ -177,3 +177,41 @@ test "the ratio rule is the best order for one group of unguarded tests" (seed: 
     expect is_exactly(guessed.expected_cost, plan(formula, tests).expected_cost.amount())
   }
 }
+
+fn coins(names: [Text]) -> List<Test> { names.map(name => Test { name, cost: 1.0, chance: 0.5 }) }
+
+test "a full tie goes to the test that's first in the formula, however the tests are listed" {
+  order: List<Text> = each(["a", "b", "c"], ["b", "c", "a"], ["c", "a", "b"], ["c", "b", "a"])
+  parts = order.map(name => Formula.test(name))
+  tests = coins(["a", "b", "c"])
+  expect trace_run(plan(:any_of(parts), tests), Set()).0 == order
+  expect trace_run(plan(:all_of(parts), tests), Set.of(order)).0 == order
+  expect trace_run(plan(:at_least(2, parts), tests), Set.of(order[..1])).0 == order
+}
+
+test "a part that's settled no longer counts in a tie" {
+  formula = Formula.any_of([:all_of([:test("free"), :test("b")]), :test("a"), :test("b")])
+  tests = coins(["a", "b"]) + [Test { name: "free", cost: 0.0, chance: 0.5 }]
+  expect trace_run(plan(formula, tests), Set()).0 == ["free", "a", "b"]
+  expect trace_run(plan(formula, tests), Set.of(["free"])).0 == ["free", "b", "a"]
+}
+
+test "a search limit of 0 or less leaves the ratio rule, with exact costs" {
+  strategy = plan(spam, spam_tests, Limits { search_size: each(0, -1, Int.min_value()) })
+  (expected, worst) = measure(strategy, Problem { formula: spam, tests: spam_tests })
+  expect not strategy.is_known_best
+  expect is_exactly(strategy.expected_cost, expected) and is_exactly(strategy.worst_cost, worst)
+}
+
+test "a table limit of 0 or less leaves no table, and so no claim to be the best" {
+  strategy = plan(spam, spam_tests, Limits { table_size: each(0, -1, Int.min_value()) })
+  (_, worst) = measure(strategy, Problem { formula: spam, tests: spam_tests })
+  expect not strategy.is_known_best
+  expect strategy.expected_cost is :about(_) and strategy.worst_cost == :at_most(worst)
+}
+
+test "the largest limits are as good as none" {
+  limits = Limits { search_size: Int.max_value(), table_size: Int.max_value() }
+  strategy = plan(spam, spam_tests, limits)
+  expect strategy.is_known_best and strategy.expected_cost == :exact(53.25)
+}

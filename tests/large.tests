@@ -67,3 +67,37 @@ test "a tangle of repeated tests that fits in no table is still answered" {
       == clauses.any(clause => clause.all(at => results[at]))
   }
 }
+
+fn named(tests: [Test]) -> List<Formula> { tests.map(test => Formula.test(test.name)) }
+
+test "the default search is enough for any one group of 14 tests" {
+  set_time_limit(120s)
+  tests = coins(14)
+  expect checkorder.plan(:at_least(each(1..=14), named(tests)), tests).is_known_best
+}
+
+// A random nest of groups that names each test once.
+fn random_nest(edit rng: random.Rng, tests: [Test]) -> Formula {
+  var parts = named(tests)
+  while parts.size > 1 {
+    rng.shuffle(edit parts)
+    group = parts.split_off(max(parts.size - rng.between(2, 4), 0))
+    parts.push(:at_least(rng.between(1, group.size), group))
+  }
+
+  parts[0]
+}
+
+test "the default search is enough for nested groups of 14 tests" {
+  set_time_limit(120s)
+  var rng = random.new(each(0..10))
+  tests = coins(14)
+  expect checkorder.plan(random_nest(edit rng, tests), tests).is_known_best
+}
+
+test "the default search gives up on a majority of 15 tests" {
+  set_time_limit(120s)
+  tests = coins(15)
+  strategy = checkorder.plan(:at_least(8, named(tests)), tests)
+  expect not strategy.is_known_best and strategy.worst_cost == :exact(15.0)
+}
