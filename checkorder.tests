@@ -215,3 +215,81 @@ test "the largest limits are as good as none" {
   strategy = plan(spam, spam_tests, limits)
   expect strategy.is_known_best and strategy.expected_cost == :exact(53.25)
 }
+
+// Follows a run down every branch, and returns the expected and worst costs of its ends. Unlike
+// `measure`, it takes time for each path, and not for each world.
+fn measure_paths(run: Run, problem: Problem, spent: F64 = 0.0, chance: F64 = 1.0) -> (F64, F64) {
+  max_depth 100
+
+  :check(name) = run.next() else return (chance * spent, spent)
+  test = problem.test_named(name)
+  var expected = 0.0, worst = 0.0
+  for (passed, odds) in [(true, test.chance), (false, 1.0 - test.chance)] {
+    var branch = copy run
+    branch.record(passed)
+    (share, most) = measure_paths(branch, problem, spent + test.cost, chance * odds)
+    expected += share
+    worst = max(worst, most)
+  }
+
+  (expected, worst)
+}
+
+test "the costs are those of all the runs, with too many tests to search" (seed: Int) {
+  set_time_limit(120s)
+  problem = model.dense_problem(seed, 20, 5)
+  strategy = plan(problem.formula, problem.tests, Limits { search_size: 5_000 })
+  (expected, worst) = measure_paths(strategy.start(), problem)
+  expect is_exactly(strategy.expected_cost, expected) and is_exactly(strategy.worst_cost, worst)
+}
+
+test "no strategy is cheaper than the search's, up to 13 tests" {
+  set_time_limit(120s)
+  count = each(6..=13)
+  for seed in 0..(14 - count) {
+    problem = model.dense_problem(100 * count + seed, count, 3)
+    strategy = plan(problem.formula, problem.tests)
+    lowest = problem.lowest_cost_by_table()
+    expect strategy.is_known_best and is_exactly(strategy.expected_cost, lowest)
+    expect is_close(measure_paths(strategy.start(), problem).0, lowest)
+  }
+}
+
+// The smallest limit that's enough, found by halving.
+fn least_limit(is_enough: fn(Int) -> Bool) -> Int {
+  var low = 0, high = 1_000_000
+  while low < high {
+    middle = (low + high) / 2
+    if is_enough(middle) { high = middle } else { low = middle + 1 }
+  }
+
+  low
+}
+
+test "a plan tells the truth where its search or its table is close to running out" {
+  set_time_limit(120s)
+  problem = model.dense_problem(each(0..30), 7, 3)
+  Problem { formula, tests } = problem
+  lowest = problem.lowest_cost_by_table()
+  search_need =
+    least_limit(size => plan(formula, tests, Limits { search_size: size }).is_known_best)
+  for search_size in [search_need / 2, search_need - 1, search_need, search_need + 1] {
+    table_need = least_limit(table_size => {
+      plan(formula, tests, Limits { search_size, table_size }).worst_cost is :exact(_)
+    })
+
+    for table_size in table_need - 1..=table_need + 1 {
+      strategy = plan(formula, tests, Limits { search_size, table_size })
+      (expected, worst) = measure_paths(strategy.start(), problem)
+      expect strategy.is_known_best == (search_size >= search_need and table_size >= table_need)
+      expect is_close(expected, lowest) or (expected > lowest and not strategy.is_known_best)
+      if table_size >= table_need {
+        expect is_exactly(strategy.expected_cost, expected)
+        expect is_exactly(strategy.worst_cost, worst)
+      } else {
+        expect strategy.expected_cost is :about(_)
+        expect strategy.worst_cost is :at_most(bound) and (worst <= bound or is_close(worst, bound))
+      }
+    }
+  }
+}

@@ -6,8 +6,30 @@ pub data Problem { formula: Formula, tests: List<Test> }
 
 // Up to `most_tests` tests, with repeats, guards, ties, free tests and certain ones.
 pub fn random_problem(seed: Int, most_tests: Int) -> Problem {
-  var rng = random.new(seed), tests = List<Test>()
+  var rng = random.new(seed)
   count = rng.between(2, most_tests)
+  tests = random_tests(edit rng, count)
+  Problem { formula: random_group(edit rng, count, 3), tests }
+}
+
+// Names every one of its `count` tests, and then `repeats` of them again. No part is settled from
+// the start, so it's as hard as its size says.
+pub fn dense_problem(seed: Int, count: Int, repeats: Int) -> Problem {
+  var rng = random.new(seed)
+  tests = random_tests(edit rng, count)
+  var parts = tests.map(test => Formula.test(test.name))
+  for _ in 0..repeats { parts.push(:test("t{rng.below(count)}")) }
+  while parts.size > 1 {
+    rng.shuffle(edit parts)
+    group = parts.split_off(max(parts.size - rng.between(2, 4), 0))
+    parts.push(:at_least(rng.between(1, group.size), group))
+  }
+
+  Problem { formula: parts[0], tests }
+}
+
+fn random_tests(edit rng: random.Rng, count: Int) -> List<Test> {
+  var tests = List<Test>()
   for at in 0..count {
     cost = if rng.chance(0.3) { F64(rng.below(3)) } else { 100.0 * rng.float().powi(3) }
     chance = if rng.chance(0.3) { F64(rng.below(3)) / 2.0 } else { rng.float() }
@@ -16,7 +38,7 @@ pub fn random_problem(seed: Int, most_tests: Int) -> Problem {
   }
 
   rng.shuffle(edit tests)
-  Problem { formula: random_group(edit rng, count, 3), tests }
+  tests
 }
 
 fn random_group(edit rng: random.Rng, test_count: Int, levels: Int) -> Formula {
@@ -102,4 +124,44 @@ fn Problem.lowest_cost(self, worlds: [World], results: Map<Text, Bool>) -> F64 {
   }
 
   lowest
+}
+
+// The same cost, in 3^n steps for n tests, which reaches as far as the default search does. Each
+// set of results is a number in base 3, whose digits are 0 for a test that failed, 1 for one that
+// passed and 2 for one that hasn't run. So running a test leads to a lower number.
+pub fn Problem.lowest_cost_by_table(self) -> F64 {
+  places = List.filled_by(@tests.size, at => Int(3).pow(at))
+  guards = @tests.map(test => @tests.find_where(other => test.guard == other.name))
+  var answers = List<Bool?>(), costs = List<F64>()
+  for results in 0..Int(3).pow(@tests.size) {
+    var answer: Bool? = none, lowest = F64.infinity(), have_all_run = true
+    for at, test in @tests {
+      if results / places[at] % 3 != 2 { continue }
+      have_all_run = false
+      (passed, failed) = (results - places[at], results - 2 * places[at])
+      if answers[passed] == answers[failed] { answer = answers[passed] }
+      if guards[at] is some(guard) and results / places[guard] % 3 != 1 { continue }
+      cost = test.cost + test.chance * costs[passed] + (1.0 - test.chance) * costs[failed]
+      lowest = min(lowest, cost)
+    }
+
+    if have_all_run {
+      var passing = Set<Text>()
+      for at, test in @tests {
+        if results / places[at] % 3 == 1 { passing.add(test.name) }
+      }
+
+      answer = @answer(World { passing, chance: 1.0 })
+    }
+
+    answers.push(answer)
+    costs.push(if answer is none { lowest } else { 0.0 })
+  }
+
+  costs[costs.size - 1]
+}
+
+test "the two ways to find the lowest cost agree" (seed: Int) {
+  problem = random_problem(seed, 5)
+  expect problem.lowest_cost_by_table() == problem.lowest_expected_cost()
 }

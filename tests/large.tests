@@ -1,6 +1,7 @@
 // Formulas that are too wide, too deep or too tangled to search, planned as a user would.
 import checkorder { Formula, Limits, Strategy, Test }
 import random
+import ../model
 
 // Small enough that an unoptimized build soon reaches them.
 const limits = Limits { search_size: 20_000, table_size: 50_000 }
@@ -76,23 +77,11 @@ test "the default search is enough for any one group of 14 tests" {
   expect checkorder.plan(:at_least(each(1..=14), named(tests)), tests).is_known_best
 }
 
-// A random nest of groups that names each test once.
-fn random_nest(edit rng: random.Rng, tests: [Test]) -> Formula {
-  var parts = named(tests)
-  while parts.size > 1 {
-    rng.shuffle(edit parts)
-    group = parts.split_off(max(parts.size - rng.between(2, 4), 0))
-    parts.push(:at_least(rng.between(1, group.size), group))
-  }
-
-  parts[0]
-}
-
 test "the default search is enough for nested groups of 14 tests" {
   set_time_limit(120s)
-  var rng = random.new(each(0..10))
-  tests = coins(14)
-  expect checkorder.plan(random_nest(edit rng, tests), tests).is_known_best
+  problem = model.dense_problem(each(0..10), 14, 0)
+  tests = problem.tests.map(test => Test { ..test, guard: none })
+  expect checkorder.plan(problem.formula, tests).is_known_best
 }
 
 test "the default search gives up on a majority of 15 tests" {
