@@ -24,7 +24,11 @@ pub fn Table.empty() -> Table { Table { layers: [], meanings: proof_only(Meaning
 pub fn tabulate(start: Residual, limit: Int, choose: fn(Residual) -> Size) -> (Table, Link)? {
   claim if result is some((steps, first)) { steps.state_at(first) == State.open(start) }
 
-  layer_count = start.size() + 1
+  // The empty layers take more memory than the formula does, so this has to come before them.
+  size = start.size()
+  if size > limit { return none }
+
+  layer_count = size + 1
   var backlog = Backlog {
     layers: List.filled(layer_count, Set<Residual>()),
     meanings: proof_only(Meanings()),

@@ -1,0 +1,43 @@
+// Plans one large formula with the default limits, and prints its costs. test/full_size.py runs it.
+import checkorder { Formula, Strategy, Test }
+import random
+
+fn alike(count: Size, chance: F64) -> List<Test> {
+  List.filled_by(count, at => Test { name: "{at}", cost: 1.0, chance })
+}
+
+fn named(tests: [Test]) -> List<Formula> { tests.map(test => Formula.test(test.name)) }
+
+fn plan_guard_chain() -> Strategy {
+  var tests = alike(2_000, 0.99)
+  for at in 1..tests.size { tests[at].guard = "{at - 1}" }
+  checkorder.plan(:all_of(named(tests)), tests)
+}
+
+fn plan_group(needed: Int, count: Size) -> Strategy {
+  tests = alike(count, 0.5)
+  checkorder.plan(:at_least(needed, named(tests)), tests)
+}
+
+fn plan_tangle() -> Strategy {
+  var rng = random.new(1)
+  clauses = List.filled_by(100, _ => {
+    Formula.all_of(List.filled_by(6, _ => Formula.test("{rng.below(50)}")))
+  })
+
+  checkorder.plan(:any_of(clauses), alike(50, 0.5))
+}
+
+fn main() -> u8 {
+  strategy = match Env.args() {
+    ["guard-chain"] => plan_guard_chain()
+    ["wide"] => plan_group(1, 10_000)
+    ["majority"] => plan_group(500, 1_000)
+    ["tangle"] => plan_tangle()
+    else => return 2
+  }
+
+  Console.print("{strategy.expected_cost}")
+  Console.print("{strategy.worst_cost}")
+  0
+}
