@@ -11,6 +11,7 @@ import ./formula as formulas {
 }
 import ./ratio
 import ./residual as residuals { Residual, State }
+import ./sampling
 import ./search { Search }
 
 pub type Test = formulas.Test
@@ -93,7 +94,7 @@ fn without_table(start: Residual, formula: Formula, tests: [Test]) -> Strategy {
   proved require have_different_names(tests) and State.open(start).follows([], formula, tests)
 
   Strategy {
-    expected_cost: :about(costs.sampled_mean(start, tests)),
+    expected_cost: :about(sampling.mean_cost(start, tests)),
     worst_cost: :at_most(costs.of_every_test(start, tests)),
     is_known_best: false,
     tests,

@@ -98,6 +98,9 @@ test "a strategy with no table keeps the rules too, and its costs are near the r
 
   // The standard error of 10,000 samples is at most 0.005 of their range, so this is four of them.
   expect (strategy.expected_cost.amount() - expected).abs() <= 0.02 * worst
+
+  // The worst cost can be many times the expected one, so that alone would say little.
+  expect (strategy.expected_cost.amount() - expected).abs() <= 0.002 * expected
   expect worst <= strategy.worst_cost.amount() or is_close(worst, strategy.worst_cost.amount())
 }
 
@@ -292,4 +295,30 @@ test "a plan tells the truth where its search or its table is close to running o
       }
     }
   }
+}
+
+test "a sampled cost is within 2% of the real one, where the runs spread out" {
+  set_time_limit(120s)
+  problem = model.dense_problem(each(0..20), 20, 5)
+  strategy = plan(problem.formula, problem.tests, Limits { search_size: 0, table_size: 0 })
+  (expected, worst) = measure_paths(strategy.start(), problem)
+  expect strategy.expected_cost is :about(mean) and (mean - expected).abs() <= 0.02 * expected
+  expect strategy.worst_cost is :at_most(bound) and (worst <= bound or is_close(worst, bound))
+}
+
+test "a costly test counts in a sampled cost, though one run in 800 reaches it" {
+  tests: List<Test> = [
+    Test { name: "rare", cost: 1.0, chance: 0.00125 },
+    Test { name: "costly", cost: 1e6, chance: 0.5, guard: "rare" },
+  ]
+
+  strategy = plan(:test("costly"), tests, Limits { table_size: 0 })
+  expect strategy.expected_cost is :about(mean) and (mean / 1_251.0 - 1.0).abs() <= 0.01
+}
+
+test "the same input gives the same sampled cost" {
+  Problem { formula, tests } = model.dense_problem(each(0..3), 20, 5)
+  limits = Limits { search_size: 0, table_size: 0 }
+  first = plan(formula, tests, limits).expected_cost
+  expect first is :about(_) and plan(formula, tests, limits).expected_cost == first
 }

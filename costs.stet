@@ -1,9 +1,7 @@
 // What it costs to follow a strategy.
-import random
 import ./decisions { Link, Table }
 import ./formula { Test }
-import ./ratio
-import ./residual { Residual, State }
+import ./residual { Residual }
 
 // A cost, and how well it's known.
 pub type Cost = exact(F64) | about(F64) | at_most(F64)
@@ -54,31 +52,6 @@ fn from(link: Link, layers: [List<Costs>]) -> Costs {
     :settled(_) => Costs {}
     :step(place) => layers[place.layer][place.index]
   }
-}
-
-// Sampling ends after `most_samples` runs, or sooner if the formulas that it has gone through add
-// up to `sampling_work` in size, which takes a few seconds.
-const fewest_samples = 10
-const most_samples = 10_000
-const sampling_work = 20_000_000
-
-// The mean cost of random runs of the ratio rule. The same input always gives the same number.
-pub fn sampled_mean(start: Residual, tests: [Test]) -> F64 {
-  var rng = random.new(0), mean = 0.0, work = 0
-  for samples in 1..=most_samples {
-    var state = State.open(start), cost = 0.0
-    while state is :open(residual) {
-      work += residual.size()
-      test = ratio.next_test(residual, tests)
-      cost += tests[test].cost
-      state = residual.after(test, rng.chance(tests[test].chance))
-    }
-
-    mean += (cost - mean) / F64(samples)
-    if samples >= fewest_samples and work >= sampling_work { break }
-  }
-
-  mean
 }
 
 // The cost of running every test that the formula names, and their guards, once each.

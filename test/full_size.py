@@ -1,27 +1,48 @@
 #!/usr/bin/env python3
 """Plans large formulas in an optimized build, and checks their costs and their peak memory."""
+import math
 import os
 import subprocess
 import sys
 import tempfile
 
 MOST_MEGABYTES = 130
-WORST_COSTS = {
-    "guard-chain": "at most 2000",
-    "wide": "10000",
-    "majority": "1000",
-    "tangle": "at most 50",
-}
+
+
+def plan(program, name):
+    """Returns the expected and worst costs, as they're printed."""
+    child = subprocess.Popen([program, name], stdout=subprocess.PIPE, text=True)
+    expected, worst = child.stdout.read().splitlines()
+    _, status, usage = os.wait4(child.pid, 0)
+    megabytes = usage.ru_maxrss >> (20 if sys.platform == "darwin" else 10)
+    print(f"{name}: expected {expected}, worst {worst}, {megabytes} MB")
+    assert status == 0
+    assert megabytes <= MOST_MEGABYTES
+    return expected, worst
+
+
+def sampled(cost):
+    word, amount = cost.split()
+    assert word == "about"
+    return float(amount)
+
 
 with tempfile.TemporaryDirectory() as folder:
     program = os.path.join(folder, "plan")
     subprocess.run(["stet", "build", "bench/main.stet", "-o", program], check=True)
-    for name, real_worst in WORST_COSTS.items():
-        child = subprocess.Popen([program, name], stdout=subprocess.PIPE, text=True)
-        expected, worst = child.stdout.read().splitlines()
-        _, status, usage = os.wait4(child.pid, 0)
-        megabytes = usage.ru_maxrss >> (20 if sys.platform == "darwin" else 10)
-        print(f"{name}: expected {expected}, worst {worst}, {megabytes} MB")
-        assert status == 0
-        assert worst == real_worst
-        assert megabytes <= MOST_MEGABYTES
+
+    expected, worst = plan(program, "guard-chain")
+    assert math.isclose(sampled(expected), sum(0.99**n for n in range(2000)), rel_tol=0.005)
+    assert worst == "at most 2000"
+
+    assert plan(program, "wide") == ("2", "10000")
+
+    # One more coin is tossed after each tally that leaves the answer open.
+    real = sum(math.comb(yes + no, no) / 2 ** (yes + no) for yes in range(500) for no in range(501))
+    expected, worst = plan(program, "majority")
+    assert math.isclose(float(expected), real) and worst == "1000"
+
+    # A second process samples the same runs.
+    expected, worst = plan(program, "tangle")
+    assert 6 <= sampled(expected) <= 50 and worst == "at most 50"
+    assert plan(program, "tangle") == (expected, worst)
