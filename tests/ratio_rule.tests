@@ -1,0 +1,63 @@
+// How far the ratio rule is from the best strategy. README.md quotes these figures.
+import checkorder { Formula, Limits, Test }
+import ../model { Problem }
+
+// The ratio rule's expected cost, over the lowest.
+fn excess(problem: Problem) -> F64 {
+  best = checkorder.plan(problem.formula, problem.tests)
+  expect best.is_known_best
+  guessed = checkorder.plan(problem.formula, problem.tests, Limits { search_size: 0 })
+  (cost, lowest) = (guessed.expected_cost.amount(), best.expected_cost.amount())
+  if cost == lowest { 1.0 } else { cost / lowest }
+}
+
+fn mean_and_most(problems: [Problem]) -> (F64, F64) {
+  excesses = problems.map(excess)
+  (excesses.sum() / F64(excesses.size), excesses.max() else panic("there's a problem"))
+}
+
+test "it's usually near the best, on random nested formulas with no repeats or guards" {
+  set_time_limit(120s)
+  var problems = List.filled_by(500, seed => model.dense_problem(seed, 10, 0))
+  for edit problem in problems {
+    for edit test in problem.tests { test.guard = none }
+  }
+
+  (mean, most) = mean_and_most(problems)
+  expect mean <= 1.025 and most <= 2.1
+}
+
+test "it's usually near the best, on random nested formulas with repeats and guards" {
+  set_time_limit(120s)
+  (mean, most) = mean_and_most(List.filled_by(500, seed => model.dense_problem(seed, 10, 5)))
+  expect mean <= 1.04 and most <= 6.6
+}
+
+// Any of `count` rules, each of which needs a test like `own`, and `shared`. Returns the expected
+// costs of that as it stands, and with `shared` taken out in front.
+fn shared_test_costs(count: Size, own: Test, shared: Test) -> (Text, Text) {
+  owns = List.filled_by(count, at => Test { ..own, name: "{own.name} {at}" })
+  parts = owns.map(test => Formula.test(test.name))
+  repeated = Formula.any_of(parts.map(part => Formula.all_of([part, :test(shared.name)])))
+  factored = Formula.all_of([:any_of(parts), :test(shared.name)])
+  tests = owns + [shared]
+  (rounded_cost(repeated, tests), rounded_cost(factored, tests))
+}
+
+fn rounded_cost(formula: Formula, tests: [Test]) -> Text {
+  checkorder.plan(formula, tests).expected_cost.amount().to_fixed(2)
+}
+
+test "it misses what a test that many rules share is worth, unless that's written once" {
+  set_time_limit(120s)
+  own = Test { name: "own", cost: 2.0, chance: 0.1 }
+  shared = Test { name: "shared", cost: 5.0, chance: 0.05 }
+  expect shared_test_costs(20, own, shared) == ("21.96", "5.88")
+}
+
+test "the more rules share a test, the further it can be from the best" {
+  set_time_limit(120s)
+  own = Test { name: "own", cost: 1.0, chance: 0.001 }
+  shared = Test { name: "shared", cost: 2.0, chance: 0.001 }
+  expect shared_test_costs(200, own, shared) == ("181.71", "2.18")
+}
