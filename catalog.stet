@@ -1,8 +1,11 @@
 // Checks a caller's tests, and numbers them. The rest of the package knows a test by its position.
-import ./formula { PlanError, Test, have_different_names, is_possible }
+import ./formula {
+  PlanError, Test, are_valid, guards_end, have_different_names, is_possible, total_cost,
+}
 
 pub type Catalog { pub readonly tests: List<Test>, positions: Map<Text, Size> }
   claim have_different_names(@tests)
+  claim every position, test in @tests { @positions.get(test.name) == position }
   claim every name, position in @positions {
     position < @tests.size and @tests[position].name == name
   }
@@ -17,21 +20,28 @@ pub data Chain {
 }
 
 pub fn Catalog.new(tests: [Test]) -> Catalog fails PlanError {
+  claim succeeds == are_valid(tests)
   claim if succeeds { identical(result.tests, tests) }
 
-  var positions = Map<Text, Size>(), total_cost = 0.0
+  var positions = Map<Text, Size>(), total = 0.0
   for position, test in tests {
     invariant every i in 0..position { positions.get(tests[i].name) == i }
+    invariant every name, i in positions { i < position and tests[i].name == name }
+    invariant identical(total, total_cost(tests[..position]))
 
     if not (test.cost.is_finite() and test.cost >= 0.0) { fail :bad_cost(test.name) }
     if not 0.0 <= test.chance <= 1.0 { fail :bad_chance(test.name) }
+    prove if positions.get(test.name) is some(earlier) {
+      earlier < position and tests[earlier].name == test.name
+    }
+
     if positions.has(test.name) { fail :duplicate_test(test.name) }
     positions[test.name] = position
-    total_cost += test.cost
+    total += test.cost
   }
 
   // No run costs more than the total. Doubling it leaves room for rounding.
-  if not (2.0 * total_cost).is_finite() { fail :costs_overflow }
+  if not (2.0 * total).is_finite() { fail :costs_overflow }
 
   catalog = Catalog { tests, positions }
 
@@ -41,6 +51,7 @@ pub fn Catalog.new(tests: [Test]) -> Catalog fails PlanError {
 }
 
 pub fn Catalog.chain_to(self, name: Str) -> Chain fails PlanError {
+  claim succeeds == guards_end(name, @tests, @tests.size)
   claim if succeeds {
     result.is_linked(@tests) and is_unguarded(result.next, @tests)
   }
@@ -53,6 +64,9 @@ pub fn Catalog.chain_to(self, name: Str) -> Chain fails PlanError {
 
   var chain = Chain { next: @position_of(name) }
   while @tests[chain.next].guard is some(guard) {
+    invariant guards_end(name, @tests, @tests.size)
+      == guards_end(@tests[chain.next].name, @tests, @tests.size - chain.waiting.size)
+
     if chain.waiting.size >= @tests.size { fail :guard_cycle(name) }
     chain.waiting.push(chain.next)
     chain.next = @position_of(guard)

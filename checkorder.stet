@@ -7,7 +7,8 @@ import ./catalog { Catalog }
 import ./costs
 import ./decisions { Link, Table }
 import ./formula as formulas {
-  Outcome, agrees_with, guard_has_passed, has_run, have_different_names, is_possible,
+  Outcome, agrees_with, are_valid, guard_has_passed, has_run, have_different_names, is_possible,
+  max_nesting,
 }
 import ./ratio
 import ./residual as residuals { Residual, State }
@@ -51,6 +52,8 @@ type Position = planned(Link) | unplanned(Residual, Size)
 // `tests` has to have each test that the formula names, and their guards. It may have others.
 pub fn plan(formula: Formula, tests: [Test], limits: Limits = Limits {}) -> Strategy
     fails PlanError {
+  // All valid input is accepted, whatever its size and the limits, and the rest is refused.
+  claim succeeds == (are_valid(tests) and formula.is_valid(tests, max_nesting))
   claim if succeeds { result.formula == formula and identical(result.tests, tests) }
 
   start = match residuals.start(formula, Catalog(tests)) {

@@ -71,6 +71,39 @@ pub spec fn have_different_names(tests: [Test]) -> Bool {
   }
 }
 
+// Whether it names only these tests, and is nested at most `levels` deep.
+pub spec fn Formula.is_valid(self, tests: [Test], levels: Int) -> Bool {
+  levels >= 0 and match self {
+    :test(name) => any test in tests { test.name == name }
+    :all_of(parts) | :any_of(parts) | :at_least(_, parts) => every part in parts {
+      part.is_valid(tests, levels - 1)
+    }
+  }
+}
+
+pub spec fn are_valid(tests: [Test]) -> Bool {
+  have_different_names(tests)
+    and (every test in tests { test.cost.is_finite() and test.cost >= 0.0 })
+    and (every test in tests { 0.0 <= test.chance <= 1.0 })
+    and (2.0 * total_cost(tests)).is_finite()
+    // Only a cycle could give a test more guards than there are tests.
+    and every test in tests { guards_end(test.name, tests, tests.size) }
+}
+
+pub spec fn total_cost(tests: [Test]) -> F64 {
+  last = tests.last() else return 0.0
+  total_cost(tests[..tests.size - 1]) + last.cost
+}
+
+// Whether a test has this name, and following at most `steps` guards leads to one that has none.
+pub spec fn guards_end(name: Str, tests: [Test], steps: Int) -> Bool {
+  decreases max(steps + 1, 0)
+
+  steps >= 0 and any test in tests {
+    test.name == name and if test.guard is some(guard) { guards_end(guard, tests, steps - 1) }
+  }
+}
+
 // One test that has run.
 pub data Outcome { name: Text, passed: Bool }
 

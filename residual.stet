@@ -1,7 +1,7 @@
 // Partly evaluated formulas: what's left to find out once some tests have run.
 import ./catalog { Catalog, Chain, is_guarded_by, is_unguarded, passes }
 import ./formula {
-  Formula, Outcome, PlanError, Test, agrees_with, guard_has_passed, has_run, is_possible,
+  Formula, Outcome, PlanError, Test, agrees_with, are_valid, guard_has_passed, has_run, is_possible,
   max_nesting,
 }
 
@@ -13,6 +13,8 @@ pub type State = settled(Bool) | open(Residual)
 
 // The state before any test has run.
 pub fn start(formula: Formula, catalog: Catalog, depth: Int = 0) -> State fails PlanError {
+  proved require are_valid(catalog.tests)
+  claim succeeds == formula.is_valid(catalog.tests, max_nesting - depth)
   claim if succeeds { result.is_fresh(catalog.tests) }
   claim every passing: Set<Text> {
     if succeeds and is_possible(passing, catalog.tests) {
@@ -32,6 +34,8 @@ pub fn start(formula: Formula, catalog: Catalog, depth: Int = 0) -> State fails 
 
 fn start_group(count: Int, parts: [Formula], catalog: Catalog, depth: Int) -> State
     fails PlanError {
+  proved require are_valid(catalog.tests)
+  claim succeeds == every part in parts { part.is_valid(catalog.tests, max_nesting - depth - 1) }
   claim if succeeds { result.is_fresh(catalog.tests) }
   claim every passing: Set<Text> {
     if succeeds and is_possible(passing, catalog.tests) {
