@@ -53,7 +53,7 @@ pub fn Catalog.new(tests: [Test]) -> Catalog fails PlanError {
 pub fn Catalog.chain_to(self, name: Str) -> Chain fails PlanError {
   claim succeeds == guards_end(name, @tests, @tests.size)
   claim if succeeds {
-    result.is_linked(@tests) and is_unguarded(result.next, @tests)
+    result.is_sound(@tests) and is_unguarded(result.next, @tests)
   }
 
   claim every passing: Set<Text> {
@@ -95,6 +95,8 @@ pub spec fn Chain.holds(self, passing: Set<Text>, tests: [Test]) -> Bool {
   passes(@next, passing, tests) and every test in @waiting { passes(test, passing, tests) }
 }
 
-pub spec fn Chain.is_linked(self, tests: [Test]) -> Bool {
-  every at, test in @waiting { is_guarded_by(test, @waiting.get(at + 1) else @next, tests) }
+// Its tests exist, and each is guarded as `waiting` says.
+pub spec fn Chain.is_sound(self, tests: [Test]) -> Bool {
+  @next < tests.size
+    and every at, test in @waiting { is_guarded_by(test, @waiting.get(at + 1) else @next, tests) }
 }

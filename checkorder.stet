@@ -55,6 +55,7 @@ pub fn plan(formula: Formula, tests: [Test], limits: Limits = Limits {}) -> Stra
   // All valid input is accepted, whatever its size and the limits, and the rest is refused.
   claim succeeds == (are_valid(tests) and formula.is_valid(tests, max_nesting))
   claim if succeeds { result.formula == formula and identical(result.tests, tests) }
+  claim terminates
 
   start = match residuals.start(formula, Catalog(tests)) {
     :settled(answer) => return with_table(Table.empty(), :settled(answer), formula, tests, true)
@@ -139,6 +140,8 @@ pub fn Strategy.evaluate<E>(self, passes: fn(Str) -> Bool fails E) -> Bool fails
     }
   }
 
+  claim terminates
+
   var run = @start()
   loop {
     invariant every outcome in run.history {
@@ -147,6 +150,7 @@ pub fn Strategy.evaluate<E>(self, passes: fn(Str) -> Bool fails E) -> Bool fails
 
     invariant every run_test(name, _) returned _ { has_run(name, run.history) }
     invariant run_test never failed
+    decreases run.size_left()
 
     match run.next() {
       :answer(answer) => return answer
@@ -202,6 +206,8 @@ pub fn Run.record(edit self, passed: Bool) {
   require @next() is :check(_)
   claim (old self).next() is :check(name) and @history == old @history + [Outcome { name, passed }]
   claim identical(@strategy, old @strategy)
+  claim @size_left() < (old self).size_left()
+  claim terminates
 
   spec next = @next()
   @history =
@@ -223,3 +229,5 @@ spec fn state_at(position: Position, steps: Table) -> State? {
     :unplanned(residual, test) => if residual.is_ready(test) { State.open(residual) } else { none }
   }
 }
+
+spec fn Run.size_left(self) -> Int { state_at(@position, @strategy.steps)?.exact_size() else 0 }

@@ -131,14 +131,17 @@ spec fn is_right_layer(layer: Size, steps: [Step], meanings: Meanings) -> Bool {
   every index, step in steps { is_right_step(Place { layer, index }, step, meanings) }
 }
 
-// A step runs a test that's ready, and each of its links leads to what that result leaves.
+// A step runs a test that's ready, and each of its links leads to what that result leaves, which is
+// smaller.
 spec fn is_right_step(place: Place, step: Step, meanings: Meanings) -> Bool {
   meanings.get(place) is some(residual)
     and residual.is_ready(step.test)
     and state_of(step.if_passed, meanings) is some(if_passed)
     and state_of(step.if_failed, meanings) is some(if_failed)
+    and if_passed.exact_size() < residual.exact_size()
+    and if_failed.exact_size() < residual.exact_size()
     and every tests: List<Test> {
-      if residual.is_linked(tests) {
+      if residual.is_sound(tests) {
         residual.leads_to(if_passed, step.test, true, tests)
           and residual.leads_to(if_failed, step.test, false, tests)
       }

@@ -61,8 +61,9 @@ fn start_group(count: Int, parts: [Formula], catalog: Catalog, depth: Int) -> St
 
 // The state once `test`, which has to be ready, has passed or failed.
 pub fn Residual.after(self, test: Size, passed: Bool) -> State {
+  claim result.exact_size() <= @exact_size() - Int(@is_ready(test))
   claim every tests: List<Test> {
-    if @is_linked(tests) { @leads_to(result, test, passed, tests) }
+    if @is_sound(tests) { @leads_to(result, test, passed, tests) }
   }
 
   match self {
@@ -71,20 +72,24 @@ pub fn Residual.after(self, test: Size, passed: Bool) -> State {
       var group = Group { needed: count }
       group.parts.reserve(parts.size)
       for at, part in parts {
+        invariant group.parts.sum(kept => kept.exact_size())
+          <= parts[..at].sum(done => done.exact_size())
+            - Int(any done in parts[..at] { done.is_ready(test) })
+
         invariant every tests: List<Test> {
-          if @is_linked(tests) {
-            every kept in group.parts { kept.is_linked(tests) }
+          if @is_sound(tests) {
+            every kept in group.parts { kept.is_sound(tests) }
           }
         }
 
         invariant every tests: List<Test>, other: Size {
-          if @is_linked(tests) and any kept in group.parts { kept.is_ready(other) } {
+          if @is_sound(tests) and any kept in group.parts { kept.is_ready(other) } {
             @may_be_ready_after(other, test, passed, tests)
           }
         }
 
         invariant every tests: List<Test>, passing: Set<Text> {
-          if @is_linked(tests) and passes(test, passing, tests) == passed {
+          if @is_sound(tests) and passes(test, passing, tests) == passed {
             group.surplus(passing, tests)
               == parts[..at].count(done => done.holds(passing, tests)) - count
           }
@@ -100,7 +105,7 @@ pub fn Residual.after(self, test: Size, passed: Bool) -> State {
 
 fn chain_after(take chain: Chain, test: Size, passed: Bool) -> State {
   claim every tests: List<Test> {
-    if (old chain).is_linked(tests) {
+    if (old chain).is_sound(tests) {
       Residual.chain(old chain).leads_to(result, test, passed, tests)
     }
   }
@@ -129,12 +134,13 @@ fn Group.add(edit self, take part: State) {
 }
 
 fn Group.into_state(take self) -> State {
+  claim result.exact_size() <= (old @parts).sum(part => part.exact_size())
   claim every tests: List<Test>, passing: Set<Text> {
     result.holds(passing, tests) == ((old self).surplus(passing, tests) >= 0)
   }
 
   claim every tests: List<Test> {
-    if every part in old @parts { part.is_linked(tests) } { result.is_linked(tests) }
+    if every part in old @parts { part.is_sound(tests) } { result.is_sound(tests) }
   }
 
   claim every test: Size {
@@ -169,6 +175,8 @@ fn Residual.add_ready_tests(self, edit ready: Set<Size>) {
 
 // How many times it names a test, guards included. Running a ready test makes it smaller.
 pub fn Residual.size(self) -> Int {
+  claim result == @exact_size()
+
   match self {
     :chain(chain) => 1 + chain.waiting.size
     :at_least(_, parts) => parts.sum(part => part.size())
@@ -184,6 +192,16 @@ pub spec fn Residual.holds(self, passing: Set<Text>, tests: [Test]) -> Bool {
   }
 }
 
+// What `size` returns, with no limit on the number.
+pub spec fn Residual.exact_size(self) -> Int {
+  claim result >= 0
+
+  match self {
+    :chain(chain) => 1 + chain.waiting.size
+    :at_least(_, parts) => parts.sum(part => part.exact_size())
+  }
+}
+
 pub spec fn Residual.is_ready(self, test: Int) -> Bool {
   match self {
     :chain(chain) => chain.next == test
@@ -191,16 +209,18 @@ pub spec fn Residual.is_ready(self, test: Int) -> Bool {
   }
 }
 
-pub spec fn Residual.is_linked(self, tests: [Test]) -> Bool {
+// Its chains are sound, and none of its groups is settled.
+pub spec fn Residual.is_sound(self, tests: [Test]) -> Bool {
   match self {
-    :chain(chain) => chain.is_linked(tests)
-    :at_least(_, parts) => every part in parts { part.is_linked(tests) }
+    :chain(chain) => chain.is_sound(tests)
+    :at_least(count, parts) => 1 <= count <= parts.size
+      and every part in parts { part.is_sound(tests) }
   }
 }
 
 // Whether `state` can stand for this formula, once `test` has had this result.
 pub spec fn Residual.leads_to(self, state: State, test: Int, passed: Bool, tests: [Test]) -> Bool {
-  state.is_linked(tests)
+  state.is_sound(tests)
     and (every passing: Set<Text> {
       if passes(test, passing, tests) == passed {
         state.holds(passing, tests) == @holds(passing, tests)
@@ -229,24 +249,28 @@ pub spec fn State.holds(self, passing: Set<Text>, tests: [Test]) -> Bool {
   }
 }
 
+pub spec fn State.exact_size(self) -> Int {
+  if self is :open(residual) { residual.exact_size() } else { 0 }
+}
+
 pub spec fn State.is_ready(self, test: Int) -> Bool {
   self is :open(residual) and residual.is_ready(test)
 }
 
-pub spec fn State.is_linked(self, tests: [Test]) -> Bool {
-  if self is :open(residual) { residual.is_linked(tests) }
+pub spec fn State.is_sound(self, tests: [Test]) -> Bool {
+  if self is :open(residual) { residual.is_sound(tests) }
 }
 
 // Whether it's fit to start from: no guarded test is ready yet.
 pub spec fn State.is_fresh(self, tests: [Test]) -> Bool {
-  @is_linked(tests) and every test: Size {
+  @is_sound(tests) and every test: Size {
     if @is_ready(test) { is_unguarded(test, tests) }
   }
 }
 
 // Whether this is what's left of `formula` after the tests in `history`.
 pub spec fn State.follows(self, history: [Outcome], formula: Formula, tests: [Test]) -> Bool {
-  @is_linked(tests)
+  @is_sound(tests)
     and (every passing: Set<Text> {
       if is_possible(passing, tests) and agrees_with(passing, history) {
         @holds(passing, tests) == formula.holds(passing)

@@ -37,12 +37,18 @@ type Crowd { residual: Residual, share: F64 }
 fn batch_cost(start: Residual, tests: [Test], edit rng: Rng, edit work: F64) -> F64 {
   var crowds: List<Crowd> = [Crowd { residual: start, share: 1.0 }]
   var batch_size = runs_together, cost = 0.0
+  spec var largest = start.exact_size()
   while not crowds.is_empty() {
+    invariant every crowd in crowds { crowd.residual.exact_size() <= largest }
+    decreases max(largest + 1, 0)
+
     if crowds.size > few_formulas { batch_size = runs_apart }
 
     // What's rounded off one crowd is carried to the next, so that their total doesn't drift.
     var next_crowds = List<Crowd>(), carry = rng.float()
     for crowd in take crowds {
+      invariant every next in next_crowds { next.residual.exact_size() < largest }
+
       carry += crowd.share * batch_size
       runs = carry.floor()
       carry -= runs
@@ -60,6 +66,7 @@ fn batch_cost(start: Residual, tests: [Test], edit rng: Rng, edit work: F64) -> 
     }
 
     crowds = next_crowds
+    spec largest -= 1
   }
 
   cost

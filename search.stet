@@ -22,6 +22,8 @@ pub fn Search.best_test(edit self, residual: Residual, tests: [Test]) -> Size? {
 
 fn Search.solve(edit self, residual: Residual, tests: [Test]) -> Choice? {
   claim if result is some(choice) { residual.is_ready(choice.test) }
+  claim terminates
+  decreases (residual.exact_size(), 0)
 
   if @solved.get(residual) is some(choice) { return choice }
 
@@ -32,7 +34,6 @@ fn Search.solve(edit self, residual: Residual, tests: [Test]) -> Choice? {
 
   var best: Choice? = none
   for test in residual.ready_tests() {
-    // allow(may-not-terminate): each level spends some of the budget.
     if_passed = try @costs_from(residual.after(test, true), tests)
     if_failed = try @costs_from(residual.after(test, false), tests)
     choice = Choice { test, costs: costs.starting_with(tests[test], if_passed, if_failed) }
@@ -46,6 +47,8 @@ fn Search.solve(edit self, residual: Residual, tests: [Test]) -> Choice? {
 }
 
 fn Search.costs_from(edit self, state: State, tests: [Test]) -> Costs? {
+  decreases (state.exact_size(), 1)
+
   match state {
     :settled(_) => Costs {}
     :open(residual) => @solve(residual, tests)?.costs
