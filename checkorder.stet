@@ -43,7 +43,7 @@ pub type Strategy {
   first: Position,
   formula: ProofOnly<Formula>,
 }
-  claim have_different_names(@tests)
+  claim have_different_names(@tests) and @steps.is_sound(@tests)
   claim state_at(@first, @steps) is some(state) and state.follows([], @formula, @tests)
 
 // How far a run has got. Without a table, that's the formula that's left and its next test.
@@ -56,6 +56,7 @@ pub fn plan(formula: Formula, tests: [Test], limits: Limits = Limits {}) -> Stra
   claim succeeds == (are_valid(tests) and formula.is_valid(tests, max_nesting))
   claim if succeeds { result.formula == formula and identical(result.tests, tests) }
   claim terminates
+  claim never panics except [residuals.add_sizes, "deep recursion", "deep values"]
 
   start = match residuals.start(formula, Catalog(tests)) {
     :settled(answer) => return with_table(Table.empty(), :settled(answer), formula, tests, true)
@@ -64,8 +65,8 @@ pub fn plan(formula: Formula, tests: [Test], limits: Limits = Limits {}) -> Stra
 
   var search = Search(limits.search_size)
   is_known_best = search.best_test(start, tests) is not none
-  written = decisions.tabulate(start, limits.table_size, left => {
-    search.best_test(left, tests) else ratio.next_test(left, tests)
+  written = decisions.tabulate(start, tests, limits.table_size, (left, among) => {
+    search.best_test(left, among) else ratio.next_test(left, among)
   })
 
   (steps, first) = written else return without_table(start, formula, tests)
@@ -79,7 +80,7 @@ fn with_table(
   tests: [Test],
   is_known_best: Bool,
 ) -> Strategy {
-  proved require have_different_names(tests)
+  proved require have_different_names(tests) and steps.is_sound(tests)
   proved require steps.state_at(first) is some(state) and state.follows([], formula, tests)
 
   exact = costs.of_table(steps, first, tests)
@@ -109,6 +110,8 @@ fn without_table(start: Residual, formula: Formula, tests: [Test]) -> Strategy {
 }
 
 fn by_ratio_rule(take state: State, tests: [Test]) -> Position {
+  proved require state.is_sound(tests)
+
   match take state {
     :settled(answer) => :planned(:settled(answer))
     :open(residual) => {
@@ -139,8 +142,6 @@ pub fn Strategy.evaluate<E>(self, passes: fn(Str) -> Bool fails E) -> Bool fails
       if test.name == name and test.guard is some(guard) { run_test(guard, _) returned true }
     }
   }
-
-  claim terminates
 
   var run = @start()
   loop {
@@ -194,6 +195,8 @@ pub fn Run.next(self) -> Next {
   // A guarded test runs only after its guard has passed.
   claim if result is :check(name) { guard_has_passed(name, @history, @strategy.tests) }
 
+  claim never panics
+
   match @position {
     :planned(:settled(answer)) => :answer(answer)
     :planned(:step(place)) => :check(@strategy.tests[@strategy.steps.step_at(place).test].name)
@@ -208,6 +211,7 @@ pub fn Run.record(edit self, passed: Bool) {
   claim identical(@strategy, old @strategy)
   claim @size_left() < (old self).size_left()
   claim terminates
+  claim never panics except ["deep recursion"]
 
   spec next = @next()
   @history =

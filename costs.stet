@@ -37,6 +37,8 @@ pub fn starting_with(test: Test, if_passed: Costs, if_failed: Costs) -> Costs {
 }
 
 pub fn of_table(steps: Table, first: Link, tests: [Test]) -> Costs {
+  proved require steps.is_sound(tests) and steps.state_at(first) is not none
+
   var lower = List<List<Costs>>()
   for layer in steps.layers {
     lower.push(layer.map(step => {
@@ -56,12 +58,20 @@ fn from(link: Link, layers: [List<Costs>]) -> Costs {
 
 // The cost of running every test that the formula names, and their guards, once each.
 pub fn of_every_test(residual: Residual, tests: [Test]) -> F64 {
+  proved require residual.is_sound(tests)
+
   var needed = Set<Size>()
   add_tests(residual, edit needed)
   needed.keys().sum(test => tests[test].cost)
 }
 
 fn add_tests(residual: Residual, edit needed: Set<Size>) {
+  claim every tests: List<Test> {
+    if residual.is_sound(tests) {
+      every test in needed { (old needed).has(test) or test < tests.size }
+    }
+  }
+
   match residual {
     :chain(chain) => {
       needed.add(chain.next)

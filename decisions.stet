@@ -1,7 +1,7 @@
 // A strategy that's written out in full, as a table with one step for each formula that a run may
 // be left with. Runs that are left with the same formula share its step.
 import ./formula { Test }
-import ./residual { Residual, State }
+import ./residual { Residual, State, add_sizes }
 
 // A step's layer is the size of its formula, so every step leads to lower layers.
 pub data Place { layer: Size, index: Size }
@@ -15,13 +15,24 @@ type Meanings = SpecMap<Place, Residual>
 
 pub type Table { pub readonly layers: List<List<Step>>, meanings: ProofOnly<Meanings> }
   claim every layer, steps in @layers { is_right_layer(layer, steps, @meanings) }
+  claim every place: Place {
+    if @meanings.has(place) { has_place(@layers, place) }
+  }
+  claim are_in_their_layers(@meanings)
 
 pub fn Table.empty() -> Table { Table { layers: [], meanings: proof_only(Meanings()) } }
 
 // Returns the table and the link to its start. `choose` picks one of a formula's ready tests.
 // Gives up if the steps so far and the sizes of the formulas that wait for one add up to more than
 // `limit`.
-pub fn tabulate(start: Residual, limit: Int, choose: fn(Residual) -> Size) -> (Table, Link)? {
+pub fn tabulate(
+  start: Residual,
+  tests: [Test],
+  limit: Int,
+  choose: fn(Residual, [Test]) -> Size,
+) -> (Table, Link)? {
+  proved require start.is_sound(tests)
+  claim if result is some((steps, _)) { steps.is_sound(tests) }
   claim if result is some((steps, first)) { steps.state_at(first) == State.open(start) }
 
   // The empty layers take more memory than the formula does, so this has to come before them.
@@ -34,13 +45,20 @@ pub fn tabulate(start: Residual, limit: Int, choose: fn(Residual) -> Size) -> (T
     meanings: proof_only(Meanings()),
   }
 
-  var layers = List.filled(layer_count, List<Step>()), step_count = 0
+  var layers = List.filled(layer_count, List<Step>()), step_count: Size = 0
   first = backlog.link_to(:open(start))
 
   // Nothing leads back to a layer that's done, so its formulas needn't be kept.
   while backlog.layers.pop() is some(residuals) {
     invariant state_of(first, backlog.meanings) == State.open(start)
     invariant every layer, steps in layers { is_right_layer(layer, steps, backlog.meanings) }
+    invariant backlog.total_size == size_of(backlog.layers)
+    invariant backlog.layers.size <= layers.size and are_sound(backlog.meanings, tests)
+    invariant every place: Place {
+      if backlog.meanings.has(place) and place.layer >= backlog.layers.size {
+        has_place(layers, place)
+      }
+    }
 
     var steps = List<Step>()
     layer = backlog.layers.size
@@ -52,17 +70,25 @@ pub fn tabulate(start: Residual, limit: Int, choose: fn(Residual) -> Size) -> (T
       }
 
       invariant is_right_layer(layer, steps, backlog.meanings)
+      invariant are_sound(backlog.meanings, tests)
+      invariant backlog.total_size == size_of(backlog.layers) + layer * residuals.size
+      invariant every place: Place {
+        if backlog.meanings.has(place) and place.layer >= layer {
+          if place.layer == layer { place.index < residuals.size } else { has_place(layers, place) }
+        }
+      }
+
       invariant every at in 0..residuals.size {
         backlog.meanings.get(Place { layer, index: at }) == residuals.key_at(at)
       }
 
       if step_count + backlog.total_size > limit { return none }
       residual = residuals.key_at(index)
-      test = choose(residual)
+      test = choose(residual, tests)
       if_passed = backlog.link_to(residual.after(test, true))
       if_failed = backlog.link_to(residual.after(test, false))
       steps.push(Step { test, if_passed, if_failed })
-      step_count += 1
+      step_count = add_sizes(step_count, 1)
     }
 
     layers[layer] = steps
@@ -73,7 +99,8 @@ pub fn tabulate(start: Residual, limit: Int, choose: fn(Residual) -> Size) -> (T
 }
 
 // The formulas that have no step yet, each in the place that its step will have.
-type Backlog { layers: List<Set<Residual>>, total_size: Int = 0, meanings: ProofOnly<Meanings> }
+type Backlog { layers: List<Set<Residual>>, total_size: Size = 0, meanings: ProofOnly<Meanings> }
+  claim are_in_their_layers(@meanings)
   claim every layer, residuals in @layers {
     every index in 0..residuals.size {
       @meanings.get(Place { layer, index }) == residuals.key_at(index)
@@ -86,8 +113,16 @@ type Backlog { layers: List<Set<Residual>>, total_size: Int = 0, meanings: Proof
   }
 
 fn Backlog.link_to(edit self, take state: State) -> Link {
+  proved require state is :settled(_) or state.exact_size() < @layers.size
   claim state_of(result, @meanings) == old state
+  claim every tests: List<Test> {
+    if are_sound(old @meanings, tests) and (old state).is_sound(tests) {
+      are_sound(@meanings, tests)
+    }
+  }
+
   claim @layers.size == old @layers.size
+  claim @total_size - size_of(@layers) == old @total_size - size_of(old @layers)
   claim every place: Place {
     if (old @meanings).has(place) { @meanings.get(place) == (old @meanings).get(place) }
   }
@@ -100,13 +135,15 @@ fn Backlog.link_to(edit self, take state: State) -> Link {
       place = Place { layer, index: @layers[layer].size }
       @meanings = proof_only(@meanings.with_entry(place, residual))
       @layers[layer].put(residual)
-      @total_size += layer
+      proof one_more_formula(old @layers, @layers, layer)
+      @total_size = add_sizes(@total_size, layer)
       :step(place)
     }
   }
 }
 
 pub fn Table.step_at(self, place: Place) -> Step {
+  proved require @state_at(:step(place)) is not none
   claim @is_right_at(place, result)
 
   @layers[place.layer][place.index]
@@ -118,6 +155,42 @@ pub spec fn Table.state_at(self, link: Link) -> State? { state_of(link, @meaning
 
 pub spec fn Table.is_right_at(self, place: Place, step: Step) -> Bool {
   is_right_step(place, step, @meanings)
+}
+
+pub spec fn Table.is_sound(self, tests: [Test]) -> Bool { are_sound(@meanings, tests) }
+
+spec fn are_sound(meanings: Meanings, tests: [Test]) -> Bool {
+  every place: Place {
+    if meanings.get(place) is some(residual) { residual.is_sound(tests) }
+  }
+}
+
+spec fn are_in_their_layers(meanings: Meanings) -> Bool {
+  every place: Place {
+    if meanings.get(place) is some(residual) { residual.exact_size() == place.layer }
+  }
+}
+
+// The sizes of a backlog's formulas, added up.
+spec fn size_of(layers: [Set<Residual>]) -> Int {
+  claim result >= 0
+
+  top = layers.last() else return 0
+  size_of(layers[..layers.size - 1]) + (layers.size - 1) * top.size
+}
+
+proof fn one_more_formula(before: [Set<Residual>], after: [Set<Residual>], layer: Int) {
+  require before.size == after.size, layer >= 0
+  require every at in 0..after.size { after[at].size == before[at].size + Int(at == layer) }
+  claim size_of(after) == size_of(before) + if layer < after.size { layer } else { 0 }
+
+  if after.size > 0 {
+    one_more_formula(before[..after.size - 1], after[..after.size - 1], layer)
+  }
+}
+
+spec fn has_place(layers: [List<Step>], place: Place) -> Bool {
+  place.layer < layers.size and place.index < layers[place.layer].size
 }
 
 spec fn state_of(link: Link, meanings: Meanings) -> State? {

@@ -18,6 +18,7 @@ type Outlook {
 }
 
 pub fn next_test(residual: Residual, tests: [Test]) -> Size {
+  proved require residual.is_sound(tests)
   claim residual.is_ready(result)
 
   match residual {
@@ -30,6 +31,7 @@ pub fn next_test(residual: Residual, tests: [Test]) -> Size {
 // are cheapest to confirm. The one of those that's cheapest to refute is just as safe a start if
 // it's going to fail. This is Salloum and Breuer's rule.
 fn first_test_among(count: Int, take parts: List<Outlook>) -> Size {
+  proved require 1 <= count <= parts.size
   claim any part in old parts { part.first_test == result }
 
   if count < parts.size { parts.sort_by(part => part.confirm_ratio) }
@@ -38,6 +40,7 @@ fn first_test_among(count: Int, take parts: List<Outlook>) -> Size {
 }
 
 fn outlooks_of(parts: [Residual], tests: [Test]) -> List<Outlook> {
+  proved require every part in parts { part.is_sound(tests) }
   claim result.size == parts.size
   claim every at, outlook in result { parts[at].is_ready(outlook.first_test) }
 
@@ -48,6 +51,8 @@ fn outlooks_of(parts: [Residual], tests: [Test]) -> List<Outlook> {
 }
 
 fn chain_outlook(chain: Chain, tests: [Test]) -> Outlook {
+  proved require chain.is_sound(tests)
+
   var cost = tests[chain.next].cost, pass_chance = tests[chain.next].chance
   var refute_ratio = ratio(cost, 1.0 - pass_chance)
   for test in reverse chain.waiting {
@@ -63,6 +68,7 @@ fn chain_outlook(chain: Chain, tests: [Test]) -> Outlook {
 }
 
 fn group_outlook(count: Int, take parts: List<Outlook>) -> Outlook {
+  proved require 1 <= count <= parts.size
   claim any part in old parts { part.first_test == result.first_test }
 
   first_test = first_test_among(count, parts)
@@ -80,6 +86,8 @@ fn group_outlook(count: Int, take parts: List<Outlook>) -> Outlook {
 // The expected cost of going through the parts until the answer is known, the chance that at least
 // `count` pass, and the chance that fewer do.
 fn evaluate_in_order(count: Int, parts: [Outlook]) -> (F64, F64, F64) {
+  proved require 1 <= count <= parts.size
+
   // `chances[n]` is the chance that n parts have passed so far. It stops changing once n settles
   // the group.
   var chances = List.filled(count + 1, 0.0), cost = 0.0

@@ -7,13 +7,13 @@ import ./formula {
 
 // A formula that can still go either way. "And" and "or" are the two extremes of `at_least`.
 // Parts that are settled have been dropped, so the count is from 1 to the number of parts.
-pub type Residual = chain(Chain) | at_least(Int, List<Residual>)
+pub type Residual = chain(Chain) | at_least(Size, List<Residual>)
 
 pub type State = settled(Bool) | open(Residual)
 
 // The state before any test has run.
 pub fn start(formula: Formula, catalog: Catalog, depth: Int = 0) -> State fails PlanError {
-  proved require are_valid(catalog.tests)
+  proved require are_valid(catalog.tests) and depth >= 0
   claim succeeds == formula.is_valid(catalog.tests, max_nesting - depth)
   claim if succeeds { result.is_fresh(catalog.tests) }
   claim every passing: Set<Text> {
@@ -34,7 +34,7 @@ pub fn start(formula: Formula, catalog: Catalog, depth: Int = 0) -> State fails 
 
 fn start_group(count: Int, parts: [Formula], catalog: Catalog, depth: Int) -> State
     fails PlanError {
-  proved require are_valid(catalog.tests)
+  proved require are_valid(catalog.tests) and count >= 0 and 0 <= depth <= max_nesting
   claim succeeds == every part in parts { part.is_valid(catalog.tests, max_nesting - depth - 1) }
   claim if succeeds { result.is_fresh(catalog.tests) }
   claim every passing: Set<Text> {
@@ -120,6 +120,7 @@ fn chain_after(take chain: Chain, test: Size, passed: Bool) -> State {
 type Group { needed: Int, parts: List<Residual> = [] }
 
 fn Group.add(edit self, take part: State) {
+  proved require @needed > Int.min_value()
   claim @parts == if old part is :open(residual) { old @parts + [residual] } else { old @parts }
   claim every tests: List<Test>, passing: Set<Text> {
     @surplus(passing, tests)
@@ -158,6 +159,9 @@ fn Group.into_state(take self) -> State {
 // The tests that the formula still names, and that aren't waiting for a guard.
 pub fn Residual.ready_tests(self) -> Set<Size> {
   claim every test in result { @is_ready(test) }
+  claim every tests: List<Test> {
+    if @is_sound(tests) { not result.is_empty() }
+  }
 
   var ready = Set<Size>()
   @add_ready_tests(edit ready)
@@ -166,6 +170,10 @@ pub fn Residual.ready_tests(self) -> Set<Size> {
 
 fn Residual.add_ready_tests(self, edit ready: Set<Size>) {
   claim every test in ready { (old ready).has(test) or @is_ready(test) }
+  claim ready.size >= old ready.size
+  claim every tests: List<Test> {
+    if @is_sound(tests) { not ready.is_empty() }
+  }
 
   match self {
     :chain(chain) => ready.add(chain.next)
@@ -174,13 +182,24 @@ fn Residual.add_ready_tests(self, edit ready: Set<Size>) {
 }
 
 // How many times it names a test, guards included. Running a ready test makes it smaller.
-pub fn Residual.size(self) -> Int {
+pub fn Residual.size(self) -> Size {
   claim result == @exact_size()
 
   match self {
     :chain(chain) => 1 + chain.waiting.size
-    :at_least(_, parts) => parts.sum(part => part.size())
+    :at_least(_, parts) => {
+      var total: Size = 0
+      for part in parts { total = add_sizes(total, part.size()) }
+
+      total
+    }
   }
+}
+
+// Adds two counts of things that are in memory. The proofs don't know that memory is finite, so
+// they allow this panic.
+pub fn add_sizes(a: Size, b: Size) -> Size {
+  Size.of(a + b) else panic("no machine holds 2^56 of anything")
 }
 
 // What follows defines the terms that the claims use.
@@ -288,4 +307,9 @@ pub spec fn State.follows(self, history: [Outcome], formula: Formula, tests: [Te
 // How many more of the group's parts hold than it needs.
 spec fn Group.surplus(self, passing: Set<Text>, tests: [Test]) -> Int {
   @parts.count(part => part.holds(passing, tests)) - @needed
+}
+
+pub proof fn ready_test_exists(residual: Residual, test: Int, tests: [Test]) {
+  about residual.is_ready(test), residual.is_sound(tests)
+  claim if residual.is_ready(test) and residual.is_sound(tests) { 0 <= test < tests.size }
 }

@@ -21,6 +21,8 @@ const most_work = 20_000_000.0
 
 // The same input always gives the same number.
 pub fn mean_cost(start: Residual, tests: [Test]) -> F64 {
+  proved require start.is_sound(tests)
+
   var rng = random.new(0), mean = 0.0, work = 0.0
   for batches in 1..=most_batches {
     mean += (batch_cost(start, tests, edit rng, edit work) - mean) / F64(batches)
@@ -35,11 +37,16 @@ type Crowd { residual: Residual, share: F64 }
 
 // The mean cost of one batch's runs. Every rounding is fair, so on average it's the real cost.
 fn batch_cost(start: Residual, tests: [Test], edit rng: Rng, edit work: F64) -> F64 {
+  proved require start.is_sound(tests)
+
   var crowds: List<Crowd> = [Crowd { residual: start, share: 1.0 }]
   var batch_size = runs_together, cost = 0.0
   spec var largest = start.exact_size()
   while not crowds.is_empty() {
-    invariant every crowd in crowds { crowd.residual.exact_size() <= largest }
+    invariant every crowd in crowds {
+      crowd.residual.is_sound(tests) and crowd.residual.exact_size() <= largest
+    }
+
     decreases max(largest + 1, 0)
 
     if crowds.size > few_formulas { batch_size = runs_apart }
@@ -47,7 +54,9 @@ fn batch_cost(start: Residual, tests: [Test], edit rng: Rng, edit work: F64) -> 
     // What's rounded off one crowd is carried to the next, so that their total doesn't drift.
     var next_crowds = List<Crowd>(), carry = rng.float()
     for crowd in take crowds {
-      invariant every next in next_crowds { next.residual.exact_size() < largest }
+      invariant every next in next_crowds {
+        next.residual.is_sound(tests) and next.residual.exact_size() < largest
+      }
 
       carry += crowd.share * batch_size
       runs = carry.floor()

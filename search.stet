@@ -15,12 +15,14 @@ pub fn Search.new(budget: Int) -> Search { Search { solved: Map(), budget } }
 // The test that leads to the lowest expected cost, or none if the budget runs out. Once a formula
 // has been solved, so has every formula that it could leave.
 pub fn Search.best_test(edit self, residual: Residual, tests: [Test]) -> Size? {
+  proved require residual.is_sound(tests)
   claim if result is some(test) { residual.is_ready(test) }
 
   @solve(residual, tests)?.test
 }
 
 fn Search.solve(edit self, residual: Residual, tests: [Test]) -> Choice? {
+  proved require residual.is_sound(tests)
   claim if result is some(choice) { residual.is_ready(choice.test) }
   claim terminates
   decreases (residual.exact_size(), 0)
@@ -33,7 +35,11 @@ fn Search.solve(edit self, residual: Residual, tests: [Test]) -> Choice? {
   @budget -= size
 
   var best: Choice? = none
-  for test in residual.ready_tests() {
+  ready = residual.ready_tests()
+  for test in ready {
+    invariant best is not none or _rest.size() == ready.size
+
+    // allow(deep-input): each level spends some of the budget.
     if_passed = try @costs_from(residual.after(test, true), tests)
     if_failed = try @costs_from(residual.after(test, false), tests)
     choice = Choice { test, costs: costs.starting_with(tests[test], if_passed, if_failed) }
@@ -47,6 +53,7 @@ fn Search.solve(edit self, residual: Residual, tests: [Test]) -> Choice? {
 }
 
 fn Search.costs_from(edit self, state: State, tests: [Test]) -> Costs? {
+  proved require state.is_sound(tests)
   decreases (state.exact_size(), 1)
 
   match state {
