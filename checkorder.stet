@@ -4,11 +4,10 @@
 pub module
 
 import ./catalog { Catalog }
-import ./costs
+import ./costs { Costs, expected_from, worst_from }
 import ./decisions { Link, Table }
 import ./formula as formulas {
-  Outcome, agrees_with, are_valid, guard_has_passed, has_run, have_different_names, is_possible,
-  max_nesting,
+  Outcome, agrees_with, are_valid, guard_has_passed, has_run, is_possible, max_nesting,
 }
 import ./ratio
 import ./residual as residuals { Residual, State }
@@ -43,8 +42,14 @@ pub type Strategy {
   first: Position,
   formula: ProofOnly<Formula>,
 }
-  claim have_different_names(@tests) and @steps.is_sound(@tests)
+  claim are_valid(@tests) and @steps.is_sound(@tests)
   claim state_at(@first, @steps) is some(state) and state.follows([], @formula, @tests)
+  claim match @first {
+    :planned(link) => identical(@expected_cost, Cost.exact(expected_from(link, @steps, @tests)))
+      and identical(@worst_cost, Cost.exact(worst_from(link, @steps, @tests)))
+    :unplanned(_, _) =>
+      @expected_cost is :about(_) and @worst_cost is :at_most(_) and not @is_known_best
+  }
 
 // How far a run has got. Without a table, that's the formula that's left and its next test.
 type Position = planned(Link) | unplanned(Residual, Size)
@@ -80,7 +85,7 @@ fn with_table(
   tests: [Test],
   is_known_best: Bool,
 ) -> Strategy {
-  proved require have_different_names(tests) and steps.is_sound(tests)
+  proved require are_valid(tests) and steps.is_sound(tests)
   proved require steps.state_at(first) is some(state) and state.follows([], formula, tests)
 
   exact = costs.of_table(steps, first, tests)
@@ -96,7 +101,7 @@ fn with_table(
 }
 
 fn without_table(start: Residual, formula: Formula, tests: [Test]) -> Strategy {
-  proved require have_different_names(tests) and State.open(start).follows([], formula, tests)
+  proved require are_valid(tests) and State.open(start).follows([], formula, tests)
 
   Strategy {
     expected_cost: :about(sampling.mean_cost(start, tests)),
@@ -235,3 +240,14 @@ spec fn state_at(position: Position, steps: Table) -> State? {
 }
 
 spec fn Run.size_left(self) -> Int { state_at(@position, @strategy.steps)?.exact_size() else 0 }
+
+internal spec fn Run.tests(self) -> [Test] { @strategy.tests }
+
+// The costs from here on, by the table. It's none for a run that's applying the ratio rule.
+internal spec fn Run.costs_left(self) -> Costs? {
+  :planned(link) = @position else return none
+  Costs {
+    expected: expected_from(link, @strategy.steps, @strategy.tests),
+    worst: worst_from(link, @strategy.steps, @strategy.tests),
+  }
+}

@@ -1,6 +1,6 @@
 // What it costs to follow a strategy.
-import ./decisions { Link, Table }
-import ./formula { Test }
+import ./decisions { Link, Place, Table, height }
+import ./formula { Test, are_valid }
 import ./residual { Residual }
 
 // A cost, and how well it's known.
@@ -38,9 +38,17 @@ pub fn starting_with(test: Test, if_passed: Costs, if_failed: Costs) -> Costs {
 
 pub fn of_table(steps: Table, first: Link, tests: [Test]) -> Costs {
   proved require steps.is_sound(tests) and steps.state_at(first) is not none
+  claim are_costs_from(first, result, steps, tests)
 
   var lower = List<List<Costs>>()
-  for layer in steps.layers {
+  for at, layer in steps.layers {
+    invariant lower.size == at
+    invariant every done, row in lower {
+      row.size == steps.layers[done].size and every index, costs in row {
+        are_costs_from(:step(Place { layer: done, index }), costs, steps, tests)
+      }
+    }
+
     lower.push(layer.map(step => {
       starting_with(tests[step.test], from(step.if_passed, lower), from(step.if_failed, lower))
     }))
@@ -79,4 +87,31 @@ fn add_tests(residual: Residual, edit needed: Set<Size>) {
     }
     :at_least(_, parts) => for part in parts { add_tests(part, edit needed) }
   }
+}
+
+// What follows defines the terms that the claims use. proved.stet ties them to what runs do.
+
+pub spec fn expected_from(link: Link, steps: Table, tests: [Test]) -> F64 {
+  decreases height(link)
+
+  step = steps.step_from(link) else return 0.0
+  test = tests.get(step.test) else return 0.0
+  test.cost
+    + test.chance * expected_from(step.if_passed, steps, tests)
+    + (1.0 - test.chance) * expected_from(step.if_failed, steps, tests)
+}
+
+pub spec fn worst_from(link: Link, steps: Table, tests: [Test]) -> F64 {
+  claim if are_valid(tests) { result >= 0.0 }
+  decreases height(link)
+
+  step = steps.step_from(link) else return 0.0
+  test = tests.get(step.test) else return 0.0
+  test.cost
+    + max(worst_from(step.if_passed, steps, tests), worst_from(step.if_failed, steps, tests))
+}
+
+spec fn are_costs_from(link: Link, costs: Costs, steps: Table, tests: [Test]) -> Bool {
+  identical(costs.expected, expected_from(link, steps, tests))
+    and identical(costs.worst, worst_from(link, steps, tests))
 }

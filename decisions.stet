@@ -153,6 +153,17 @@ pub fn Table.step_at(self, place: Place) -> Step {
 
 pub spec fn Table.state_at(self, link: Link) -> State? { state_of(link, @meanings) }
 
+// The step that a link leads to. It's none at an answer, and for a link that makes no sense.
+pub spec fn Table.step_from(self, link: Link) -> Step? {
+  :step(place) = link else return none
+  step = try (try @layers.get(place.layer)).get(place.index)
+  if max(height(step.if_passed), height(step.if_failed)) < height(link) { step } else { none }
+}
+
+pub spec fn height(link: Link) -> Int {
+  if link is :step(place) { place.layer + 1 } else { 0 }
+}
+
 pub spec fn Table.is_right_at(self, place: Place, step: Step) -> Bool {
   is_right_step(place, step, @meanings)
 }

@@ -1,5 +1,5 @@
 // Claims that take more than one call to state. Nothing here ever runs.
-import ./checkorder { Strategy }
+import ./checkorder { Formula, Limits, Run, Strategy, Test }
 
 // An evaluation ends, and without a panic, if the caller's closure does. On `evaluate` itself these
 // claims would also be asked of every caller's closure.
@@ -8,4 +8,91 @@ pub fn evaluation_ends(strategy: Strategy, passing: Set<Text>) -> Bool {
   claim never panics except ["deep recursion"]
 
   strategy.evaluate(name => passing.has(name))
+}
+
+// An exact cost is the one that's found by following a run down every branch.
+pub fn exact_costs_are_real(formula: Formula, tests: [Test], limits: Limits) -> ProofOnly<Bool> {
+  claim if succeeds { result }
+
+  strategy = checkorder.plan(formula, tests, limits)
+  (expected, worst) = costs_of_all_branches(strategy.start(), tests)
+  proof_only(
+    (if strategy.expected_cost is :exact(cost) { identical(cost, expected) })
+      and if strategy.worst_cost is :exact(cost) { identical(cost, worst) }
+  )
+}
+
+// Whatever its tests' results, no run costs more than an exact worst cost.
+pub fn no_run_costs_more(
+  formula: Formula,
+  tests: [Test],
+  limits: Limits,
+  passing: Set<Text>,
+) -> Bool {
+  claim if succeeds { result }
+
+  strategy = checkorder.plan(formula, tests, limits)
+  :exact(worst) = strategy.worst_cost else return true
+  cost_of_branch(strategy.start(), tests, passing) <= worst
+}
+
+// The expected and worst costs from here on.
+fn costs_of_all_branches(run: Run, tests: [Test]) -> (F64, F64) {
+  proved require identical(run.tests(), tests)
+  claim if run.costs_left() is some(left) { identical(result, (left.expected, left.worst)) }
+
+  :check(name) = run.next() else return (0.0, 0.0)
+  test = test_named(name, tests)
+
+  // allow(may-not-terminate): every run ends, as `evaluation_ends` shows.
+  (if_passed, worst_if_passed) = costs_of_all_branches(after(run, true), tests)
+  (if_failed, worst_if_failed) = costs_of_all_branches(after(run, false), tests)
+  (
+    test.cost + test.chance * if_passed + (1.0 - test.chance) * if_failed,
+    test.cost + max(worst_if_passed, worst_if_failed),
+  )
+}
+
+// What the rest of the run costs if just these tests pass, added from the last test to the first.
+fn cost_of_branch(run: Run, tests: [Test], passing: Set<Text>) -> F64 {
+  proved require identical(run.tests(), tests)
+  claim if run.costs_left() is some(left) { 0.0 <= result <= left.worst }
+
+  :check(name) = run.next() else return 0.0
+  cost = test_named(name, tests).cost
+  (if_passed, if_failed) = (after(run, true), after(run, false))
+
+  // allow(may-not-terminate): every run ends, as `evaluation_ends` shows.
+  rest = cost_of_branch(if passing.has(name) { if_passed } else { if_failed }, tests, passing)
+  proof within_worst(
+    cost,
+    rest,
+    if_passed.costs_left()?.worst else 0.0,
+    if_failed.costs_left()?.worst else 0.0,
+  )
+  cost + rest
+}
+
+// Rounding never makes a smaller sum the larger one.
+proof fn within_worst(cost: F64, rest: F64, a: F64, b: F64) {
+  claim if cost.is_finite()
+      and cost >= 0.0
+      and rest >= 0.0
+      and a >= 0.0
+      and b >= 0.0
+      and (rest <= a or rest <= b) {
+    0.0 <= cost + rest <= cost + max(a, b)
+  }
+}
+
+fn after(run: Run, passed: Bool) -> Run {
+  var branch = copy run
+  branch.record(passed)
+  branch
+}
+
+fn test_named(name: Str, tests: [Test]) -> read Test {
+  proved require any test in tests { test.name == name }
+
+  tests.first_where(test => test.name == name) else panic("no test is named {name}")
 }
