@@ -4,7 +4,7 @@
 pub module
 
 import ./catalog { Catalog }
-import ./costs { Costs, expected_from, worst_from }
+import ./costs { Costs, expected_from, is_bound, worst_from }
 import ./decisions { Link, Table }
 import ./formula as formulas {
   Outcome, agrees_with, are_valid, guard_has_passed, has_run, is_possible, max_nesting,
@@ -47,8 +47,10 @@ pub type Strategy {
   claim match @first {
     :planned(link) => identical(@expected_cost, Cost.exact(expected_from(link, @steps, @tests)))
       and identical(@worst_cost, Cost.exact(worst_from(link, @steps, @tests)))
-    :unplanned(_, _) =>
-      @expected_cost is :about(_) and @worst_cost is :at_most(_) and not @is_known_best
+    :unplanned(start, _) => @expected_cost is :about(_)
+      and @worst_cost is :at_most(bound)
+      and is_bound(bound, start, @tests)
+      and not @is_known_best
   }
 
 // How far a run has got. Without a table, that's the formula that's left and its next test.
@@ -249,5 +251,14 @@ internal spec fn Run.costs_left(self) -> Costs? {
   Costs {
     expected: expected_from(link, @strategy.steps, @strategy.tests),
     worst: worst_from(link, @strategy.steps, @strategy.tests),
+  }
+}
+
+// What's left to find out. It's none at a table's step.
+internal spec fn Run.unplanned_state(self) -> State? {
+  match @position {
+    :planned(:step(_)) => none
+    :planned(:settled(answer)) => State.settled(answer)
+    :unplanned(residual, _) => State.open(residual)
   }
 }

@@ -322,3 +322,8 @@ test "the same input gives the same sampled cost" {
   first = plan(formula, tests, limits).expected_cost
   expect first is :about(_) and plan(formula, tests, limits).expected_cost == first
 }
+
+test "a bound on the worst cost counts guards, and leaves out the tests that can't run" {
+  strategy = plan(:test("link is listed"), spam_tests, Limits { table_size: 0 })
+  expect strategy.worst_cost == :at_most(41.0)
+}

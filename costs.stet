@@ -66,18 +66,23 @@ fn from(link: Link, layers: [List<Costs>]) -> Costs {
 
 // The cost of running every test that the formula names, and their guards, once each.
 pub fn of_every_test(residual: Residual, tests: [Test]) -> F64 {
-  proved require residual.is_sound(tests)
+  proved require are_valid(tests)
+  claim is_bound(result, residual, tests)
 
-  var needed = Set<Size>()
+  var needed = Set<Size>(), total = 0.0
   add_tests(residual, edit needed)
-  needed.keys().sum(test => tests[test].cost)
+  for at, test in tests {
+    invariant total >= 0.0 and is_bound(total, residual, tests[..at])
+
+    if needed.has(at) { total += test.cost }
+  }
+
+  total
 }
 
 fn add_tests(residual: Residual, edit needed: Set<Size>) {
-  claim every tests: List<Test> {
-    if residual.is_sound(tests) {
-      every test in needed { (old needed).has(test) or test < tests.size }
-    }
+  claim every test: Size {
+    needed.has(test) == ((old needed).has(test) or residual.names(test))
   }
 
   match residual {
@@ -114,4 +119,22 @@ pub spec fn worst_from(link: Link, steps: Table, tests: [Test]) -> F64 {
 spec fn are_costs_from(link: Link, costs: Costs, steps: Table, tests: [Test]) -> Bool {
   identical(costs.expected, expected_from(link, steps, tests))
     and identical(costs.worst, worst_from(link, steps, tests))
+}
+
+// What the tests with these names cost, added in the order of `tests`.
+pub spec fn cost_of(names: [Text], tests: [Test]) -> F64 {
+  last = tests.last() else return 0.0
+  others = cost_of(names, tests[..tests.size - 1])
+  if names.has(last.name) { others + last.cost } else { others }
+}
+
+// Whether no choice among the formula's tests costs more than `bound`.
+pub spec fn is_bound(bound: F64, residual: Residual, tests: [Test]) -> Bool {
+  every names: List<Text> {
+    if every at, test in tests {
+      if names.has(test.name) { residual.names(at) }
+    } {
+      0.0 <= cost_of(names, tests) <= bound
+    }
+  }
 }

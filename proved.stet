@@ -1,5 +1,6 @@
 // Claims that take more than one call to state. Nothing here ever runs.
 import ./checkorder { Formula, Limits, Run, Strategy, Test }
+import ./costs { cost_of }
 
 // An evaluation ends, and without a panic, if the caller's closure does. On `evaluate` itself these
 // claims would also be asked of every caller's closure.
@@ -34,6 +35,36 @@ pub fn no_run_costs_more(
   strategy = checkorder.plan(formula, tests, limits)
   :exact(worst) = strategy.worst_cost else return true
   cost_of_branch(strategy.start(), tests, passing) <= worst
+}
+
+// Nor does one cost more than a worst cost that's only a bound.
+pub fn no_run_passes_a_bound(
+  formula: Formula,
+  tests: [Test],
+  limits: Limits,
+  passing: Set<Text>,
+) -> ProofOnly<Bool> {
+  claim if succeeds { result }
+
+  strategy = checkorder.plan(formula, tests, limits)
+  :at_most(bound) = strategy.worst_cost else return proof_only(true)
+  var run = strategy.start(), ran = List<Text>()
+  spec first = run.unplanned_state() else :settled(false)
+  while run.next() is :check(name) {
+    invariant identical(run.tests(), tests)
+    invariant run.unplanned_state() is some(state) and every at: Size {
+      if state.names(at) { first.names(at) }
+    }
+
+    invariant every at, test in tests {
+      if ran.has(test.name) { first.names(at) }
+    }
+
+    ran.push(name)
+    run.record(passing.has(name))
+  }
+
+  proof_only(cost_of(ran, tests) <= bound)
 }
 
 // The expected and worst costs from here on.

@@ -62,6 +62,10 @@ fn start_group(count: Int, parts: [Formula], catalog: Catalog, depth: Int) -> St
 // The state once `test`, which has to be ready, has passed or failed.
 pub fn Residual.after(self, test: Size, passed: Bool) -> State {
   claim result.exact_size() <= @exact_size() - Int(@is_ready(test))
+  claim every other: Size {
+    if result.names(other) { @names(other) }
+  }
+
   claim every tests: List<Test> {
     if @is_sound(tests) { @leads_to(result, test, passed, tests) }
   }
@@ -80,6 +84,10 @@ pub fn Residual.after(self, test: Size, passed: Bool) -> State {
           if @is_sound(tests) {
             every kept in group.parts { kept.is_sound(tests) }
           }
+        }
+
+        invariant every other: Size {
+          if any kept in group.parts { kept.names(other) } { @names(other) }
         }
 
         invariant every tests: List<Test>, other: Size {
@@ -147,6 +155,12 @@ fn Group.into_state(take self) -> State {
   claim every test: Size {
     if result.is_ready(test) {
       any part in old @parts { part.is_ready(test) }
+    }
+  }
+
+  claim every test: Size {
+    if result.names(test) {
+      any part in old @parts { part.names(test) }
     }
   }
 
@@ -228,6 +242,16 @@ pub spec fn Residual.is_ready(self, test: Int) -> Bool {
   }
 }
 
+// Whether it names the test, if only as a guard.
+pub spec fn Residual.names(self, test: Int) -> Bool {
+  claim if @is_ready(test) { result }
+
+  match self {
+    :chain(chain) => chain.next == test or any other in chain.waiting { other == test }
+    :at_least(_, parts) => any part in parts { part.names(test) }
+  }
+}
+
 // Its chains are sound, and none of its groups is settled.
 pub spec fn Residual.is_sound(self, tests: [Test]) -> Bool {
   match self {
@@ -274,6 +298,10 @@ pub spec fn State.exact_size(self) -> Int {
 
 pub spec fn State.is_ready(self, test: Int) -> Bool {
   self is :open(residual) and residual.is_ready(test)
+}
+
+pub spec fn State.names(self, test: Int) -> Bool {
+  self is :open(residual) and residual.names(test)
 }
 
 pub spec fn State.is_sound(self, tests: [Test]) -> Bool {
