@@ -6,13 +6,14 @@
 import random { Rng }
 import ./formula { Test }
 import ./ratio
-import ./residual { Residual }
+import ./residual { Residual, State }
 
-// A batch stands for `runs_together` runs while they're left with at most `few_formulas` different
-// formulas. Once they spread out further, it follows only `runs_apart` of them.
-const runs_together = 10_000.0
-const runs_apart = 10.0
-const few_formulas = 4
+// A batch follows all of its runs while they're left with at most `few_formulas` different
+// formulas. Once they spread out further, it follows one in every `runs_per_sample`, each by
+// itself.
+const batch_size = 10_000.0
+const runs_per_sample = 1_000.0
+const few_formulas = 3
 
 // Sampling ends after `most_batches`, or sooner if the formulas that it has gone through add up to
 // `most_work` in size, which takes a few seconds.
@@ -32,44 +33,30 @@ pub fn mean_cost(start: Residual, tests: [Test]) -> F64 {
   mean
 }
 
-// The runs that are left with one formula, as a share of their batch.
-type Crowd { residual: Residual, share: F64 }
+// The runs that are left with one formula.
+type Crowd { residual: Residual, runs: F64 }
 
 // The mean cost of one batch's runs. Every rounding is fair, so on average it's the real cost.
 fn batch_cost(start: Residual, tests: [Test], edit rng: Rng, edit work: F64) -> F64 {
   proved require start.is_sound(tests)
 
-  var crowds: List<Crowd> = [Crowd { residual: start, share: 1.0 }]
-  var batch_size = runs_together, cost = 0.0
+  var crowds: List<Crowd> = [Crowd { residual: copy start, runs: batch_size }], cost = 0.0
   spec var largest = start.exact_size()
-  while not crowds.is_empty() {
-    invariant every crowd in crowds {
-      crowd.residual.is_sound(tests) and crowd.residual.exact_size() <= largest
-    }
-
+  while 1 <= crowds.size <= few_formulas {
+    invariant are_within(largest, crowds, tests)
     decreases max(largest + 1, 0)
 
-    if crowds.size > few_formulas { batch_size = runs_apart }
-
-    // What's rounded off one crowd is carried to the next, so that their total doesn't drift.
-    var next_crowds = List<Crowd>(), carry = rng.float()
+    var next_crowds = List<Crowd>()
     for crowd in take crowds {
-      invariant every next in next_crowds {
-        next.residual.is_sound(tests) and next.residual.exact_size() < largest
-      }
-
-      carry += crowd.share * batch_size
-      runs = carry.floor()
-      carry -= runs
-      if runs == 0.0 { continue }
+      invariant are_within(largest - 1, next_crowds, tests)
 
       work += F64(crowd.residual.size())
       test = ratio.next_test(crowd.residual, tests)
-      cost += runs / batch_size * tests[test].cost
-      passes = (runs * tests[test].chance + rng.float()).floor()
-      for (passed, count) in [(true, passes), (false, runs - passes)] {
-        if count > 0.0 and take crowd.residual.after(test, passed) is :open(residual) {
-          join(edit next_crowds, Crowd { residual, share: count / batch_size })
+      cost += crowd.runs / batch_size * tests[test].cost
+      passes = (crowd.runs * tests[test].chance + rng.float()).floor()
+      for (passed, runs) in [(true, passes), (false, crowd.runs - passes)] {
+        if runs > 0.0 and take crowd.residual.after(test, passed) is :open(residual) {
+          join(edit next_crowds, Crowd { residual, runs })
         }
       }
     }
@@ -78,12 +65,48 @@ fn batch_cost(start: Residual, tests: [Test], edit rng: Rng, edit work: F64) -> 
     spec largest -= 1
   }
 
+  // What's rounded off one crowd is carried to the next, so that their total is kept.
+  var due = rng.float()
+  for crowd in take crowds {
+    due += crowd.runs / runs_per_sample
+    samples = due.floor()
+    due -= samples
+    for _ in 0..samples.to_int_clamped(0, Int.max_value()) {
+      cost += runs_per_sample / batch_size * run_cost(crowd.residual, tests, edit rng, edit work)
+    }
+  }
+
+  cost
+}
+
+// The cost of one random run.
+fn run_cost(start: Residual, tests: [Test], edit rng: Rng, edit work: F64) -> F64 {
+  proved require start.is_sound(tests)
+
+  var state = State.open(copy start), cost = 0.0
+  while state is :open(residual) {
+    invariant state.is_sound(tests)
+    decreases state.exact_size()
+
+    work += F64(residual.size())
+    test = ratio.next_test(residual, tests)
+    cost += tests[test].cost
+    state = residual.after(test, rng.chance(tests[test].chance))
+  }
+
   cost
 }
 
 fn join(edit crowds: List<Crowd>, take crowd: Crowd) {
   match crowds.find_where(other => other.residual == crowd.residual) {
-    some(at) => crowds[at].share += crowd.share
+    some(at) => crowds[at].runs += crowd.runs
     none => crowds.push(crowd)
+  }
+}
+
+// Whether their formulas are sound, and no larger than `size`.
+spec fn are_within(size: Int, crowds: [Crowd], tests: [Test]) -> Bool {
+  every crowd in crowds {
+    crowd.residual.is_sound(tests) and crowd.residual.exact_size() <= size
   }
 }

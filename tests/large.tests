@@ -42,13 +42,14 @@ test "a chain of a thousand guards runs in order" {
 }
 
 test "the deepest formula that's allowed can be planned and run" {
+  set_time_limit(120s)
   var formula = Formula.test("0")
   for level in 1..=10_000 {
     parts: List<Formula> = [formula, :test("{level % 3}")]
     formula = if level % 2 == 0 { :all_of(parts) } else { :any_of(parts) }
   }
 
-  strategy = checkorder.plan(formula, coins(3))
+  strategy = checkorder.plan(formula, coins(3), each(Limits {}, Limits { table_size: 0 }))
   expect answer_when(strategy, at => at != 2) and not answer_when(strategy, at => at != 1)
 }
 
