@@ -39,5 +39,7 @@ fn main() -> u8 {
 
   Console.print("{strategy.expected_cost}")
   Console.print("{strategy.worst_cost}")
-  0
+
+  // Each of these formulas is true if all its tests pass.
+  if strategy.evaluate(_ => true) { 0 } else { 1 }
 }
