@@ -3,13 +3,14 @@
 ## Open questions about the spec
 - **What is a guarded test worth when its guard fails?** It can't run, and yet the formula needs a value for it. Here it counts as failed, as `x != null && x.ok` does. So its chance is its chance once the guard has passed, and a guard is run and paid for even if the formula doesn't name it.
 - **What are the costs of a strategy that's too large to write out?** With repeated tests, no known method finds them exactly in reasonable time. Here the strategy is still returned, with a sampled expected cost and an upper bound on the worst cost, and each is marked as such.
+- **Should the ratio rule allow for repeated tests?** The spec only asks for "a ratio rule", and this one treats each mention as a test of its own. Where many rules share a test it can cost many times the best, as README.md shows.
 
 ## Rules that must always hold
 1. The strategy gives the same answer as evaluating the whole formula.
 2. No test runs twice, even if it appears twice in the formula.
 3. A guarded test runs only after its guard has passed.
 4. The costs that are reported are the strategy's real costs, or else say that they aren't exact.
-5. When the search finishes, no other strategy has a lower expected cost.
+5. When the search finishes and its table fits (`is_known_best`), no other strategy has a lower expected cost.
 6. A formula is never refused for having too many tests.
 
 ## Other rules

@@ -53,21 +53,47 @@ demo/main.stet is a longer program, which also prints its strategy as a tree.
 | `strategy.evaluate(passes)` | Calls `passes` with the name of each test that it needs, and returns the answer. If `passes` fails, so does the evaluation |
 | `strategy.start()` | Returns a `Run`, for a loop of your own. `run.next()` is `:check(name)` or `:answer(answer)`, and `run.record(passed)` gives it that test's result |
 | `strategy.expected_cost`, `strategy.worst_cost` | Each is a `Cost`: `:exact(amount)`, `:about(amount)` or `:at_most(amount)`. `.amount()` is the number alone |
-| `strategy.is_known_best` | Whether the search finished, so that no strategy has a lower expected cost |
+| `strategy.is_known_best` | Whether the search finished and its table fitted, so that no strategy has a lower expected cost |
 
 **Guards.** A guarded test counts as failed if its guard fails, and its chance is its chance once the guard has passed. A guard needn't be in the formula, and may have a guard of its own.
 
-**Refusals.** `plan` fails with a `PlanError` if a name is unknown or is given to two tests, a cost is negative or not finite, a chance is outside 0 to 1, guards form a cycle, the costs' total is too large for a float, or the formula is nested more than 10,000 deep.
+**Refusals.** `plan` fails with a `PlanError` if a name is unknown or is given to two tests, a cost is negative or not finite, a chance is outside 0 to 1, guards form a cycle, the costs' total is over half of the largest float, or the formula is nested more than 10,000 deep.
 
 ## Large formulas
 
-Planning goes as far as its two `Limits` allow. Both are 1,000,000 by default, which takes up to some 130 MB.
+Planning goes as far as its two `Limits` allow. Both are 1,000,000 by default.
 
-1. **Search.** It tries every next test in every partly evaluated formula, and finds the lowest expected cost. `search_size` is usually enough for about 14 tests.
-2. **The ratio rule.** Where the search hasn't reached, it runs the test that pays least for its chance of settling the formula. That's still the best order for a single and, or or at-least of different, unguarded tests. On random nested formulas of 10 to 18 tests it cost 1% to 7% more than the best on average, and about twice as much in the worst case that was seen. The costs that are reported are still exact.
-3. **No table.** A strategy is normally written out as a table, which makes a run very quick. If that would exceed `table_size`, as it can with many repeated tests or with hundreds of nested ones, each run applies the ratio rule as it goes. The expected cost is then `:about` the mean of 10 to 10,000 simulated runs, which can miss a costly test that's very rarely reached. The worst cost is `:at_most` the cost of all the formula's tests and guards.
+1. **Search.** It tries every next test in every partly evaluated formula, and finds the lowest expected cost. `search_size` is usually enough for about 14 tests, or fewer if they're often repeated.
+2. **The ratio rule.** Where the search hasn't reached, it runs the test that pays least for its chance of settling the formula. The costs that are reported are still exact.
+3. **No table.** A strategy is normally written out as a table, which makes a run very quick. If that would exceed `table_size`, as it can with many repeated tests or with hundreds of nested ones, each run applies the ratio rule as it goes. The expected cost is then `:about` the mean of some simulated runs. The worst cost is `:at_most` the cost of all the formula's tests and guards.
 
-A small formula is planned at once, and a large one usually in a second or two. "At least 500 of 1,000" takes about ten.
+### How good the ratio rule is
+
+It's the best order for a single and, or or at-least of different, unguarded tests. **On other formulas nothing limits how much more than the best it can cost,** above all because it treats each mention of a repeated test as a test of its own.
+
+| Formula | Its expected cost |
+|-|-|
+| 500 random nested ones of 10 tests | 2.3% over the best on average, and twice the best at worst |
+| 500 more, with guards and 5 repeats | 4% over on average, and 6.6 times the best at worst |
+| Any of 20 rules that each need their own test (cost 2, chance 0.1) and a shared one (cost 5, chance 0.05) | 21.96, where running the shared test first costs 5.88 |
+| The same with 200 rules, costs of 1 and 2, and chances of 0.001 | 181.71, where that costs 2.18 |
+
+So in a large formula, write a shared test once where you can. As `shared and (a or b or …)`, the last two are planned at 5.88 and 2.18.
+
+### How good a sampled cost is
+
+Runs are simulated in batches, from 1,000 of them for a small formula down to one for a huge one. A batch follows 10,000 runs for as long as they're left with at most three different formulas, and one in 1,000 of them after that.
+
+- With formulas of 20 tests, the tests find it within 2% of the real cost.
+- Where the runs stay together, as in a long chain of guards, they find even one batch within 1%.
+- A tangle that names tests 10,000 times or more may get only ten separate runs, or a few dozen. Its figure can then be off by a third or more.
+- Any sample can miss a costly test that's very rarely reached.
+
+### Time and memory
+
+A small formula is planned at once, and one of thousands of tests usually in a second or two. "At least 500 of 1,000" takes about ten, as does one that's nested 10,000 deep, and all of 2,000 tests that are each guarded by the one before. With the default limits these take up to some 130 MB.
+
+The limits don't cover time, or the copies of the formula itself. An or of 50,000 tests took half a minute, and so did a tangle that names tests a million times, which also took 400 MB.
 
 ## What's proved
 
@@ -78,11 +104,28 @@ For every strategy that `plan` returns, however it was found, and through both `
 
 For `evaluate`, the proofs end at a one-line function that calls your closure.
 
+For any input and any limits:
+- `plan` refuses just what's listed under Refusals, and accepts everything else.
+- Planning and running always end, if your closure does. The proof doesn't say how soon.
+- They don't panic, unless your closure does, or the stack or memory runs out. A count of things in memory that passes 2^56 is treated as the latter.
+
+Of the costs (proved.stet):
+- An `:exact` expected cost is the real one: what you get by following a `Run` down every branch, and weighing each by its chance.
+- An `:exact` worst cost is that of the costliest branch.
+- No `Run` costs more than the worst cost, whether that's `:exact` or `:at_most`.
+
+Costs are floats, so each of those proofs fixes the order in which they're added: from a run's last test to its first, or for `:at_most`, as you listed the tests. Your own total may differ by rounding. They're stated for `Run`, which `evaluate` is a loop over.
+
 ## What's only tested
 
-Random formulas with repeats and guards are run on every combination of results, and compared with a plain model (model.tests). These are only tested:
-- `plan` accepts all valid input and refuses the rest, and planning and running end without a panic.
-- The exact costs are the strategy's real costs, up to rounding, and the others are near them or above them as they say.
-- A finished search is as cheap as the best of all strategies, and so is the ratio rule on a single group.
+Random formulas with repeats and guards are compared with a plain model (model.tests). These are only tested:
+- A strategy that `is_known_best` is as cheap as the best of all strategies. That's tried on up to 13 tests, and on 7 with each limit just under, at and just over what the plan needs.
+- The ratio rule is the best on a single group, and costs what the table above says.
+- A sampled cost is near the real one, and the same each time.
+- The default search is enough for 14 tests, and costs are exact whenever the table fits.
+- An `:at_most` cost is no more than that of the formula's tests and guards.
+- Which `PlanError` a refusal gives, and how ties are broken.
+- The stack has room for a formula that's nested 10,000 deep.
+- Four large plans take at most 130 MB (test/full_size.py). The other figures for time and memory, and the error of a huge tangle's sample, were measured by hand.
 
 Calling `record` on a run that has its answer is caught at run time, by a panic.

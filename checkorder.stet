@@ -35,7 +35,8 @@ pub type Strategy {
   pub readonly expected_cost: Cost,
   // The most that any run costs, even one whose results were given no chance.
   pub readonly worst_cost: Cost,
-  // Whether the search finished, so that no strategy has a lower expected cost.
+  // Whether the search finished and its table fitted, so that no strategy has a lower expected
+  // cost.
   pub readonly is_known_best: Bool,
   tests: List<Test>,
   steps: Table,

@@ -126,7 +126,7 @@ fn Problem.lowest_cost(self, worlds: [World], results: Map<Text, Bool>) -> F64 {
   lowest
 }
 
-// The same cost, in 3^n steps for n tests, which reaches as far as the default search does. Each
+// The same cost, in 3^n steps for n tests, which is quick enough for a dozen or so. Each
 // set of results is a number in base 3, whose digits are 0 for a test that failed, 1 for one that
 // passed and 2 for one that hasn't run. So running a test leads to a lower number.
 pub fn Problem.lowest_cost_by_table(self) -> F64 {
