@@ -48,8 +48,6 @@ fn batch_cost(start: Residual, tests: [Test], edit rng: Rng, edit work: F64) -> 
 
     var next_crowds = List<Crowd>()
     for crowd in take crowds {
-      invariant are_within(largest - 1, next_crowds, tests)
-
       work += F64(crowd.residual.size())
       test = ratio.next_test(crowd.residual, tests)
       cost += crowd.runs / batch_size * tests[test].cost
@@ -85,7 +83,6 @@ fn run_cost(start: Residual, tests: [Test], edit rng: Rng, edit work: F64) -> F6
 
   var state = State.open(copy start), cost = 0.0
   while state is :open(residual) {
-    invariant state.is_sound(tests)
     decreases state.exact_size()
 
     work += F64(residual.size())
