@@ -41,6 +41,12 @@ test "a chain of a thousand guards runs in order" {
   expect ran == tests.map(test => test.name)
 }
 
+test "a long chain of guards that the formula doesn't need is soon checked" {
+  var tests = coins(200_000)
+  for at in 1..tests.size { tests[at].guard = "{at - 1}" }
+  expect checkorder.plan(:test("0"), tests).worst_cost == :exact(1.0)
+}
+
 test "the deepest formula that's allowed can be planned and run" {
   set_time_limit(120s)
   var formula = Formula.test("0")
