@@ -1,3 +1,5 @@
+import random
+
 fn coin(name: Str, guard: Text? = none) -> Test { Test { name, cost: 1.0, chance: 0.5, guard } }
 
 test "a chain starts at the outermost guard, wherever that was declared" {
@@ -34,4 +36,44 @@ test "a test may be free, and its result may be certain" {
 test "the costs have to add up to a finite number" {
   cost = F64.max_value()
   expect Catalog([Test { ..coin("a"), cost }, Test { ..coin("b"), cost }]) fails :costs_overflow
+}
+
+test "checking takes about as long as reading the tests, however their guards are arranged" {
+  // Each test's guard is one of the `reach` before it, which makes one chain, a deep tree or a
+  // bush. Work that grew with the square of their number would run out of time.
+  reach = each(1, 10, 200_000)
+  var rng = random.new(reach)
+  var tests = List.filled_by(200_000, at => {
+    coin("{at}", if at == 0 { none } else { "{at - 1 - rng.below(min(reach, at))}" })
+  })
+
+  match each("guards first", "guards last", "shuffled") {
+    "guards last" => tests.reverse()
+    "shuffled" => rng.shuffle(edit tests)
+    else => {}
+  }
+
+  expect Catalog(tests) succeeds
+  expect Catalog(tests + [coin("last", "last")]) fails :guard_cycle("last")
+}
+
+// Follows each test's guards in turn, and reports the first that lead nowhere or go round.
+fn first_guard_fault(tests: [Test]) -> PlanError? {
+  for first in tests {
+    var seen = Set.of([first.name]), guard = copy first.guard
+    while guard is some(name) {
+      test = tests.first_where(other => other.name == name) else return PlanError.unknown_test(name)
+      if not seen.add(name) { return PlanError.guard_cycle(first.name) }
+      guard = test.guard
+    }
+  }
+
+  none
+}
+
+test "every way to guard four tests is accepted, or refused for its first fault" {
+  tests = ["a", "b", "c", "d"].map(name => coin(name, each(none, "a", "b", "c", "d", "unknown")))
+  var fault: PlanError? = none
+  _ = Catalog(tests) catch e { fault = e }
+  expect fault == first_guard_fault(tests)
 }
