@@ -46,12 +46,43 @@ pub fn Catalog.new(tests: [Test]) -> Catalog fails PlanError {
   catalog = Catalog { tests, positions }
 
   // A bad guard is refused even on a test that the formula doesn't use.
-  for test in tests { _ = catalog.chain_to(test.name) }
+  catalog.check_guards()
   catalog
 }
 
+// Follows each test's guards, but only as far as a test that's already been checked.
+fn Catalog.check_guards(self) fails PlanError {
+  claim succeeds == every test in @tests { guards_end(test.name, @tests, @tests.size) }
+
+  var is_checked = List.filled(@tests.size, false)
+  for position, test in @tests {
+    invariant is_checked.size == @tests.size and checked_guards_end(is_checked, @tests)
+    invariant every earlier in @tests[..position] { guards_end(earlier.name, @tests, @tests.size) }
+
+    var chain = Chain { next: position }
+    while not is_checked[chain.next] and @tests[chain.next].guard is some(guard) {
+      invariant chain.is_sound(@tests) and (chain.waiting.first() else chain.next) == position
+      invariant guards_end(test.name, @tests, @tests.size)
+        == guards_end(@tests[chain.next].name, @tests, @tests.size - chain.waiting.size)
+
+      if chain.waiting.size >= @tests.size { fail :guard_cycle(test.name) }
+      chain.waiting.push(chain.next)
+      chain.next = @position_of(guard)
+    }
+
+    is_checked[chain.next] = true
+    for at, guarded in reverse chain.waiting {
+      invariant is_checked.size == @tests.size and checked_guards_end(is_checked, @tests)
+      invariant is_checked[chain.waiting.get(at) else chain.next]
+
+      is_checked[guarded] = true
+    }
+  }
+}
+
 pub fn Catalog.chain_to(self, name: Str) -> Chain fails PlanError {
-  claim succeeds == guards_end(name, @tests, @tests.size)
+  proved require are_valid(@tests)
+  claim succeeds == any test in @tests { test.name == name }
   claim if succeeds {
     result.is_sound(@tests) and is_unguarded(result.next, @tests)
   }
@@ -64,10 +95,9 @@ pub fn Catalog.chain_to(self, name: Str) -> Chain fails PlanError {
 
   var chain = Chain { next: @position_of(name) }
   while @tests[chain.next].guard is some(guard) {
-    invariant guards_end(name, @tests, @tests.size)
-      == guards_end(@tests[chain.next].name, @tests, @tests.size - chain.waiting.size)
+    invariant guards_end(@tests[chain.next].name, @tests, @tests.size - chain.waiting.size)
+    decreases @tests.size - chain.waiting.size
 
-    if chain.waiting.size >= @tests.size { fail :guard_cycle(name) }
     chain.waiting.push(chain.next)
     chain.next = @position_of(guard)
   }
@@ -99,4 +129,13 @@ pub spec fn Chain.holds(self, passing: Set<Text>, tests: [Test]) -> Bool {
 pub spec fn Chain.is_sound(self, tests: [Test]) -> Bool {
   @next < tests.size
     and every at, test in @waiting { is_guarded_by(test, @waiting.get(at + 1) else @next, tests) }
+}
+
+// No checked test has more guards to follow than there are checked tests.
+spec fn checked_guards_end(is_checked: [Bool], tests: [Test]) -> Bool {
+  every at, test in tests {
+    if is_checked.get(at) == true {
+      guards_end(test.name, tests, is_checked.count(is_it => is_it))
+    }
+  }
 }

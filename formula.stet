@@ -104,6 +104,11 @@ pub spec fn guards_end(name: Str, tests: [Test], steps: Int) -> Bool {
   }
 }
 
+pub proof fn guards_end_within_more(name: Str, tests: [Test], steps: Int, more: Int) {
+  about guards_end(name, tests, steps), guards_end(name, tests, more)
+  claim if steps <= more and guards_end(name, tests, steps) { guards_end(name, tests, more) }
+}
+
 // One test that has run.
 pub data Outcome { name: Text, passed: Bool }
 
