@@ -19,6 +19,13 @@ fn plan_group(needed: Int, count: Size) -> Strategy {
   checkorder.plan(:at_least(needed, named(tests)), tests)
 }
 
+// The slow test waits until the majority has passed, so the majority stays nested until then.
+fn plan_nested_majority() -> Strategy {
+  votes = alike(5_000, 0.5)
+  slow = Test { name: "slow", cost: 100.0, chance: 0.999 }
+  checkorder.plan(:all_of([:at_least(2_500, named(votes)), :test("slow")]), votes + [slow])
+}
+
 fn plan_tangle() -> Strategy {
   var rng = random.new(1)
   clauses = List.filled_by(100, _ => {
@@ -33,6 +40,7 @@ fn main() -> u8 {
     ["guard-chain"] => plan_guard_chain()
     ["wide"] => plan_group(1, 10_000)
     ["majority"] => plan_group(500, 1_000)
+    ["nested-majority"] => plan_nested_majority()
     ["tangle"] => plan_tangle()
     else => return 2
   }

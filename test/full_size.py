@@ -1,22 +1,30 @@
 #!/usr/bin/env python3
-"""Plans large formulas in an optimized build, and checks their costs and their peak memory."""
+"""Plans large formulas in an optimized build, and checks their costs, time and peak memory."""
 import math
 import os
+import resource
 import subprocess
 import sys
 import tempfile
 
 MOST_MEGABYTES = 130
+MOST_SECONDS = 60
+
+
+def limit_time():
+    resource.setrlimit(resource.RLIMIT_CPU, (MOST_SECONDS, MOST_SECONDS))
 
 
 def plan(program, name):
     """Returns the expected and worst costs, as they're printed."""
-    child = subprocess.Popen([program, name], stdout=subprocess.PIPE, text=True)
-    expected, worst = child.stdout.read().splitlines()
+    child = subprocess.Popen([program, name], stdout=subprocess.PIPE, text=True, preexec_fn=limit_time)
+    printed = child.stdout.read()
     _, status, usage = os.wait4(child.pid, 0)
+    seconds = usage.ru_utime + usage.ru_stime
+    assert status == 0, f"{name} ended with status {status} after {seconds:.0f} s"
+    expected, worst = printed.splitlines()
     megabytes = usage.ru_maxrss >> (20 if sys.platform == "darwin" else 10)
-    print(f"{name}: expected {expected}, worst {worst}, {megabytes} MB")
-    assert status == 0
+    print(f"{name}: expected {expected}, worst {worst}, {megabytes} MB, {seconds:.0f} s")
     assert megabytes <= MOST_MEGABYTES
     return expected, worst
 
@@ -41,6 +49,10 @@ with tempfile.TemporaryDirectory() as folder:
     real = sum(math.comb(yes + no, no) / 2 ** (yes + no) for yes in range(500) for no in range(501))
     expected, worst = plan(program, "majority")
     assert math.isclose(float(expected), real) and worst == "1000"
+
+    # A majority of 5,000 coins takes 4,944 tosses on average, and passes half of the time.
+    expected, worst = plan(program, "nested-majority")
+    assert math.isclose(sampled(expected), 4944 + 50, rel_tol=0.02) and worst == "at most 5100"
 
     # A second process samples the same runs.
     expected, worst = plan(program, "tangle")
