@@ -1,3 +1,4 @@
+import random
 import ./catalog { Catalog }
 import ./formula { Formula }
 import ./residual as residuals
@@ -54,4 +55,24 @@ test "a group's cost counts only the parts that it reaches" {
   expect evaluate_in_order(1, [coin, coin, coin]) == (1.75, 0.875, 0.125)
   expect evaluate_in_order(2, [coin, coin, coin]) == (2.5, 0.5, 0.5)
   expect evaluate_in_order(3, [coin, coin, coin]) == (1.75, 0.125, 0.875)
+}
+
+test "choosing a test takes about as long as reading the formula, whatever its groups need" {
+  // The limits and the sampler count on that. Work that grew with the square of the formula's size
+  // would run out of time.
+  var rng = random.new(each(0..3))
+  many =
+    List.filled_by(150_000, at => Test { name: "{at}", cost: rng.float(), chance: rng.float() })
+  var parts = many.map(test => Formula.test(test.name))
+  if each(false, true) {
+    for at in 0..parts.size by 3 { parts[at] = :test("{rng.below(100)}") }
+  }
+
+  while parts.size > 1 {
+    group = parts.split_off(parts.size - rng.between(2, parts.size))
+    parts.insert(0, :at_least(rng.between(1, group.size), group))
+  }
+
+  :open(residual) = residuals.start(parts[0], Catalog(many)) else panic("the formula is open")
+  expect residual.ready_tests().has(next_test(residual, many))
 }
