@@ -7,6 +7,10 @@ import ./catalog { Chain }
 import ./formula { Test }
 import ./residual { Residual }
 
+// A group is worked out exactly if it can be left open by at most this many tallies of passes. The
+// time that takes grows with their number, and the error of an estimate shrinks.
+const most_tallies = 64
+
 // What it would take to evaluate one part of a formula.
 type Outlook {
   first_test: Size,
@@ -74,7 +78,11 @@ fn group_outlook(count: Int, take parts: List<Outlook>) -> Outlook {
   first_test = first_test_among(count, parts)
   fails_sooner = 2 * count > parts.size + 1
   parts.sort_by(part => if fails_sooner { part.refute_ratio } else { part.confirm_ratio })
-  (cost, pass_chance, fail_chance) = evaluate_in_order(count, parts)
+  (cost, pass_chance, fail_chance) = if min(count, parts.size - count + 1) <= most_tallies {
+    evaluate_in_order(count, parts)
+  } else {
+    estimate_in_order(count, parts)
+  }
 
   // One part is enough to confirm an "or" or to refute an "and", so there the best part's ratio
   // stands for the group. That ranks `a and (b and c)` as it would `a and b and c`.
@@ -102,6 +110,30 @@ fn evaluate_in_order(count: Int, parts: [Outlook]) -> (F64, F64, F64) {
   }
 
   (cost, chances[count], chances[..count].sum())
+}
+
+// The same three numbers, supposing that the tally of passes follows a bell curve.
+fn estimate_in_order(count: Int, parts: [Outlook]) -> (F64, F64, F64) {
+  proved require 1 <= count <= parts.size
+
+  var tally = Tally {}, cost = 0.0
+  for done, part in parts {
+    fewest_passes = count - (parts.size - done)
+    cost += (tally.chance_below(count) - tally.chance_below(fewest_passes)) * part.cost
+    tally.mean += part.pass_chance
+    tally.variance += max(part.pass_chance * (1.0 - part.pass_chance), 0.0)
+  }
+
+  fail_chance = tally.chance_below(count)
+  (cost, 1.0 - fail_chance, fail_chance)
+}
+
+// How many of a group's parts have passed so far.
+type Tally { mean: F64 = 0.0, variance: F64 = 0.0 }
+
+// With no variance this divides by 0, and rightly returns 0 or 1.
+fn Tally.chance_below(self, passes: Int) -> F64 {
+  0.5 * ((@mean - (F64(passes) - 0.5)) / (2.0 * @variance).sqrt()).erfc()
 }
 
 // What can't happen is never worth paying for. Rounding can leave such a chance just below 0.

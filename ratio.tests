@@ -57,6 +57,26 @@ test "a group's cost counts only the parts that it reaches" {
   expect evaluate_in_order(3, [coin, coin, coin]) == (1.75, 0.125, 0.875)
 }
 
+test "a wide group's estimate is near its real cost and chances" (seed: Int) {
+  var rng = random.new(seed)
+  kind = each("even", "mixed", "certain")
+  parts = List.filled_by(200, first_test => {
+    pass_chance = match kind {
+      "even" => 0.5
+      "mixed" => rng.float()
+      else => F64(rng.below(2))
+    }
+
+    Outlook { first_test, cost: rng.float(), pass_chance, confirm_ratio: 0.0, refute_ratio: 0.0 }
+  })
+
+  count = rng.between(most_tallies + 1, parts.size - most_tallies)
+  (cost, pass_chance, fail_chance) = evaluate_in_order(count, parts)
+  estimate = estimate_in_order(count, parts)
+  expect (estimate.0 / cost - 1.0).abs() <= 0.001
+  expect (estimate.1 - pass_chance).abs() <= 0.005 and (estimate.2 - fail_chance).abs() <= 0.005
+}
+
 test "choosing a test takes about as long as reading the formula, whatever its groups need" {
   // The limits and the sampler count on that. Work that grew with the square of the formula's size
   // would run out of time.
