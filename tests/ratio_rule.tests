@@ -48,16 +48,16 @@ fn rounded_cost(formula: Formula, tests: [Test]) -> Text {
   checkorder.plan(formula, tests).expected_cost.amount().to_fixed(2)
 }
 
-test "it misses what a test that many rules share is worth, unless that's written once" {
+test "a test that many rules share is worth as much as if it were written once" {
   set_time_limit(120s)
   own = Test { name: "own", cost: 2.0, chance: 0.1 }
   shared = Test { name: "shared", cost: 5.0, chance: 0.05 }
-  expect shared_test_costs(20, own, shared) == ("21.96", "5.88")
+  expect shared_test_costs(20, own, shared) == ("5.88", "5.88")
 }
 
-test "the more rules share a test, the further it can be from the best" {
+test "that holds however many rules share the test" {
   set_time_limit(120s)
   own = Test { name: "own", cost: 1.0, chance: 0.001 }
   shared = Test { name: "shared", cost: 2.0, chance: 0.001 }
-  expect shared_test_costs(200, own, shared) == ("181.71", "2.18")
+  expect shared_test_costs(200, own, shared) == ("2.18", "2.18")
 }
