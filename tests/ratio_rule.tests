@@ -1,5 +1,6 @@
 // How far the ratio rule is from the best strategy. README.md quotes these figures.
 import checkorder { Formula, Limits, Test }
+import random { Rng }
 import ../model { Problem }
 
 // The ratio rule's expected cost, over the lowest.
@@ -60,4 +61,58 @@ test "that holds however many rules share the test" {
   own = Test { name: "own", cost: 1.0, chance: 0.001 }
   shared = Test { name: "shared", cost: 2.0, chance: 0.001 }
   expect shared_test_costs(200, own, shared) == ("2.18", "2.18")
+}
+
+// From 1 to 1,000, with each order of magnitude as likely as the next.
+fn random_scale(edit rng: Rng) -> F64 { F64(1_000).pow(rng.float()) }
+
+// It may be all but certain, either way.
+fn random_chance(edit rng: Rng) -> F64 {
+  rare = 1.0 / random_scale(edit rng)
+  if rng.chance(0.5) { rare } else { 1.0 - rare }
+}
+
+type Sharing = or_of_ands | and_of_ors | two_of_ands | common_guard
+
+// Draws rules that share a test, and returns what the ratio rule pays for them, over what it pays
+// for the same condition with that test written once. The test may be worth running first or last.
+fn cost_of_repeating(sharing: Sharing, seed: Int) -> F64 {
+  var rng = random.new(seed)
+  chance = random_chance(edit rng)
+  owns = List.filled_by(rng.between(10, 60), at => {
+    Test { name: "{at}", cost: 1.0 + rng.float(), chance }
+  })
+
+  var others = ["shared", "its guard", "unrelated"].map(name => {
+    Test { name, cost: random_scale(edit rng) / 10.0, chance: random_chance(edit rng) }
+  })
+
+  if rng.chance(0.3) { others[0].guard = "its guard" }
+  (parts, shared) = (owns.map(test => Formula.test(test.name)), Formula.test("shared"))
+  ands = parts.map(part => Formula.all_of([part, shared]))
+  ors = parts.map(part => Formula.any_of([part, shared]))
+  (repeated, once): (Formula, Formula) = match sharing {
+    :or_of_ands => (:any_of(ands), :all_of([:any_of(parts), shared]))
+    :and_of_ors => (:all_of(ors), :any_of([:all_of(parts), shared]))
+    :two_of_ands => (:at_least(2, ands), :all_of([:at_least(2, parts), shared]))
+    :common_guard => (:any_of(parts), :all_of([:any_of(parts), shared]))
+  }
+
+  guard: Text? = if sharing is :common_guard { "shared" } else { none }
+  needed = rng.between(1, 2)
+  ratio_rule_cost(
+    :at_least(needed, [repeated, :test("unrelated")]),
+    owns.map(test => Test { ..test, guard }) + others,
+  ) / ratio_rule_cost(:at_least(needed, [once, :test("unrelated")]), owns + others)
+}
+
+fn ratio_rule_cost(formula: Formula, tests: [Test]) -> F64 {
+  checkorder.plan(formula, tests, Limits { search_size: 0 }).expected_cost.amount()
+}
+
+test "repeating a test usually costs little more than writing it once" {
+  sharing = each(Sharing.all)
+  excesses = List.filled_by(200, seed => cost_of_repeating(sharing, seed))
+  expect excesses.sum() / 200.0 <= 1.1
+  expect excesses.count(times => times > 2.0) <= 3 and excesses.all(times => times <= 6.7)
 }
