@@ -133,7 +133,7 @@ test "no strategy is cheaper than the one that the search finds" (seed: Int) {
   expect is_exactly(strategy.expected_cost, problem.lowest_expected_cost())
 }
 
-test "the search sees what a repeated test is worth, where the ratio rule doesn't" {
+test "the search and the ratio rule both see what a repeated test is worth" {
   tests: List<Test> = [
     Test { name: "shared", cost: 3.0, chance: 0.5 },
     Test { name: "a", cost: 2.0, chance: 0.5 },
@@ -146,7 +146,17 @@ test "the search sees what a repeated test is worth, where the ratio rule doesn'
   best = plan(formula, tests)
   expect best.start().next() == :check("shared") and best.expected_cost == :exact(4.5)
   guessed = plan(formula, tests, Limits { search_size: 0 })
-  expect guessed.expected_cost == :exact(5.25) and not guessed.is_known_best
+  expect guessed.expected_cost == :exact(4.5) and not guessed.is_known_best
+}
+
+test "the search sees that rules which share a test fail together, where the ratio rule doesn't" {
+  tests = ["shared", "a", "b"].map(name => Test { name, cost: 2.0, chance: 0.5 })
+    + [Test { name: "other", cost: 3.0, chance: 0.5 }]
+
+  rules = ["a", "b"].map(name => Formula.all_of([:test(name), :test("shared")]))
+  formula = Formula.all_of([:any_of(rules), :test("other")])
+  expect plan(formula, tests).expected_cost == :exact(4.25)
+  expect plan(formula, tests, Limits { search_size: 0 }).expected_cost == :exact(4.75)
 }
 
 test "of two tests with the same expected cost, the one with the lower worst cost is first" {

@@ -1,10 +1,11 @@
 // The ratio rule: run the test that pays least for its chance of settling the formula.
 //
 // It's the best order for one "and", "or" or "at least" of different, unguarded tests. A nested
-// part is treated as one large test, and repeats as if they were independent, so there it's only a
-// good guess.
+// part is treated as one large test, and a repeated test's mentions as if they passed or failed
+// independently, so there it's only a good guess.
 import ./catalog { Chain }
 import ./formula { Test }
+import ./repeats { Repeats }
 import ./residual { Residual }
 
 // A group is worked out exactly if it can be left open by at most this many tallies of passes. The
@@ -25,9 +26,58 @@ pub fn next_test(residual: Residual, tests: [Test]) -> Size {
   proved require residual.is_sound(tests)
   claim residual.is_ready(result)
 
+  if only_ready_test(residual) is some(test) { return test }
+  at_full_cost = first_test_of(residual, tests, Repeats.ignored())
+  repeats = Repeats.of(residual)
+  if repeats.is_empty() { return at_full_cost }
+
+  // A repeated test is paid for once, so charging each mention in full puts it off for too long.
+  // But splitting its cost brings it too far forward if few of the mentions would be reached. So
+  // where the two disagree, look at what each choice would leave.
+  at_split_cost = first_test_of(residual, tests, repeats)
+  if at_split_cost != at_full_cost
+      and guess_cost_from(at_split_cost, residual, tests)
+        < guess_cost_from(at_full_cost, residual, tests) {
+    at_split_cost
+  } else {
+    at_full_cost
+  }
+}
+
+// Where there's no choice, long chains of guards needn't be weighed.
+fn only_ready_test(residual: Residual) -> Size? {
+  claim if result is some(test) { residual.is_ready(test) }
+
   match residual {
     :chain(chain) => chain.next
-    :at_least(count, parts) => first_test_among(count, outlooks_of(parts, tests))
+    :at_least(_, parts) => {
+      test = try only_ready_test(try parts.first())
+      if parts[1..].all(part => only_ready_test(part) == test) { test } else { none }
+    }
+  }
+}
+
+// What it costs to run `test`, and then to finish with repeated tests at their split costs.
+fn guess_cost_from(test: Size, residual: Residual, tests: [Test]) -> F64 {
+  proved require residual.is_sound(tests) and residual.is_ready(test)
+
+  var cost = tests[test].cost
+  for (passed, chance) in [(true, tests[test].chance), (false, 1.0 - tests[test].chance)] {
+    if residual.after(test, passed) is :open(left) {
+      cost += chance * outlook_of(left, tests, Repeats.of(left)).cost
+    }
+  }
+
+  cost
+}
+
+fn first_test_of(residual: Residual, tests: [Test], repeats: Repeats) -> Size {
+  proved require residual.is_sound(tests)
+  claim residual.is_ready(result)
+
+  match residual {
+    :chain(chain) => chain.next
+    :at_least(count, parts) => first_test_among(count, outlooks_of(parts, tests, repeats))
   }
 }
 
@@ -43,24 +93,31 @@ fn first_test_among(count: Int, take parts: List<Outlook>) -> Size {
   best.first_test
 }
 
-fn outlooks_of(parts: [Residual], tests: [Test]) -> List<Outlook> {
+fn outlooks_of(parts: [Residual], tests: [Test], repeats: Repeats) -> List<Outlook> {
   proved require every part in parts { part.is_sound(tests) }
   claim result.size == parts.size
   claim every at, outlook in result { parts[at].is_ready(outlook.first_test) }
 
-  parts.map(part => match part {
-    :chain(chain) => chain_outlook(chain, tests)
-    :at_least(count, inner) => group_outlook(count, outlooks_of(inner, tests))
-  })
+  parts.map(part => outlook_of(part, tests, repeats))
 }
 
-fn chain_outlook(chain: Chain, tests: [Test]) -> Outlook {
+fn outlook_of(residual: Residual, tests: [Test], repeats: Repeats) -> Outlook {
+  proved require residual.is_sound(tests)
+  claim residual.is_ready(result.first_test)
+
+  match residual {
+    :chain(chain) => chain_outlook(chain, tests, repeats)
+    :at_least(count, parts) => group_outlook(count, outlooks_of(parts, tests, repeats))
+  }
+}
+
+fn chain_outlook(chain: Chain, tests: [Test], repeats: Repeats) -> Outlook {
   proved require chain.is_sound(tests)
 
-  var cost = tests[chain.next].cost, pass_chance = tests[chain.next].chance
+  var cost = repeats.split_cost(chain.next, tests), pass_chance = tests[chain.next].chance
   var refute_ratio = ratio(cost, 1.0 - pass_chance)
   for test in reverse chain.waiting {
-    cost += pass_chance * tests[test].cost
+    cost += pass_chance * repeats.split_cost(test, tests)
     pass_chance *= tests[test].chance
 
     // A guard that often fails is worth running, however slow the test behind it is.
