@@ -151,6 +151,10 @@ pub fn Strategy.evaluate<E>(self, passes: fn(Str) -> Bool fails E) -> Bool fails
     }
   }
 
+  // A test that couldn't be run is never taken to have passed or failed, and nothing runs after it.
+  claim fails == run_test failed
+  claim before run_test(_, _) { run_test never failed }
+
   var run = @start()
   loop {
     invariant every outcome in run.history {

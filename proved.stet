@@ -11,6 +11,17 @@ pub fn evaluation_ends(strategy: Strategy, passing: Set<Text>) -> Bool {
   strategy.evaluate(name => passing.has(name))
 }
 
+data NoResult {}
+
+// The same where a test can't be run. `evaluate`'s own claims are only proved for the closures that
+// the package gives it, so this also makes them cover one that fails.
+pub fn failing_evaluation_ends(strategy: Strategy, results: Map<Text, Bool>) -> Bool? {
+  claim terminates
+  claim never panics except ["deep recursion"]
+
+  strategy.evaluate(name => results.get(name) else fail NoResult {}) catch _ { none }
+}
+
 // An exact cost is the one that's found by following a run down every branch.
 pub fn exact_costs_are_real(formula: Formula, tests: [Test], limits: Limits) -> ProofOnly<Bool> {
   claim if succeeds { result }
