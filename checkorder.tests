@@ -1,3 +1,5 @@
+import sim
+import tasks
 import ./model { Problem, World }
 
 const spam_tests: List<Test> = [
@@ -23,12 +25,14 @@ fn trace_run(strategy: Strategy, passing: Set<Text>) -> (List<Text>, Bool) {
   (ran, answer)
 }
 
-// Checks one run against the spec's three rules, and returns what it cost.
+// Checks one run against the spec's three rules, and that it keeps to the formula's own tests.
+// Returns what it cost.
 fn checked_cost(strategy: Strategy, problem: Problem, world: World) -> F64 {
   (ran, answer) = trace_run(strategy, world.passing)
   expect answer == problem.answer(world)
   expect Set.of(ran).size == ran.size
   for at, name in ran {
+    expect problem.needs(name)
     if problem.test_named(name).guard is some(guard) {
       expect ran[..at].has(guard) and world.passing.has(guard)
     }
@@ -64,6 +68,30 @@ test "a copy of a run carries on by itself" {
   passed.record(true)
   failed.record(false)
   expect passed.next() == :answer(true) and failed.next() == :answer(false)
+}
+
+test "a run that has its answer refuses another result" {
+  sim.allow_panics(1)
+  strategy = plan(:test("new sender"), spam_tests, Limits { table_size: each(0, 1_000) })
+  expect tasks.isolated(() => {
+    var run = strategy.start()
+    run.record(true)
+    run.record(false)
+  }) fails tasks.StopReport { .. }
+}
+
+test "a test may itself evaluate the strategy, which starts afresh" {
+  strategy = plan(spam, spam_tests)
+  passing: Set<Text> = Set.of(["new sender", "reads as spam"])
+  alone = trace_run(strategy, passing)
+  var ran = List<Text>()
+  answer = strategy.evaluate(name => {
+    expect trace_run(strategy, passing) == alone
+    ran.push(name)
+    passing.has(name)
+  })
+
+  expect (ran, answer) == alone
 }
 
 fn is_close(a: F64, b: F64) -> Bool { (a - b).abs() <= 1e-9 * max(a, b) }

@@ -83,6 +83,18 @@ pub fn Problem.test_named(self, name: Str) -> Test {
   @tests.first_where(test => test.name == name) else panic("no test is named {name}")
 }
 
+// Whether the formula names this test, or needs it as a guard.
+pub fn Problem.needs(self, name: Str) -> Bool { @is_needed_by(@formula, name) }
+
+fn Problem.is_needed_by(self, formula: Formula, name: Str) -> Bool {
+  match formula {
+    :test(other) => other == name
+      or (@test_named(other).guard is some(guard) and @is_needed_by(:test(guard), name))
+    :all_of(parts) | :any_of(parts) | :at_least(_, parts) =>
+      parts.any(part => @is_needed_by(part, name))
+  }
+}
+
 // Evaluates the whole formula.
 pub fn Problem.answer(self, world: World) -> Bool { @is_true(@formula, world) }
 
