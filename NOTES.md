@@ -3,7 +3,9 @@
 ## Open questions about the spec
 - **What is a guarded test worth when its guard fails?** It can't run, and yet the formula needs a value for it. Here it counts as failed, as `x != null && x.ok` does. So its chance is its chance once the guard has passed, and a guard is run and paid for even if the formula doesn't name it.
 - **What are the costs of a strategy that's too large to write out?** With repeated tests, no known method finds them exactly in reasonable time. Here the strategy is still returned, with a sampled expected cost and an upper bound on the worst cost, and each is marked as such.
-- **Should the ratio rule allow for repeated tests?** The spec only asks for "a ratio rule", and this one treats each mention as a test of its own. Where many rules share a test it can cost many times the best, as README.md shows.
+- **How close does a sampled cost have to be?** Sampling stops after a fixed amount of work, so with thousands of tests the figure can be several times off (README.md). It's marked `:about`, but has no margin. The alternatives are a limit that lets the caller buy more runs, or giving no figure when there were few.
+- **Should planning have a time limit?** It has none, so a huge formula takes minutes. A limit would have to refuse the formula, against rule 6, or return it with no expected cost.
+- **Is a cheaper strategy worth slower planning?** The ratio rule allows for repeated tests, which can save most of the cost where many rules share one. In a tangle it saves only a tenth or so, and a step takes up to ten times as long, in planning and in each run with no table. The alternative is a switch in `Limits`.
 
 ## Rules that must always hold
 1. The strategy gives the same answer as evaluating the whole formula.

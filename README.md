@@ -69,16 +69,16 @@ Planning goes as far as its two `Limits` allow. Both are 1,000,000 by default.
 
 ### How good the ratio rule is
 
-It's the best order for a single and, or or at-least of different, unguarded tests. **On other formulas nothing limits how much more than the best it can cost,** above all because it treats each mention of a repeated test as a test of its own.
+It's the best order for a single and, or or at-least of different, unguarded tests, unless a cost divided by a chance is too large for a float. **On other formulas nothing limits how much more than the best it can cost.** It allows for a repeated test or guard being paid for once, but not for the parts that share it passing or failing together.
 
 | Formula | Its expected cost |
 |-|-|
 | 500 random nested ones of 10 tests | 2.3% over the best on average, and twice the best at worst |
 | 500 more, with guards and 5 repeats | 4% over on average, and 6.6 times the best at worst |
-| Any of 20 rules that each need their own test (cost 2, chance 0.1) and a shared one (cost 5, chance 0.05) | 21.96, where running the shared test first costs 5.88 |
-| The same with 200 rules, costs of 1 and 2, and chances of 0.001 | 181.71, where that costs 2.18 |
+| Any of 20 or 200 rules that each need their own test and a shared one that rarely passes | The same as running the shared test first |
+| 800 random ones with 10 to 60 rules that share a test or a guard, and one unrelated test | Under 10% more than with that test written once, on average, and 6.6 times as much at worst |
 
-So in a large formula, write a shared test once where you can. As `shared and (a or b or …)`, the last two are planned at 5.88 and 2.18.
+So in a large formula, write a shared test once where you can, as in `shared and (a or b or …)`. That's quicker to plan, too.
 
 ### How good a sampled cost is
 
@@ -86,14 +86,21 @@ Runs are simulated in batches, from 1,000 of them for a small formula down to on
 
 - With formulas of 20 tests, the tests find it within 2% of the real cost.
 - Where the runs stay together, as in a long chain of guards, they find even one batch within 1%.
-- A tangle that names tests 10,000 times or more may get only ten separate runs, or a few dozen. Its figure can then be off by a third or more.
-- Any sample can miss a costly test that's very rarely reached.
+- **A formula that names tests a few thousand times may get only ten or twenty separate runs, even with no repeats.** If much of its cost is in a test that only some runs reach, the figure can be several times too high, or miss that test altogether. "At least 1,045 of 2,000 coin tosses, and then a test that costs a million" is reported as about 102,000, and really costs 25,000.
+- Even the largest sample can miss a costly test that's very rarely reached.
 
 ### Time and memory
 
-A small formula is planned at once, and one of thousands of tests usually in a second or two. "At least 500 of 1,000" takes about ten, as does one that's nested 10,000 deep, and all of 2,000 tests that are each guarded by the one before. With the default limits these take up to some 130 MB.
+A small formula is planned at once, and one of thousands of different tests usually in a second or two. "At least 500 of 1,000" takes about ten, as does one that's nested 10,000 deep, or a tangle that names tests 10,000 times. With the default limits these take up to some 130 MB.
 
-The limits don't cover time, or the copies of the formula itself. An or of 50,000 tests took half a minute, and so did a tangle that names tests a million times, which also took 400 MB.
+The limits don't cover time, or the copies of the formula itself. Each step that's planned takes time in proportion to the formula that's left, and up to ten times as much if that has repeats. **With no table, each evaluation pays that again for every test that it runs.**
+
+| Formula | Planning | One evaluation |
+|-|-|-|
+| An or of 50,000 tests | 30 s | Microseconds, from its table |
+| A tangle that names tests 10,000 times | 5 s | 40 ms |
+| A tangle that names them a million times | 6 minutes and 450 MB | 13 s |
+| All of 5,000 tests that are each guarded by the one before | 15 s and 340 MB | 20 s, if they all pass |
 
 ## What's proved
 
@@ -102,7 +109,7 @@ For every strategy that `plan` returns, however it was found, and through both `
 - No test runs twice in one evaluation.
 - A guarded test runs only after its guard has passed.
 
-For `evaluate`, the proofs end at a one-line function that calls your closure.
+`evaluate` fails just when your closure does, and runs no test after that. Its proofs end at a one-line function that calls the closure. They were made for closures that return or fail, so one that itself calls `evaluate` is only tested.
 
 For any input and any limits:
 - `plan` refuses just what's listed under Refusals, and accepts everything else.
@@ -120,12 +127,14 @@ Costs are floats, so each of those proofs fixes the order in which they're added
 
 Random formulas with repeats and guards are compared with a plain model (model.tests). These are only tested:
 - A strategy that `is_known_best` is as cheap as the best of all strategies. That's tried on up to 13 tests, and on 7 with each limit just under, at and just over what the plan needs.
-- The ratio rule is the best on a single group, and costs what the table above says.
-- A sampled cost is near the real one, and the same each time.
+- The ratio rule is the best on a single group, and costs what its table above says.
+- A test that the formula neither names nor needs as a guard is never run.
+- A sampled cost is the same each time, and near the real one for 20 tests or a chain of guards.
 - The default search is enough for 14 tests, and costs are exact whenever the table fits.
 - An `:at_most` cost is no more than that of the formula's tests and guards.
 - Which `PlanError` a refusal gives, and how ties are broken.
 - The stack has room for a formula that's nested 10,000 deep.
-- Four large plans take at most 130 MB (test/full_size.py). The other figures for time and memory, and the error of a huge tangle's sample, were measured by hand.
+- Checking 200,000 tests' guards, or choosing among 150,000 tests, takes seconds at most.
+- Five large plans each take at most 130 MB and a minute (test/full_size.py). The other figures for time and memory, and the error of a large formula's sample, were measured by hand.
 
 Calling `record` on a run that has its answer is caught at run time, by a panic.
