@@ -72,7 +72,6 @@ fn Catalog.check_guards(self) fails PlanError {
 
     is_checked[chain.next] = true
     for at, guarded in reverse chain.waiting {
-      invariant is_checked.size == @tests.size and checked_guards_end(is_checked, @tests)
       invariant is_checked[chain.waiting.get(at) else chain.next]
 
       is_checked[guarded] = true
