@@ -1,21 +1,22 @@
 # Notes
 
 ## Open questions about the spec
-- **What is a guarded test worth when its guard fails?** It can't run, and yet the formula needs a value for it. Here it counts as failed, as `x != null && x.ok` does. So its chance is its chance once the guard has passed, and a guard is run and paid for even if the formula doesn't name it.
-- **What are the costs of a strategy that's too large to write out?** With repeated tests, no known method finds them exactly in reasonable time. Here the strategy is still returned, with a sampled expected cost and an upper bound on the worst cost, and each is marked as such.
-- **How close does a sampled cost have to be?** Sampling stops after a fixed amount of work, so with thousands of tests the figure can be several times off (README.md). It's marked `:about`, but has no margin. The alternatives are a limit that lets the caller buy more runs, or giving no figure when there were few.
-- **Should planning have a time limit?** It has none, so a huge formula takes minutes. A limit would have to refuse the formula, against rule 6, or return it with no expected cost.
-- **Is a cheaper strategy worth slower planning?** The ratio rule allows for repeated tests, which can save most of the cost where many rules share one. In a tangle it saves only a tenth or so, and a step takes up to ten times as long, in planning and in each run with no table. The alternative is a switch in `Limits`.
+None.
 
 ## Rules that must always hold
-1. The strategy gives the same answer as evaluating the whole formula.
-2. No test runs twice, even if it appears twice in the formula.
-3. A guarded test runs only after its guard has passed.
+1. The strategy gives the same answer as evaluating the whole formula, with nots and either kind of guard.
+2. No test runs twice, even if it appears twice in the formula, or both plain and under a not.
+3. A guarded test runs only after its guard has run and given the result that it needs.
 4. The costs that are reported are the strategy's real costs, or else say that they aren't exact.
 5. When the search finishes and its table fits (`is_known_best`), no other strategy has a lower expected cost.
 6. A formula is never refused for having too many tests.
+7. A strategy that's known to be best runs no test, not even a free one, once the answer is certain. Results that were given no chance still count as possible.
 
 ## Other rules
+- A test can't run if its guard gave the other result, or can't run itself. It then counts as failed, so its not is true, and no test behind it runs, of either kind.
+- Each not is one level of nesting, even where two of them cancel out.
+- Saying that a guard has to fail means nothing on a test that has no guard.
+- Until the answer is certain, a free test may run though its result can't matter.
 - A test that appears twice among the parts of an at-least counts twice, though it runs once.
 - An empty `all_of` is true, and an empty `any_of` is false. An `at_least` of 0 or fewer is true, and one of more than its number of parts is false.
 - A test whose chance is 0 or 1 is still run when the answer depends on it. Chances only affect the order and the expected cost, so the worst cost includes results that were given no chance.
