@@ -111,7 +111,8 @@ fn measure(strategy: Strategy, problem: Problem) -> (F64, F64) {
 fn is_exactly(cost: Cost, amount: F64) -> Bool { cost is :exact(known) and is_close(known, amount) }
 
 test "every run keeps the rules, and the costs are those of all the runs" (seed: Int) {
-  problem = model.random_problem(seed, 7)
+  plain = model.random_problem(seed, 7)
+  problem = each(plain, plain.with_failures(seed))
 
   // The ratio rule alone, a search that's cut short, and a full one.
   strategy = plan(problem.formula, problem.tests, Limits { search_size: each(0, 60, 1_000_000) })
@@ -120,7 +121,9 @@ test "every run keeps the rules, and the costs are those of all the runs" (seed:
 }
 
 test "a strategy with no table keeps the rules too, and its costs are near the real ones" {
-  problem = model.random_problem(each(0..12), 7)
+  seed = each(0..12)
+  plain = model.random_problem(seed, 7)
+  problem = each(plain, plain.with_failures(seed))
   strategy = plan(problem.formula, problem.tests, Limits { table_size: 0 })
   (expected, worst) = measure(strategy, problem)
 
@@ -359,6 +362,31 @@ test "the same input gives the same sampled cost" {
   limits = Limits { search_size: 0, table_size: 0 }
   first = plan(formula, tests, limits).expected_cost
   expect first is :about(_) and plan(formula, tests, limits).expected_cost == first
+}
+
+test "a not leaves a formula's tests, their order and its costs as they were" (seed: Int) {
+  problem = model.dense_problem(seed, 6, 3).with_failures(seed)
+  limits = Limits { search_size: each(0, 1_000_000) }
+  strategy = plan(problem.formula, problem.tests, limits)
+  opposite = plan(:not(problem.formula), problem.tests, limits)
+  expect opposite.expected_cost == strategy.expected_cost
+  expect opposite.worst_cost == strategy.worst_cost
+  for world in problem.worlds() {
+    (ran, answer) = trace_run(strategy, world.passing)
+    expect trace_run(opposite, world.passing) == (ran, not answer)
+  }
+}
+
+test "the ratio rule is still the best order for one group, whichever of it is negated" (
+  seed: Int,
+) {
+  tests = model.random_problem(seed, 7).tests.map(test => Test { ..test, guard: none })
+  for count in 1..=tests.size {
+    group = Formula.at_least(count, tests.map(test => Formula.test(test.name)))
+    formula = Problem { formula: group, tests }.with_failures(seed).formula
+    guessed = plan(formula, tests, Limits { search_size: 0 })
+    expect is_exactly(guessed.expected_cost, plan(formula, tests).expected_cost.amount())
+  }
 }
 
 test "a bound on the worst cost counts guards, and leaves out the tests that can't run" {

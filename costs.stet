@@ -86,11 +86,13 @@ fn add_tests(residual: Residual, edit needed: Set<Size>) {
   }
 
   match residual {
-    :chain(chain) => {
+    :chain(chain) | :not_chain(chain) => {
       needed.add(chain.next)
       needed.extend(chain.waiting)
     }
-    :at_least(_, parts) => for part in parts { add_tests(part, edit needed) }
+    :at_least(_, parts) | :fewer_than(_, parts) => for part in parts {
+      add_tests(part, edit needed)
+    }
   }
 }
 

@@ -17,6 +17,7 @@ pub type Formula =
   | all_of(List<Formula>)
   | any_of(List<Formula>)
   | at_least(Int, List<Formula>)
+  | not(Formula)
 
 // Planning recurses over a formula, so its nesting has to fit on the stack.
 pub const max_nesting = 10_000
@@ -55,6 +56,7 @@ pub spec fn Formula.holds(self, passing: Set<Text>) -> Bool {
     :all_of(parts) => every part in parts { part.holds(passing) }
     :any_of(parts) => any part in parts { part.holds(passing) }
     :at_least(count, parts) => parts.count(part => part.holds(passing)) >= count
+    :not(part) => not part.holds(passing)
   }
 }
 
@@ -78,6 +80,7 @@ pub spec fn Formula.is_valid(self, tests: [Test], levels: Int) -> Bool {
     :all_of(parts) | :any_of(parts) | :at_least(_, parts) => every part in parts {
       part.is_valid(tests, levels - 1)
     }
+    :not(part) => part.is_valid(tests, levels - 1)
   }
 }
 

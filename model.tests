@@ -61,6 +61,24 @@ fn random_group(edit rng: random.Rng, test_count: Int, levels: Int) -> Formula {
   }
 }
 
+// The same problem, with nots around some of its parts.
+pub fn Problem.with_failures(self, seed: Int) -> Problem {
+  var rng = random.new(~seed)
+  Problem { formula: with_nots(@formula, edit rng), tests: @tests }
+}
+
+fn with_nots(formula: Formula, edit rng: random.Rng) -> Formula {
+  var changed: Formula = match formula {
+    :test(_) | :not(_) => formula
+    :all_of(parts) => :all_of(parts.map(part => with_nots(part, edit rng)))
+    :any_of(parts) => :any_of(parts.map(part => with_nots(part, edit rng)))
+    :at_least(count, parts) => :at_least(count, parts.map(part => with_nots(part, edit rng)))
+  }
+
+  while rng.chance(0.4) { changed = :not(changed) }
+  changed
+}
+
 // One way that the tests could turn out, if every one of them could be run.
 pub data World { passing: Set<Text>, chance: F64 }
 
@@ -92,6 +110,7 @@ fn Problem.is_needed_by(self, formula: Formula, name: Str) -> Bool {
       or (@test_named(other).guard is some(guard) and @is_needed_by(:test(guard), name))
     :all_of(parts) | :any_of(parts) | :at_least(_, parts) =>
       parts.any(part => @is_needed_by(part, name))
+    :not(part) => @is_needed_by(part, name)
   }
 }
 
@@ -107,6 +126,7 @@ fn Problem.is_true(self, formula: Formula, world: World) -> Bool {
     :all_of(parts) => parts.all(part => @is_true(part, world))
     :any_of(parts) => parts.any(part => @is_true(part, world))
     :at_least(count, parts) => parts.count(part => @is_true(part, world)) >= count
+    :not(part) => not @is_true(part, world)
   }
 }
 

@@ -49,8 +49,8 @@ fn only_ready_test(residual: Residual) -> Size? {
   claim if result is some(test) { residual.is_ready(test) }
 
   match residual {
-    :chain(chain) => chain.next
-    :at_least(_, parts) => {
+    :chain(chain) | :not_chain(chain) => chain.next
+    :at_least(_, parts) | :fewer_than(_, parts) => {
       test = try only_ready_test(try parts.first())
       if parts[1..].all(part => only_ready_test(part) == test) { test } else { none }
     }
@@ -76,8 +76,9 @@ fn first_test_of(residual: Residual, tests: [Test], repeats: Repeats) -> Size {
   claim residual.is_ready(result)
 
   match residual {
-    :chain(chain) => chain.next
-    :at_least(count, parts) => first_test_among(count, outlooks_of(parts, tests, repeats))
+    :chain(chain) | :not_chain(chain) => chain.next
+    :at_least(count, parts) | :fewer_than(count, parts) =>
+      first_test_among(count, outlooks_of(parts, tests, repeats))
   }
 }
 
@@ -105,9 +106,22 @@ fn outlook_of(residual: Residual, tests: [Test], repeats: Repeats) -> Outlook {
   proved require residual.is_sound(tests)
   claim residual.is_ready(result.first_test)
 
-  match residual {
-    :chain(chain) => chain_outlook(chain, tests, repeats)
-    :at_least(count, parts) => group_outlook(count, outlooks_of(parts, tests, repeats))
+  outlook = match residual {
+    :chain(chain) | :not_chain(chain) => chain_outlook(chain, tests, repeats)
+    :at_least(count, parts) | :fewer_than(count, parts) =>
+      group_outlook(count, outlooks_of(parts, tests, repeats))
+  }
+
+  if residual.is_negated() { outlook.negated() } else { outlook }
+}
+
+// Confirming a not is the same work as refuting what's under it.
+fn Outlook.negated(self) -> Outlook {
+  Outlook {
+    ..self,
+    pass_chance: 1.0 - @pass_chance,
+    confirm_ratio: @refute_ratio,
+    refute_ratio: @confirm_ratio,
   }
 }
 

@@ -17,11 +17,11 @@ pub fn Repeats.of(residual: Residual) -> Repeats {
 
 fn Repeats.add_all(edit self, residual: Residual, edit seen: BitSet) {
   match residual {
-    :chain(chain) => {
+    :chain(chain) | :not_chain(chain) => {
       @add(chain.next, edit seen)
       for test in chain.waiting { @add(test, edit seen) }
     }
-    :at_least(_, parts) => for part in parts { @add_all(part, edit seen) }
+    :at_least(_, parts) | :fewer_than(_, parts) => for part in parts { @add_all(part, edit seen) }
   }
 }
 

@@ -5,9 +5,16 @@ import ./formula {
   max_nesting,
 }
 
-// A formula that can still go either way. "And" and "or" are the two extremes of `at_least`.
+// A formula that still names tests. "And" and "or" are the two extremes of `at_least`.
 // Parts that are settled have been dropped, so the count is from 1 to the number of parts.
-pub type Residual = chain(Chain) | at_least(Size, List<Residual>)
+//
+// Each of the two shapes has a case for its not, since one case that wrapped any formula would take
+// an allocation in every copy.
+pub type Residual =
+  | chain(Chain)
+  | not_chain(Chain)
+  | at_least(Size, List<Residual>)
+  | fewer_than(Size, List<Residual>)
 
 pub type State = settled(Bool) | open(Residual)
 
@@ -29,6 +36,7 @@ pub fn start(formula: Formula, catalog: Catalog, depth: Int = 0) -> State fails 
     :all_of(parts) => start_group(parts.size, parts, catalog, depth)
     :any_of(parts) => start_group(1, parts, catalog, depth)
     :at_least(count, parts) => start_group(max(count, 0), parts, catalog, depth)
+    :not(part) => start(part, catalog, depth + 1).negated()
   }
 }
 
@@ -70,9 +78,9 @@ pub fn Residual.after(self, test: Size, passed: Bool) -> State {
     if @is_sound(tests) { @leads_to(result, test, passed, tests) }
   }
 
-  match self {
-    :chain(chain) => chain_after(chain, test, passed)
-    :at_least(count, parts) => {
+  state = match self {
+    :chain(chain) | :not_chain(chain) => chain_after(chain, test, passed)
+    :at_least(count, parts) | :fewer_than(count, parts) => {
       var group = Group { needed: count }
       group.parts.reserve(parts.size)
       for at, part in parts {
@@ -108,6 +116,20 @@ pub fn Residual.after(self, test: Size, passed: Bool) -> State {
 
       group.into_state()
     }
+  }
+
+  if @is_negated() { state.negated() } else { state }
+}
+
+pub fn Residual.is_negated(self) -> Bool { self is :not_chain(_) | :fewer_than(_, _) }
+
+fn State.negated(take self) -> State {
+  match take self {
+    :settled(answer) => :settled(not answer)
+    :open(:chain(chain)) => :open(:not_chain(chain))
+    :open(:not_chain(chain)) => :open(:chain(chain))
+    :open(:at_least(count, parts)) => :open(:fewer_than(count, parts))
+    :open(:fewer_than(count, parts)) => :open(:at_least(count, parts))
   }
 }
 
@@ -190,8 +212,10 @@ fn Residual.add_ready_tests(self, edit ready: Set<Size>) {
   }
 
   match self {
-    :chain(chain) => ready.add(chain.next)
-    :at_least(_, parts) => for part in parts { part.add_ready_tests(edit ready) }
+    :chain(chain) | :not_chain(chain) => ready.add(chain.next)
+    :at_least(_, parts) | :fewer_than(_, parts) => for part in parts {
+      part.add_ready_tests(edit ready)
+    }
   }
 }
 
@@ -200,8 +224,8 @@ pub fn Residual.size(self) -> Size {
   claim result == @exact_size()
 
   match self {
-    :chain(chain) => 1 + chain.waiting.size
-    :at_least(_, parts) => {
+    :chain(chain) | :not_chain(chain) => 1 + chain.waiting.size
+    :at_least(_, parts) | :fewer_than(_, parts) => {
       var total: Size = 0
       for part in parts { total = add_sizes(total, part.size()) }
 
@@ -221,7 +245,9 @@ pub fn add_sizes(a: Size, b: Size) -> Size {
 pub spec fn Residual.holds(self, passing: Set<Text>, tests: [Test]) -> Bool {
   match self {
     :chain(chain) => chain.holds(passing, tests)
+    :not_chain(chain) => not chain.holds(passing, tests)
     :at_least(count, parts) => parts.count(part => part.holds(passing, tests)) >= count
+    :fewer_than(count, parts) => parts.count(part => part.holds(passing, tests)) < count
   }
 }
 
@@ -230,15 +256,15 @@ pub spec fn Residual.exact_size(self) -> Int {
   claim result >= 0
 
   match self {
-    :chain(chain) => 1 + chain.waiting.size
-    :at_least(_, parts) => parts.sum(part => part.exact_size())
+    :chain(chain) | :not_chain(chain) => 1 + chain.waiting.size
+    :at_least(_, parts) | :fewer_than(_, parts) => parts.sum(part => part.exact_size())
   }
 }
 
 pub spec fn Residual.is_ready(self, test: Int) -> Bool {
   match self {
-    :chain(chain) => chain.next == test
-    :at_least(_, parts) => any part in parts { part.is_ready(test) }
+    :chain(chain) | :not_chain(chain) => chain.next == test
+    :at_least(_, parts) | :fewer_than(_, parts) => any part in parts { part.is_ready(test) }
   }
 }
 
@@ -247,16 +273,17 @@ pub spec fn Residual.names(self, test: Int) -> Bool {
   claim if @is_ready(test) { result }
 
   match self {
-    :chain(chain) => chain.next == test or any other in chain.waiting { other == test }
-    :at_least(_, parts) => any part in parts { part.names(test) }
+    :chain(chain) | :not_chain(chain) => chain.next == test
+      or any other in chain.waiting { other == test }
+    :at_least(_, parts) | :fewer_than(_, parts) => any part in parts { part.names(test) }
   }
 }
 
 // Its chains are sound, and none of its groups is settled.
 pub spec fn Residual.is_sound(self, tests: [Test]) -> Bool {
   match self {
-    :chain(chain) => chain.is_sound(tests)
-    :at_least(count, parts) => 1 <= count <= parts.size
+    :chain(chain) | :not_chain(chain) => chain.is_sound(tests)
+    :at_least(count, parts) | :fewer_than(count, parts) => 1 <= count <= parts.size
       and every part in parts { part.is_sound(tests) }
   }
 }

@@ -45,7 +45,8 @@ test "nesting is limited only by the stack" {
 }
 
 test "running ready tests in any order shrinks a formula to its answer" (seed: Int) {
-  problem = model.random_problem(seed, 6)
+  plain = model.random_problem(seed, 6)
+  problem = each(plain, plain.with_failures(seed))
   first = start(problem.formula, Catalog(problem.tests))
   var rng = random.new(seed)
   for world in problem.worlds() {

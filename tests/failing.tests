@@ -1,0 +1,91 @@
+// Conditions that depend on a test failing, planned as a user would.
+import checkorder { Formula, Limits, Strategy, Test }
+
+// The names of the tests that run, in order, and the answer.
+fn trace_run(strategy: Strategy, passing: [Text]) -> (List<Text>, Bool) {
+  var ran = List<Text>()
+  answer = strategy.evaluate(name => {
+    ran.push(name)
+    passing.has(name)
+  })
+
+  (ran, answer)
+}
+
+fn has_costs(strategy: Strategy, expected: F64, worst: F64) -> Bool {
+  strategy.expected_cost == :exact(expected) and strategy.worst_cost == :exact(worst)
+}
+
+fn coin(name: Str) -> Test { Test { name, cost: 1.0, chance: 0.5 } }
+
+test "a test that's both plain and under a not is run and paid for once" {
+  tests: List<Test> = [
+    Test { name: "known", cost: 8.0, chance: 0.5 },
+    Test { name: "forged", cost: 4.0, chance: 0.25 },
+    Test { name: "listed", cost: 40.0, chance: 0.5 },
+  ]
+
+  formula = Formula.any_of([
+    :all_of([:test("known"), :test("forged")]),
+    :all_of([:not(:test("known")), :test("listed")]),
+  ])
+
+  strategy = checkorder.plan(formula, tests)
+  expect strategy.is_known_best and has_costs(strategy, 30.0, 48.0)
+  expect trace_run(strategy, ["known", "forged"]) == (["known", "forged"], true)
+  expect trace_run(strategy, ["known", "listed"]) == (["known", "forged"], false)
+  expect trace_run(strategy, ["listed"]) == (["known", "listed"], true)
+  expect trace_run(strategy, ["forged"]) == (["known", "listed"], false)
+}
+
+test "the not of a test that can't run is true" {
+  tests: List<Test> = [
+    Test { name: "link", cost: 1.0, chance: 0.25 },
+    Test { name: "listed", cost: 40.0, chance: 0.5, guard: "link" },
+  ]
+
+  strategy = checkorder.plan(:not(:test("listed")), tests)
+  expect strategy.is_known_best and has_costs(strategy, 11.0, 41.0)
+  expect trace_run(strategy, ["listed"]) == (["link"], true)
+  expect trace_run(strategy, ["link"]) == (["link", "listed"], true)
+  expect trace_run(strategy, ["link", "listed"]) == (["link", "listed"], false)
+}
+
+test "a negated at-least with a negated part has its best order, with or without the search" {
+  tests: List<Test> = [
+    Test { name: "a", cost: 2.0, chance: 0.75 },
+    Test { name: "b", cost: 8.0, chance: 0.125 },
+    Test { name: "c", cost: 7.0, chance: 0.25 },
+  ]
+
+  formula = Formula.not(:at_least(2, [:test("a"), :not(:test("b")), :test("c")]))
+  search_size = each(1_000_000, 0)
+  strategy = checkorder.plan(formula, tests, Limits { search_size })
+  expect strategy.is_known_best == (search_size > 0) and has_costs(strategy, 10.90625, 17.0)
+  expect trace_run(strategy, ["a"]) == (["a", "b"], false)
+  expect trace_run(strategy, ["a", "b"]) == (["a", "b", "c"], true)
+  expect trace_run(strategy, []) == (["a", "c"], true)
+  expect trace_run(strategy, ["c"]) == (["a", "c", "b"], false)
+}
+
+test "the and of a thousand nots has exact costs, and is true just when every test fails" {
+  tests = List.filled_by(1_000, at => coin("{at}"))
+  strategy = checkorder.plan(:all_of(tests.map(test => Formula.not(:test(test.name)))), tests)
+  expect has_costs(strategy, 2.0, 1_000.0)
+  expect strategy.evaluate(_ => false)
+  for test in tests { expect not strategy.evaluate(name => name == test.name) }
+}
+
+test "each not is one level of nesting" {
+  var formula = Formula.test("a")
+  for _ in 0..10_000 { formula = :not(formula) }
+  strategy = checkorder.plan(formula, [coin("a")])
+  expect strategy.is_known_best and has_costs(strategy, 1.0, 1.0)
+  expect trace_run(strategy, ["a"]) == (["a"], true) and trace_run(strategy, []) == (["a"], false)
+  expect checkorder.plan(:not(formula), [coin("a")]) fails :too_deep
+  expect checkorder.plan(:all_of([formula]), [coin("a")]) fails :too_deep
+}
+
+test "an unknown test is refused under a not" {
+  expect checkorder.plan(:not(:test("b")), [coin("a")]) fails :unknown_test("b")
+}
