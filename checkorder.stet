@@ -36,7 +36,7 @@ pub type Strategy {
   // The most that any run costs, even one whose results were given no chance.
   pub readonly worst_cost: Cost,
   // Whether the search finished and its table fitted, so that no strategy has a lower expected
-  // cost.
+  // cost, and no test runs once the answer is certain.
   pub readonly is_known_best: Bool,
   tests: List<Test>,
   steps: Table,
@@ -83,14 +83,15 @@ pub fn plan(formula: Formula, tests: [Test], limits: Limits = Limits {}) -> Stra
 
 fn with_table(
   take steps: Table,
-  first: Link,
+  start: Link,
   formula: Formula,
   tests: [Test],
   is_known_best: Bool,
 ) -> Strategy {
   proved require are_valid(tests) and steps.is_sound(tests)
-  proved require steps.state_at(first) is some(state) and state.follows([], formula, tests)
+  proved require steps.state_at(start) is some(state) and state.follows([], formula, tests)
 
+  first = steps.skip_needless_steps(start)
   exact = costs.of_table(steps, first, tests)
   Strategy {
     expected_cost: :exact(exact.expected),

@@ -158,10 +158,21 @@ test "runs that are left with the same formula share their steps" {
 }
 
 test "no strategy is cheaper than the one that the search finds" (seed: Int) {
-  problem = model.random_problem(seed, 5)
+  plain = model.random_problem(seed, 5)
+  problem = each(plain, plain.with_failures(seed))
   strategy = plan(problem.formula, problem.tests)
   expect strategy.is_known_best
   expect is_exactly(strategy.expected_cost, problem.lowest_expected_cost())
+}
+
+test "a strategy with a table runs no test once the answer is certain" (seed: Int) {
+  problem = each(model.random_problem(seed, 5), model.dense_problem(seed, 4, 4)).with_failures(seed)
+  strategy = plan(problem.formula, problem.tests, Limits { search_size: each(0, 60, 1_000_000) })
+  worlds = problem.worlds()
+  for world in worlds {
+    ran = trace_run(strategy, world.passing).0
+    for count in 0..ran.size { expect not problem.is_certain(ran[..count], world, worlds) }
+  }
 }
 
 test "the search and the ratio rule both see what a repeated test is worth" {
@@ -207,7 +218,8 @@ test "of two tests with the same expected cost, the one with the lower worst cos
 }
 
 test "a search that's cut short does no worse than the ratio rule" (seed: Int, budget: u8) {
-  problem = model.random_problem(seed, 7)
+  plain = model.random_problem(seed, 7)
+  problem = each(plain, plain.with_failures(seed))
   partial = plan(problem.formula, problem.tests, Limits { search_size: budget }).expected_cost
   guessed = plan(problem.formula, problem.tests, Limits { search_size: 0 }).expected_cost
   expect partial.amount() <= guessed.amount() or is_close(partial.amount(), guessed.amount())
@@ -289,9 +301,10 @@ test "the costs are those of all the runs, with too many tests to search" (seed:
 
 test "no strategy is cheaper than the search's, up to 13 tests" {
   set_time_limit(120s)
-  count = each(6..=13)
+  (count, has_failures) = (each(6..=13), each(false, true))
   for seed in 0..(14 - count) {
-    problem = model.dense_problem(100 * count + seed, count, 3)
+    plain = model.dense_problem(100 * count + seed, count, 3)
+    problem = if has_failures { plain.with_failures(seed) } else { plain }
     strategy = plan(problem.formula, problem.tests)
     lowest = problem.lowest_cost_by_table()
     expect strategy.is_known_best and is_exactly(strategy.expected_cost, lowest)
@@ -312,7 +325,9 @@ fn least_limit(is_enough: fn(Int) -> Bool) -> Int {
 
 test "a plan tells the truth where its search or its table is close to running out" {
   set_time_limit(120s)
-  problem = model.dense_problem(each(0..30), 7, 3)
+  seed = each(0..30)
+  plain = model.dense_problem(seed, 7, 3)
+  problem = each(plain, plain.with_failures(seed))
   Problem { formula, tests } = problem
   lowest = problem.lowest_cost_by_table()
   search_need =

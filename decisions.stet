@@ -142,6 +142,39 @@ fn Backlog.link_to(edit self, take state: State) -> Link {
   }
 }
 
+// Makes every link go straight to the answer if all the runs from there would end with the same
+// one, as they do for "a or not a". Returns what `first` becomes.
+pub fn Table.skip_needless_steps(edit self, first: Link) -> Link {
+  proved require @state_at(first) is not none
+
+  // Going up the layers, each link is shortened after those that it leads to.
+  for layer in 0..@layers.size {
+    for index in 0..@layers[layer].size {
+      step = @layers[layer][index]
+      @layers[layer][index] = Step {
+        ..step,
+        if_passed: @shorten(step.if_passed),
+        if_failed: @shorten(step.if_failed),
+      }
+    }
+  }
+
+  @shorten(first)
+}
+
+// Leads past a step whose two results give the same answer.
+fn Table.shorten(self, link: Link) -> Link {
+  proved require @state_at(link) is not none
+
+  :step(place) = link else return link
+  step = @step_at(place)
+  if step.if_passed is :settled(_) and step.if_failed == step.if_passed {
+    step.if_passed
+  } else {
+    link
+  }
+}
+
 pub fn Table.step_at(self, place: Place) -> Step {
   proved require @state_at(:step(place)) is not none
   claim @is_right_at(place, result)

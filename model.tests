@@ -130,6 +130,14 @@ fn Problem.is_true(self, formula: Formula, world: World) -> Bool {
   }
 }
 
+// Whether the results of the tests that `ran` in this world are enough to tell the answer.
+pub fn Problem.is_certain(self, ran: [Text], world: World, worlds: [World]) -> Bool {
+  answer = @answer(world)
+  worlds.all(other => {
+    ran.any(name => other.passing.has(name) != world.passing.has(name)) or @answer(other) == answer
+  })
+}
+
 // The lowest expected cost of any strategy. It tries every order of the tests, and never looks at
 // the formula other than to evaluate it.
 pub fn Problem.lowest_expected_cost(self) -> F64 { @lowest_cost(@worlds(), Map()) }
@@ -194,6 +202,7 @@ pub fn Problem.lowest_cost_by_table(self) -> F64 {
 }
 
 test "the two ways to find the lowest cost agree" (seed: Int) {
-  problem = random_problem(seed, 5)
+  plain = random_problem(seed, 5)
+  problem = each(plain, plain.with_failures(seed))
   expect problem.lowest_cost_by_table() == problem.lowest_expected_cost()
 }

@@ -7,13 +7,17 @@ import ./residual { Residual, State }
 pub type Search { solved: Map<Residual, Choice>, budget: Int }
   claim every residual, choice in @solved { residual.is_ready(choice.test) }
 
-data Choice { test: Size, costs: Costs }
+data Choice { test: Size, prospect: Prospect }
+
+// What's ahead of a run. A formula can name tests and yet have a certain answer, as "a or not a"
+// does. It then costs nothing, since the table skips its steps.
+data Prospect { costs: Costs = Costs {}, certain_answer: Bool? = none }
 
 // The sizes of all the formulas that it searches can add up to `budget`.
 pub fn Search.new(budget: Int) -> Search { Search { solved: Map(), budget } }
 
 // The test that leads to the lowest expected cost, or none if the budget runs out. Once a formula
-// has been solved, so has every formula that it could leave.
+// has been solved, so have the formulas that its best test could leave.
 pub fn Search.best_test(edit self, residual: Residual, tests: [Test]) -> Size? {
   proved require residual.is_sound(tests)
   claim if result is some(test) { residual.is_ready(test) }
@@ -40,11 +44,16 @@ fn Search.solve(edit self, residual: Residual, tests: [Test]) -> Choice? {
     invariant best is not none or _rest.size() == ready.size
 
     // allow(deep-input): each level spends some of the budget.
-    if_passed = try @costs_from(residual.after(test, true), tests)
-    if_failed = try @costs_from(residual.after(test, false), tests)
-    choice = Choice { test, costs: costs.starting_with(tests[test], if_passed, if_failed) }
-    if best is some(rival) and not is_cheaper(choice.costs, rival.costs) { continue }
-    best = choice
+    if_passed = try @prospect_of(residual.after(test, true), tests)
+    if_failed = try @prospect_of(residual.after(test, false), tests)
+    if if_passed.certain_answer is some(answer) and if_failed.certain_answer == answer {
+      best = Choice { test, prospect: Prospect { certain_answer: answer } }
+      break
+    }
+
+    total = costs.starting_with(tests[test], if_passed.costs, if_failed.costs)
+    if best is some(rival) and not is_cheaper(total, rival.prospect.costs) { continue }
+    best = Choice { test, prospect: Prospect { costs: total } }
   }
 
   chosen = best else panic("an open formula has a ready test")
@@ -52,13 +61,13 @@ fn Search.solve(edit self, residual: Residual, tests: [Test]) -> Choice? {
   chosen
 }
 
-fn Search.costs_from(edit self, state: State, tests: [Test]) -> Costs? {
+fn Search.prospect_of(edit self, state: State, tests: [Test]) -> Prospect? {
   proved require state.is_sound(tests)
   decreases (state.exact_size(), 1)
 
   match state {
-    :settled(_) => Costs {}
-    :open(residual) => @solve(residual, tests)?.costs
+    :settled(answer) => Prospect { certain_answer: answer }
+    :open(residual) => @solve(residual, tests)?.prospect
   }
 }
 

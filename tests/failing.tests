@@ -89,3 +89,27 @@ test "each not is one level of nesting" {
 test "an unknown test is refused under a not" {
   expect checkorder.plan(:not(:test("b")), [coin("a")]) fails :unknown_test("b")
 }
+
+test "a test whose two results lead to the same place isn't paid for" {
+  (a, b) = (Formula.test("a"), Formula.test("b"))
+  formula = Formula.any_of([:all_of([a, b]), :all_of([:not(a), b])])
+  strategy = checkorder.plan(formula, [coin("a"), Test { ..coin("b"), cost: 10.0 }])
+  expect strategy.is_known_best and has_costs(strategy, 10.0, 10.0)
+  expect trace_run(strategy, ["b"]) == (["b"], true)
+  expect trace_run(strategy, ["a"]) == (["b"], false)
+}
+
+test "not even a free test runs if the answer is certain" {
+  parts: List<Formula> = [:test("a"), :not(:test("a"))]
+  (formula, answer) = each((Formula.any_of(parts), true), (Formula.all_of(parts), false))
+  strategy = checkorder.plan(formula, [Test { ..coin("a"), cost: 0.0 }])
+  expect strategy.is_known_best and has_costs(strategy, 0.0, 0.0)
+  expect strategy.start().next() == :answer(answer)
+}
+
+test "a result that was given no chance keeps the answer from being certain" {
+  tests: List<Test> = [Test { name: "a", cost: 0.0, chance: 1.0 }, Test { ..coin("b"), cost: 0.0 }]
+  formula = Formula.all_of([:any_of([:test("b"), :not(:test("b"))]), :test("a")])
+  strategy = checkorder.plan(formula, tests)
+  expect trace_run(strategy, ["a"]).1 and not trace_run(strategy, []).1
+}
