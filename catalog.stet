@@ -10,13 +10,21 @@ pub type Catalog { pub readonly tests: List<Test>, positions: Map<Text, Size> }
     position < @tests.size and @tests[position].name == name
   }
 
-// The tests that all have to pass for one test to count as passed: itself, its guard, that one's
-// guard and so on.
+// The tests that decide whether one test counts as passed: itself, its guard, that one's guard and
+// so on. It has to pass, and each guard has to give the result that the test behind it needs.
 pub data Chain {
   // The only one that may run now.
   next: Size,
   // The others. Each is guarded by the one after it, and the last by `next`.
   waiting: List<Size> = [],
+}
+
+// The result that's needed of the test that has `behind` others waiting for it. That's
+// `waiting[behind]`, or `next` if they all are.
+pub fn Chain.needed_result(self, behind: Size, tests: [Test]) -> Bool {
+  proved require @is_sound(tests) and behind <= @waiting.size
+
+  behind == 0 or not tests[@waiting[behind - 1]].guard_must_fail
 }
 
 pub fn Catalog.new(tests: [Test]) -> Catalog fails PlanError {
@@ -120,8 +128,15 @@ pub spec fn is_guarded_by(test: Int, guard: Int, tests: [Test]) -> Bool {
   0 <= test < tests.size and 0 <= guard < tests.size and tests[test].guard == tests[guard].name
 }
 
+// Whether this result from its guard lets the test run.
+pub spec fn is_allowed_by(test: Int, guard_passed: Bool, tests: [Test]) -> Bool {
+  0 <= test < tests.size and guard_passed != tests[test].guard_must_fail
+}
+
 pub spec fn Chain.holds(self, passing: Set<Text>, tests: [Test]) -> Bool {
-  passes(@next, passing, tests) and every test in @waiting { passes(test, passing, tests) }
+  passes(@waiting.first() else @next, passing, tests) and every at, test in @waiting {
+    is_allowed_by(test, passes(@waiting.get(at + 1) else @next, passing, tests), tests)
+  }
 }
 
 // Its tests exist, and each is guarded as `waiting` says.

@@ -7,7 +7,7 @@ import ./catalog { Catalog }
 import ./costs { Costs, expected_from, is_bound, worst_from }
 import ./decisions { Link, Table }
 import ./formula as formulas {
-  Outcome, agrees_with, are_valid, guard_has_passed, has_run, is_possible, max_nesting,
+  Outcome, agrees_with, are_valid, guard_has_allowed, has_run, is_possible, max_nesting,
 }
 import ./ratio
 import ./residual as residuals { Residual, State }
@@ -67,7 +67,8 @@ pub fn plan(formula: Formula, tests: [Test], limits: Limits = Limits {}) -> Stra
   claim never panics except [residuals.add_sizes, "deep recursion", "deep values"]
 
   start = match residuals.start(formula, Catalog(tests)) {
-    :settled(answer) => return with_table(Table.empty(), :settled(answer), formula, tests, true)
+    :settled(answer) =>
+      return with_table(Table.empty(tests), :settled(answer), formula, tests, true)
     :open(residual) => residual
   }
 
@@ -112,7 +113,7 @@ fn without_table(start: Residual, formula: Formula, tests: [Test]) -> Strategy {
     worst_cost: :at_most(costs.of_every_test(start, tests)),
     is_known_best: false,
     tests,
-    steps: Table.empty(),
+    steps: Table.empty(tests),
     first: by_ratio_rule(:open(start), tests),
     formula: proof_only(formula),
   }
@@ -145,10 +146,12 @@ pub fn Strategy.evaluate<E>(self, passes: fn(Str) -> Bool fails E) -> Bool fails
   // No test runs twice.
   claim before run_test(name, _) { not run_test(name, _) called }
 
-  // A guarded test runs only after its guard has passed.
+  // A guarded test runs only after its guard has run and given the result that it needs.
   claim before run_test(name, _) {
     every test in @tests {
-      if test.name == name and test.guard is some(guard) { run_test(guard, _) returned true }
+      if test.name == name and test.guard is some(guard) {
+        any run_test(ran, _) returned passed { ran == guard and passed != test.guard_must_fail }
+      }
     }
   }
 
@@ -181,7 +184,7 @@ fn run_test<E>(name: Str, passes: fn(Str) -> Bool fails E) -> Bool fails E { pas
 pub type Run { strategy: read Strategy, position: Position, history: ProofOnly<List<Outcome>> }
   claim state_at(@position, @strategy.steps) is some(state)
     and state.follows(@history, @strategy.formula, @strategy.tests)
-  claim every outcome in @history { guard_has_passed(outcome.name, @history, @strategy.tests) }
+  claim every outcome in @history { guard_has_allowed(outcome.name, @history, @strategy.tests) }
 
 pub type Next = check(Str) | answer(Bool)
 
@@ -205,8 +208,8 @@ pub fn Run.next(self) -> Next {
   // No test runs twice.
   claim if result is :check(name) { not has_run(name, @history) }
 
-  // A guarded test runs only after its guard has passed.
-  claim if result is :check(name) { guard_has_passed(name, @history, @strategy.tests) }
+  // A guarded test runs only after its guard has run and given the result that it needs.
+  claim if result is :check(name) { guard_has_allowed(name, @history, @strategy.tests) }
 
   claim never panics
 
@@ -235,7 +238,8 @@ pub fn Run.record(edit self, passed: Bool) {
       step = @strategy.steps.step_at(place)
       :planned(if passed { step.if_passed } else { step.if_failed })
     }
-    :unplanned(residual, test) => by_ratio_rule(residual.after(test, passed), @strategy.tests)
+    :unplanned(residual, test) =>
+      by_ratio_rule(residual.after(test, passed, @strategy.tests), @strategy.tests)
   }
 }
 

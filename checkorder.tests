@@ -1,3 +1,4 @@
+import random
 import sim
 import tasks
 import ./model { Problem, World }
@@ -33,8 +34,9 @@ fn checked_cost(strategy: Strategy, problem: Problem, world: World) -> F64 {
   expect Set.of(ran).size == ran.size
   for at, name in ran {
     expect problem.needs(name)
-    if problem.test_named(name).guard is some(guard) {
-      expect ran[..at].has(guard) and world.passing.has(guard)
+    test = problem.test_named(name)
+    if test.guard is some(guard) {
+      expect ran[..at].has(guard) and world.passing.has(guard) != test.guard_must_fail
     }
   }
 
@@ -402,6 +404,27 @@ test "the ratio rule is still the best order for one group, whichever of it is n
     guessed = plan(formula, tests, Limits { search_size: 0 })
     expect is_exactly(guessed.expected_cost, plan(formula, tests).expected_cost.amount())
   }
+}
+
+test "a guard that has to fail is planned like the opposite test that has to pass" (seed: Int) {
+  // The chances are whole 64ths, so that both plans round alike.
+  Problem { formula, tests } = model.dense_problem(seed, 8, 2)
+  unguarded =
+    tests.map(test => Test { ..test, chance: (64.0 * test.chance).round() / 64.0, guard: none })
+  var rng = random.new(seed)
+  guards = List.filled_by(3, at => {
+    Test { name: "g{at}", cost: 10.0 * rng.float(), chance: F64(rng.below(65)) / 64.0 }
+  })
+
+  guarded = unguarded.map(test => Test { ..test, guard: rng.choice(guards)?.name })
+  opposites = guarded.map(test => Test { ..test, guard_must_fail: true })
+    + guards.map(guard => Test { ..guard, chance: 1.0 - guard.chance })
+
+  limits = Limits { search_size: each(0, 1_000_000) }
+  expect is_exactly(
+    plan(formula, opposites, limits).expected_cost,
+    plan(formula, guarded + guards, limits).expected_cost.amount(),
+  )
 }
 
 test "a bound on the worst cost counts guards, and leaves out the tests that can't run" {

@@ -13,14 +13,21 @@ pub data Step { test: Size, if_passed: Link, if_failed: Link }
 // The formula that each place stands for. Only proofs keep it.
 type Meanings = SpecMap<Place, Residual>
 
-pub type Table { pub readonly layers: List<List<Step>>, meanings: ProofOnly<Meanings> }
-  claim every layer, steps in @layers { is_right_layer(layer, steps, @meanings) }
+pub type Table {
+  pub readonly layers: List<List<Step>>,
+  meanings: ProofOnly<Meanings>,
+  tests: ProofOnly<List<Test>>,
+}
+  claim every layer, steps in @layers { is_right_layer(layer, steps, @meanings, @tests) }
+  claim are_sound(@meanings, @tests)
   claim every place: Place {
     if @meanings.has(place) { has_place(@layers, place) }
   }
   claim are_in_their_layers(@meanings)
 
-pub fn Table.empty() -> Table { Table { layers: [], meanings: proof_only(Meanings()) } }
+pub fn Table.empty(tests: [Test]) -> Table {
+  Table { layers: [], meanings: proof_only(Meanings()), tests: proof_only(tests) }
+}
 
 // Returns the table and the link to its start. `choose` picks one of a formula's ready tests.
 // Gives up if the steps so far and the sizes of the formulas that wait for one add up to more than
@@ -51,7 +58,7 @@ pub fn tabulate(
   // Nothing leads back to a layer that's done, so its formulas needn't be kept.
   while backlog.layers.pop() is some(residuals) {
     invariant state_of(first, backlog.meanings) == State.open(start)
-    invariant every layer, steps in layers { is_right_layer(layer, steps, backlog.meanings) }
+    invariant every layer, steps in layers { is_right_layer(layer, steps, backlog.meanings, tests) }
     invariant backlog.total_size == size_of(backlog.layers)
     invariant backlog.layers.size <= layers.size and are_sound(backlog.meanings, tests)
     invariant every place: Place {
@@ -66,10 +73,10 @@ pub fn tabulate(
       invariant backlog.layers.size == layer and steps.size == index
       invariant state_of(first, backlog.meanings) == State.open(start)
       invariant every done, done_steps in layers {
-        is_right_layer(done, done_steps, backlog.meanings)
+        is_right_layer(done, done_steps, backlog.meanings, tests)
       }
 
-      invariant is_right_layer(layer, steps, backlog.meanings)
+      invariant is_right_layer(layer, steps, backlog.meanings, tests)
       invariant are_sound(backlog.meanings, tests)
       invariant backlog.total_size == size_of(backlog.layers) + layer * residuals.size
       invariant every place: Place {
@@ -85,8 +92,8 @@ pub fn tabulate(
       if step_count + backlog.total_size > limit { return none }
       residual = residuals.key_at(index)
       test = choose(residual, tests)
-      if_passed = backlog.link_to(residual.after(test, true))
-      if_failed = backlog.link_to(residual.after(test, false))
+      if_passed = backlog.link_to(residual.after(test, true, tests))
+      if_failed = backlog.link_to(residual.after(test, false, tests))
       steps.push(Step { test, if_passed, if_failed })
       step_count = add_sizes(step_count, 1)
     }
@@ -95,7 +102,7 @@ pub fn tabulate(
     backlog.total_size -= layer * residuals.size
   }
 
-  (Table { layers, meanings: backlog.meanings }, first)
+  (Table { layers, meanings: backlog.meanings, tests: proof_only(tests) }, first)
 }
 
 // The formulas that have no step yet, each in the place that its step will have.
@@ -198,10 +205,10 @@ pub spec fn height(link: Link) -> Int {
 }
 
 pub spec fn Table.is_right_at(self, place: Place, step: Step) -> Bool {
-  is_right_step(place, step, @meanings)
+  is_right_step(place, step, @meanings, @tests)
 }
 
-pub spec fn Table.is_sound(self, tests: [Test]) -> Bool { are_sound(@meanings, tests) }
+pub spec fn Table.is_sound(self, tests: [Test]) -> Bool { identical(@tests, tests) }
 
 spec fn are_sound(meanings: Meanings, tests: [Test]) -> Bool {
   every place: Place {
@@ -244,23 +251,19 @@ spec fn state_of(link: Link, meanings: Meanings) -> State? {
   }
 }
 
-spec fn is_right_layer(layer: Size, steps: [Step], meanings: Meanings) -> Bool {
-  every index, step in steps { is_right_step(Place { layer, index }, step, meanings) }
+spec fn is_right_layer(layer: Size, steps: [Step], meanings: Meanings, tests: [Test]) -> Bool {
+  every index, step in steps { is_right_step(Place { layer, index }, step, meanings, tests) }
 }
 
 // A step runs a test that's ready, and each of its links leads to what that result leaves, which is
 // smaller.
-spec fn is_right_step(place: Place, step: Step, meanings: Meanings) -> Bool {
+spec fn is_right_step(place: Place, step: Step, meanings: Meanings, tests: [Test]) -> Bool {
   meanings.get(place) is some(residual)
     and residual.is_ready(step.test)
     and state_of(step.if_passed, meanings) is some(if_passed)
     and state_of(step.if_failed, meanings) is some(if_failed)
     and if_passed.exact_size() < residual.exact_size()
     and if_failed.exact_size() < residual.exact_size()
-    and every tests: List<Test> {
-      if residual.is_sound(tests) {
-        residual.leads_to(if_passed, step.test, true, tests)
-          and residual.leads_to(if_failed, step.test, false, tests)
-      }
-    }
+    and residual.leads_to(if_passed, step.test, true, tests)
+    and residual.leads_to(if_failed, step.test, false, tests)
 }

@@ -5,10 +5,12 @@ pub data Test {
   name: Text,
   // Any unit will do, as long as all the tests use the same one.
   cost: F64,
-  // The chance that it passes, from 0 to 1. With a guard, it's the chance once that has passed.
+  // The chance that it passes, from 0 to 1. With a guard, it's the chance once that lets it run.
   chance: F64,
-  // The test that has to pass before this one may run. If that fails, this one counts as failed.
+  // The test that has to run and pass before this one may run. Otherwise this one counts as failed.
   guard: Text? = none,
+  // Whether the guard has to run and fail instead. A guard that can't run hasn't done that.
+  guard_must_fail: Bool = false,
 }
 
 // A condition on tests, which it names.
@@ -60,10 +62,22 @@ pub spec fn Formula.holds(self, passing: Set<Text>) -> Bool {
   }
 }
 
-// A test counts as passed only if its guard does.
+// A test counts as passed only if it can run.
 pub spec fn is_possible(passing: Set<Text>, tests: [Test]) -> Bool {
   every test in tests {
-    if passing.has(test.name) and test.guard is some(guard) { passing.has(guard) }
+    if passing.has(test.name) { can_run(test.name, passing, tests, tests.size) }
+  }
+}
+
+// Whether the test with this name has no guard, or one that can run and gives the result that it
+// needs. It follows at most `steps` guards.
+pub spec fn can_run(name: Str, passing: Set<Text>, tests: [Test], steps: Int) -> Bool {
+  decreases max(steps + 1, 0)
+
+  steps >= 0 and every test in tests {
+    if test.name == name and test.guard is some(guard) {
+      passing.has(guard) != test.guard_must_fail and can_run(guard, passing, tests, steps - 1)
+    }
   }
 }
 
@@ -123,11 +137,14 @@ pub spec fn has_run(name: Str, history: [Outcome]) -> Bool {
   any outcome in history { outcome.name == name }
 }
 
-// Whether the test with this name has no guard, or one that has run and passed.
-pub spec fn guard_has_passed(name: Str, history: [Outcome], tests: [Test]) -> Bool {
+// Whether the test with this name has no guard, or one that has run and given the result that it
+// needs.
+pub spec fn guard_has_allowed(name: Str, history: [Outcome], tests: [Test]) -> Bool {
   every test in tests {
     if test.name == name and test.guard is some(guard) {
-      any outcome in history { outcome.name == guard and outcome.passed }
+      any outcome in history {
+        outcome.name == guard and outcome.passed != test.guard_must_fail
+      }
     }
   }
 }

@@ -61,10 +61,12 @@ fn random_group(edit rng: random.Rng, test_count: Int, levels: Int) -> Formula {
   }
 }
 
-// The same problem, with nots around some of its parts.
+// The same problem, with nots around some of its parts, and with some guards that have to fail.
+// Tests with no guard may say that too, which has to mean nothing.
 pub fn Problem.with_failures(self, seed: Int) -> Problem {
   var rng = random.new(~seed)
-  Problem { formula: with_nots(@formula, edit rng), tests: @tests }
+  formula = with_nots(@formula, edit rng)
+  Problem { formula, tests: @tests.map(test => Test { ..test, guard_must_fail: rng.chance(0.5) }) }
 }
 
 fn with_nots(formula: Formula, edit rng: random.Rng) -> Formula {
@@ -119,15 +121,21 @@ pub fn Problem.answer(self, world: World) -> Bool { @is_true(@formula, world) }
 
 fn Problem.is_true(self, formula: Formula, world: World) -> Bool {
   match formula {
-    :test(name) => match @test_named(name).guard {
-      some(guard) => @is_true(:test(guard), world) and world.passing.has(name)
-      none => world.passing.has(name)
-    }
+    :test(name) => @can_run(name, world) and world.passing.has(name)
     :all_of(parts) => parts.all(part => @is_true(part, world))
     :any_of(parts) => parts.any(part => @is_true(part, world))
     :at_least(count, parts) => parts.count(part => @is_true(part, world)) >= count
     :not(part) => not @is_true(part, world)
   }
+}
+
+// A test can't run if its guard gave the other result, or if its guard can't run.
+fn Problem.can_run(self, name: Str, world: World) -> Bool {
+  max_depth 100
+
+  test = @test_named(name)
+  guard = test.guard else return true
+  @can_run(guard, world) and world.passing.has(guard) != test.guard_must_fail
 }
 
 // Whether the results of the tests that `ran` in this world are enough to tell the answer.
@@ -150,7 +158,7 @@ fn Problem.lowest_cost(self, worlds: [World], results: Map<Text, Bool>) -> F64 {
   var lowest = F64.infinity()
   for test in @tests {
     if results.has(test.name) { continue }
-    if test.guard is some(guard) and results.get(guard) != true { continue }
+    if test.guard is some(guard) and results.get(guard) != (not test.guard_must_fail) { continue }
 
     var cost = test.cost
     for (passed, chance) in [(true, test.chance), (false, 1.0 - test.chance)] {
@@ -180,7 +188,8 @@ pub fn Problem.lowest_cost_by_table(self) -> F64 {
       have_all_run = false
       (passed, failed) = (results - places[at], results - 2 * places[at])
       if answers[passed] == answers[failed] { answer = answers[passed] }
-      if guards[at] is some(guard) and results / places[guard] % 3 != 1 { continue }
+      needed = if test.guard_must_fail { 0 } else { 1 }
+      if guards[at] is some(guard) and results / places[guard] % 3 != needed { continue }
       cost = test.cost + test.chance * costs[passed] + (1.0 - test.chance) * costs[failed]
       lowest = min(lowest, cost)
     }

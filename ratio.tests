@@ -43,6 +43,18 @@ test "a guard runs early if it may settle the formula alone, and otherwise with 
   expect first_test(:any_of([:test("guarded"), :test("even")])) == "even"
 }
 
+test "a chain is weighed by the result that each of its tests needs" {
+  chained: List<Test> = [
+    Test { name: "a", cost: 1.0, chance: 0.75 },
+    Test { name: "b", cost: 2.0, chance: 0.25, guard: "a" },
+    Test { name: "c", cost: 8.0, chance: 0.125, guard: "b", guard_must_fail: true },
+  ]
+
+  outlook = chain_outlook(Catalog(chained).chain_to("c"), chained, Repeats.ignored())
+  expect outlook.cost == 1.0 + 0.75 * (2.0 + 0.75 * 8.0)
+  expect outlook.pass_chance == 0.75 * 0.75 * 0.125
+}
+
 test "a group's cost counts only the parts that it reaches" {
   coin = Outlook {
     first_test: 0,

@@ -1,8 +1,8 @@
 // Partly evaluated formulas: what's left to find out once some tests have run.
-import ./catalog { Catalog, Chain, is_guarded_by, is_unguarded, passes }
+import ./catalog { Catalog, Chain, is_allowed_by, is_guarded_by, is_unguarded, passes }
 import ./formula {
-  Formula, Outcome, PlanError, Test, agrees_with, are_valid, guard_has_passed, has_run, is_possible,
-  max_nesting,
+  Formula, Outcome, PlanError, Test, agrees_with, are_valid, guard_has_allowed, has_run,
+  is_possible, max_nesting,
 }
 
 // A formula that still names tests. "And" and "or" are the two extremes of `at_least`.
@@ -68,18 +68,17 @@ fn start_group(count: Int, parts: [Formula], catalog: Catalog, depth: Int) -> St
 }
 
 // The state once `test`, which has to be ready, has passed or failed.
-pub fn Residual.after(self, test: Size, passed: Bool) -> State {
+pub fn Residual.after(self, test: Size, passed: Bool, tests: [Test]) -> State {
+  proved require @is_sound(tests)
   claim result.exact_size() <= @exact_size() - Int(@is_ready(test))
   claim every other: Size {
     if result.names(other) { @names(other) }
   }
 
-  claim every tests: List<Test> {
-    if @is_sound(tests) { @leads_to(result, test, passed, tests) }
-  }
+  claim @leads_to(result, test, passed, tests)
 
   state = match self {
-    :chain(chain) | :not_chain(chain) => chain_after(chain, test, passed)
+    :chain(chain) | :not_chain(chain) => chain_after(chain, test, passed, tests)
     :at_least(count, parts) | :fewer_than(count, parts) => {
       var group = Group { needed: count }
       group.parts.reserve(parts.size)
@@ -88,30 +87,25 @@ pub fn Residual.after(self, test: Size, passed: Bool) -> State {
           <= parts[..at].sum(done => done.exact_size())
             - Int(any done in parts[..at] { done.is_ready(test) })
 
-        invariant every tests: List<Test> {
-          if @is_sound(tests) {
-            every kept in group.parts { kept.is_sound(tests) }
-          }
-        }
-
+        invariant every kept in group.parts { kept.is_sound(tests) }
         invariant every other: Size {
           if any kept in group.parts { kept.names(other) } { @names(other) }
         }
 
-        invariant every tests: List<Test>, other: Size {
-          if @is_sound(tests) and any kept in group.parts { kept.is_ready(other) } {
+        invariant every other: Size {
+          if any kept in group.parts { kept.is_ready(other) } {
             @may_be_ready_after(other, test, passed, tests)
           }
         }
 
-        invariant every tests: List<Test>, passing: Set<Text> {
-          if @is_sound(tests) and passes(test, passing, tests) == passed {
+        invariant every passing: Set<Text> {
+          if passes(test, passing, tests) == passed {
             group.surplus(passing, tests)
               == parts[..at].count(done => done.holds(passing, tests)) - count
           }
         }
 
-        group.add(part.after(test, passed))
+        group.add(part.after(test, passed, tests))
       }
 
       group.into_state()
@@ -133,15 +127,12 @@ fn State.negated(take self) -> State {
   }
 }
 
-fn chain_after(take chain: Chain, test: Size, passed: Bool) -> State {
-  claim every tests: List<Test> {
-    if (old chain).is_sound(tests) {
-      Residual.chain(old chain).leads_to(result, test, passed, tests)
-    }
-  }
+fn chain_after(take chain: Chain, test: Size, passed: Bool, tests: [Test]) -> State {
+  proved require chain.is_sound(tests)
+  claim Residual.chain(old chain).leads_to(result, test, passed, tests)
 
   if chain.next != test { return :open(:chain(chain)) }
-  if not passed { return :settled(false) }
+  if passed != chain.needed_result(chain.waiting.size, tests) { return :settled(false) }
   chain.next = chain.waiting.pop() else return :settled(true)
   :open(:chain(chain))
 }
@@ -301,7 +292,7 @@ pub spec fn Residual.leads_to(self, state: State, test: Int, passed: Bool, tests
     }
 }
 
-// The test that ran is no longer ready, and only its passing can make another test ready.
+// The test that ran is no longer ready, and makes ready only tests that needed this result of it.
 pub spec fn Residual.may_be_ready_after(
   self,
   other: Int,
@@ -309,7 +300,8 @@ pub spec fn Residual.may_be_ready_after(
   passed: Bool,
   tests: [Test],
 ) -> Bool {
-  (@is_ready(other) and other != test) or (passed and is_guarded_by(other, test, tests))
+  (@is_ready(other) and other != test)
+    or (is_guarded_by(other, test, tests) and is_allowed_by(other, passed, tests))
 }
 
 pub spec fn State.holds(self, passing: Set<Text>, tests: [Test]) -> Bool {
@@ -354,7 +346,7 @@ pub spec fn State.follows(self, history: [Outcome], formula: Formula, tests: [Te
       if @is_ready(test) {
         test < tests.size
           and not has_run(tests[test].name, history)
-          and guard_has_passed(tests[test].name, history, tests)
+          and guard_has_allowed(tests[test].name, history, tests)
       }
     }
 }

@@ -3,13 +3,13 @@ import ./formula { Test }
 import ./model
 
 // Tests 0, 1 and 2 are a, b and c, and c is guarded by a.
-fn start_abc(formula: Formula) -> State {
-  start(formula, Catalog([
-    Test { name: "a", cost: 1.0, chance: 0.5 },
-    Test { name: "b", cost: 1.0, chance: 0.5 },
-    Test { name: "c", cost: 1.0, chance: 0.5, guard: "a" },
-  ]))
-}
+const abc: List<Test> = [
+  Test { name: "a", cost: 1.0, chance: 0.5 },
+  Test { name: "b", cost: 1.0, chance: 0.5 },
+  Test { name: "c", cost: 1.0, chance: 0.5, guard: "a" },
+]
+
+fn start_abc(formula: Formula) -> State { start(formula, Catalog(abc)) }
 
 fn only(test: Size) -> State { :open(:chain(Chain { next: test })) }
 
@@ -26,15 +26,15 @@ test "an unknown test is refused, even where it couldn't matter" {
 
 test "one result settles every mention of a test" {
   :open(residual) = start_abc(:at_least(2, [:test("a"), :test("b"), :test("a")])) else panic("open")
-  expect residual.after(0, true) == :settled(true)
-  expect residual.after(0, false) == :settled(false)
+  expect residual.after(0, true, abc) == :settled(true)
+  expect residual.after(0, false, abc) == :settled(false)
 }
 
 test "a guarded test is ready once its guard passes, and fails with it" {
   :open(residual) = start_abc(:all_of([:test("a"), :test("c")])) else panic("open")
   expect residual.ready_tests().keys() == [0]
-  expect residual.after(0, true) == only(2)
-  expect residual.after(0, false) == :settled(false)
+  expect residual.after(0, true, abc) == only(2)
+  expect residual.after(0, false, abc) == :settled(false)
 }
 
 test "nesting is limited only by the stack" {
@@ -53,7 +53,7 @@ test "running ready tests in any order shrinks a formula to its answer" (seed: I
     var state = copy first
     while state is :open(residual) {
       test = rng.choice(residual.ready_tests().keys()) else panic("some test is ready")
-      next = residual.after(test, world.passing.has(problem.tests[test].name))
+      next = residual.after(test, world.passing.has(problem.tests[test].name), problem.tests)
       if next is :open(smaller) { expect smaller.size() < residual.size() }
       state = next
     }

@@ -53,7 +53,7 @@ fn batch_cost(start: Residual, tests: [Test], edit rng: Rng, edit work: F64) -> 
       cost += crowd.runs / batch_size * tests[test].cost
       passes = (crowd.runs * tests[test].chance + rng.float()).floor()
       for (passed, runs) in [(true, passes), (false, crowd.runs - passes)] {
-        if runs > 0.0 and take crowd.residual.after(test, passed) is :open(residual) {
+        if runs > 0.0 and take crowd.residual.after(test, passed, tests) is :open(residual) {
           join(edit next_crowds, Crowd { residual, runs })
         }
       }
@@ -88,7 +88,7 @@ fn run_cost(start: Residual, tests: [Test], edit rng: Rng, edit work: F64) -> F6
     work += F64(residual.size())
     test = ratio.next_test(residual, tests)
     cost += tests[test].cost
-    state = residual.after(test, rng.chance(tests[test].chance))
+    state = residual.after(test, rng.chance(tests[test].chance), tests)
   }
 
   cost

@@ -44,8 +44,8 @@ fn Search.solve(edit self, residual: Residual, tests: [Test]) -> Choice? {
     invariant best is not none or _rest.size() == ready.size
 
     // allow(deep-input): each level spends some of the budget.
-    if_passed = try @prospect_of(residual.after(test, true), tests)
-    if_failed = try @prospect_of(residual.after(test, false), tests)
+    if_passed = try @prospect_of(residual.after(test, true, tests), tests)
+    if_failed = try @prospect_of(residual.after(test, false, tests), tests)
     if if_passed.certain_answer is some(answer) and if_failed.certain_answer == answer {
       best = Choice { test, prospect: Prospect { certain_answer: answer } }
       break

@@ -113,3 +113,53 @@ test "a result that was given no chance keeps the answer from being certain" {
   strategy = checkorder.plan(formula, tests)
   expect trace_run(strategy, ["a"]).1 and not trace_run(strategy, []).1
 }
+
+const list_tests: List<Test> = [
+  Test { name: "v4", cost: 1.0, chance: 0.75 },
+  Test { name: "old list", cost: 20.0, chance: 0.25, guard: "v4" },
+  Test { name: "new list", cost: 60.0, chance: 0.5, guard: "v4", guard_must_fail: true },
+]
+
+const lists: List<Formula> = [:test("old list"), :test("new list")]
+
+test "one guard chooses between a test that needs it to pass and one that needs it to fail" {
+  strategy = checkorder.plan(:any_of(lists), list_tests)
+  expect strategy.is_known_best and has_costs(strategy, 31.0, 61.0)
+  expect trace_run(strategy, ["v4", "old list"]) == (["v4", "old list"], true)
+  expect trace_run(strategy, ["v4", "new list"]) == (["v4", "old list"], false)
+  expect trace_run(strategy, ["new list"]) == (["v4", "new list"], true)
+  expect trace_run(strategy, ["old list"]) == (["v4", "new list"], false)
+}
+
+test "tests that need opposite results from one guard are known not to pass together" {
+  strategy = checkorder.plan(:all_of(lists), list_tests)
+  expect strategy.is_known_best and has_costs(strategy, 0.0, 0.0)
+  expect strategy.start().next() == :answer(false)
+}
+
+test "a guard that can't run hasn't failed, with or without the search and the table" {
+  tests: List<Test> = [
+    coin("a"),
+    Test { name: "b", cost: 2.0, chance: 0.5, guard: "a" },
+    Test { name: "c", cost: 8.0, chance: 0.5, guard: "b", guard_must_fail: true },
+  ]
+
+  best = checkorder.plan(:test("c"), tests)
+  expect best.is_known_best and has_costs(best, 4.0, 11.0)
+  guessed = checkorder.plan(:test("c"), tests, Limits { search_size: 0, table_size: 0 })
+  expect guessed.expected_cost is :about(mean) and (mean - 4.0).abs() <= 0.01
+  expect guessed.worst_cost == :at_most(11.0) and not guessed.is_known_best
+  for strategy in [best, guessed] {
+    expect trace_run(strategy, ["c"]) == (["a"], false)
+    expect trace_run(strategy, ["a", "b", "c"]) == (["a", "b"], false)
+    expect trace_run(strategy, ["a"]) == (["a", "b", "c"], false)
+    expect trace_run(strategy, ["a", "c"]) == (["a", "b", "c"], true)
+  }
+}
+
+test "unknown guards and circles of guards are refused, whatever their kinds" {
+  x = Test { ..coin("x"), guard: "y", guard_must_fail: true }
+  y = Test { ..coin("y"), guard: "x", guard_must_fail: each(false, true) }
+  expect checkorder.plan(:test("x"), [x, y]) fails :guard_cycle("x")
+  expect checkorder.plan(:test("x"), [x]) fails :unknown_test("y")
+}
