@@ -19,12 +19,11 @@ pub data Chain {
   waiting: List<Size> = [],
 }
 
-// The result that's needed of the test that has `behind` others waiting for it. That's
-// `waiting[behind]`, or `next` if they all are.
-pub fn Chain.needed_result(self, behind: Size, tests: [Test]) -> Bool {
-  proved require @is_sound(tests) and behind <= @waiting.size
+// Whether `next` has to fail for the chain to go on.
+pub fn Chain.next_must_fail(self, tests: [Test]) -> Bool {
+  proved require @is_sound(tests)
 
-  behind == 0 or not tests[@waiting[behind - 1]].guard_must_fail
+  @waiting.last() is some(guarded) and tests[guarded].guard_must_fail
 }
 
 pub fn Catalog.new(tests: [Test]) -> Catalog fails PlanError {

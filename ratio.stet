@@ -62,9 +62,9 @@ fn guess_cost_from(test: Size, residual: Residual, tests: [Test]) -> F64 {
   proved require residual.is_sound(tests) and residual.is_ready(test)
 
   var cost = tests[test].cost
-  for passed in [true, false] {
+  for (passed, chance) in [(true, tests[test].chance), (false, 1.0 - tests[test].chance)] {
     if residual.after(test, passed, tests) is :open(left) {
-      cost += chance_of(tests[test], passed) * outlook_of(left, tests, Repeats.of(left)).cost
+      cost += chance * outlook_of(left, tests, Repeats.of(left)).cost
     }
   }
 
@@ -102,7 +102,7 @@ fn outlooks_of(parts: [Residual], tests: [Test], repeats: Repeats) -> List<Outlo
   parts.map(part => outlook_of(part, tests, repeats))
 }
 
-fn outlook_of(residual: Residual, tests: [Test], repeats: Repeats) -> Outlook {
+inline fn outlook_of(residual: Residual, tests: [Test], repeats: Repeats) -> Outlook {
   proved require residual.is_sound(tests)
   claim residual.is_ready(result.first_test)
 
@@ -128,17 +128,20 @@ fn Outlook.negated(self) -> Outlook {
 fn chain_outlook(chain: Chain, tests: [Test], repeats: Repeats) -> Outlook {
   proved require chain.is_sound(tests)
 
-  var cost = repeats.split_cost(chain.next, tests)
-  var pass_chance = chance_of(tests[chain.next], chain.needed_result(chain.waiting.size, tests))
-  var refute_ratio = ratio(cost, 1.0 - pass_chance)
-  for at, test in reverse chain.waiting {
-    cost += pass_chance * repeats.split_cost(test, tests)
-    pass_chance *= chance_of(tests[test], chain.needed_result(at, tests))
+  var cost = repeats.split_cost(chain.next, tests), pass_chance = 1.0
+  var refute_ratio = F64.infinity(), chance = tests[chain.next].chance
+  for test in reverse chain.waiting {
+    pass_chance *= if tests[test].guard_must_fail { 1.0 - chance } else { chance }
 
     // A guard that often rules out its test is worth running, however slow that test is.
-    refute_ratio = min(refute_ratio, ratio(cost, 1.0 - pass_chance))
+    by_guards = ratio(cost, 1.0 - pass_chance)
+    if by_guards < refute_ratio { refute_ratio = by_guards }
+    cost += pass_chance * repeats.split_cost(test, tests)
+    chance = tests[test].chance
   }
 
+  pass_chance *= chance
+  refute_ratio = min(refute_ratio, ratio(cost, 1.0 - pass_chance))
   confirm_ratio = ratio(cost, pass_chance)
   Outlook { first_test: chain.next, cost, pass_chance, confirm_ratio, refute_ratio }
 }
@@ -206,10 +209,6 @@ type Tally { mean: F64 = 0.0, variance: F64 = 0.0 }
 // With no variance this divides by 0, and rightly returns 0 or 1.
 fn Tally.chance_below(self, passes: Int) -> F64 {
   0.5 * ((@mean - (F64(passes) - 0.5)) / (2.0 * @variance).sqrt()).erfc()
-}
-
-fn chance_of(test: Test, passed: Bool) -> F64 {
-  if passed { test.chance } else { 1.0 - test.chance }
 }
 
 // What can't happen is never worth paying for. Rounding can leave such a chance just below 0.

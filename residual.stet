@@ -105,7 +105,11 @@ pub fn Residual.after(self, test: Size, passed: Bool, tests: [Test]) -> State {
           }
         }
 
-        group.add(part.after(test, passed, tests))
+        // Most parts are plain chains, and it's quicker not to recurse for those.
+        match part {
+          :chain(chain) => group.add(chain_after(chain, test, passed, tests))
+          else => group.add(part.after(test, passed, tests))
+        }
       }
 
       group.into_state()
@@ -127,12 +131,12 @@ fn State.negated(take self) -> State {
   }
 }
 
-fn chain_after(take chain: Chain, test: Size, passed: Bool, tests: [Test]) -> State {
+inline fn chain_after(take chain: Chain, test: Size, passed: Bool, tests: [Test]) -> State {
   proved require chain.is_sound(tests)
   claim Residual.chain(old chain).leads_to(result, test, passed, tests)
 
   if chain.next != test { return :open(:chain(chain)) }
-  if passed != chain.needed_result(chain.waiting.size, tests) { return :settled(false) }
+  if passed == chain.next_must_fail(tests) { return :settled(false) }
   chain.next = chain.waiting.pop() else return :settled(true)
   :open(:chain(chain))
 }
