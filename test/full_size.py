@@ -15,14 +15,15 @@ def limit_time():
     resource.setrlimit(resource.RLIMIT_CPU, (MOST_SECONDS, MOST_SECONDS))
 
 
-def plan(program, name):
-    """Returns the expected and worst costs, as they're printed."""
+def plan(program, name, answers="true false"):
+    """Returns the printed costs. `answers` are for every test passing, and every test failing."""
     child = subprocess.Popen([program, name], stdout=subprocess.PIPE, text=True, preexec_fn=limit_time)
     printed = child.stdout.read()
     _, status, usage = os.wait4(child.pid, 0)
     seconds = usage.ru_utime + usage.ru_stime
     assert status == 0, f"{name} ended with status {status} after {seconds:.0f} s"
-    expected, worst = printed.splitlines()
+    expected, worst, answered = printed.splitlines()
+    assert answered == answers
     megabytes = usage.ru_maxrss >> (20 if sys.platform == "darwin" else 10)
     print(f"{name}: expected {expected}, worst {worst}, {megabytes} MB, {seconds:.0f} s")
     assert megabytes <= MOST_MEGABYTES
@@ -58,3 +59,13 @@ with tempfile.TemporaryDirectory() as folder:
     expected, worst = plan(program, "tangle")
     assert 6 <= sampled(expected) <= 50 and worst == "at most 50"
     assert plan(program, "tangle") == (expected, worst)
+
+    # Nots, and guards that have to fail, fit in the same time and memory.
+    expected, worst = plan(program, "failing-guard-chain", "false true")
+    assert math.isclose(sampled(expected), sum(0.99**n for n in range(2000)), rel_tol=0.005)
+    assert worst == "at most 2000"
+
+    assert plan(program, "wide-nots", "false true") == ("2", "10000")
+
+    expected, worst = plan(program, "tangle-with-nots", "false false")
+    assert 6 <= sampled(expected) <= 50 and worst == "at most 50"
