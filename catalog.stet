@@ -1,6 +1,6 @@
 // Checks a caller's tests, and numbers them. The rest of the package knows a test by its position.
 import ./formula {
-  PlanError, Test, are_valid, guards_end, have_different_names, is_possible, total_cost,
+  PlanError, Test, are_valid, can_run, guards_end, have_different_names, is_possible, total_cost,
 }
 
 pub type Catalog { pub readonly tests: List<Test>, positions: Map<Text, Size> }
@@ -102,6 +102,14 @@ pub fn Catalog.chain_to(self, name: Str) -> Chain fails PlanError {
   var chain = Chain { next: @position_of(name) }
   while @tests[chain.next].guard is some(guard) {
     invariant guards_end(@tests[chain.next].name, @tests, @tests.size - chain.waiting.size)
+    invariant chain.is_sound(@tests) and @tests[chain.waiting.first() else chain.next].name == name
+    invariant every passing: Set<Text> {
+      if is_possible(passing, @tests) and passing.has(name) {
+        chain.holds(passing, @tests)
+          and can_run(@tests[chain.next].name, passing, @tests, @tests.size - chain.waiting.size)
+      }
+    }
+
     decreases @tests.size - chain.waiting.size
 
     chain.waiting.push(chain.next)

@@ -153,6 +153,8 @@ fn Backlog.link_to(edit self, take state: State) -> Link {
 // one, as they do for "a or not a". Returns what `first` becomes.
 pub fn Table.skip_needless_steps(edit self, first: Link) -> Link {
   proved require @state_at(first) is not none
+  claim identical(@meanings, old @meanings) and identical(@tests, old @tests)
+  claim @can_stand_for(result, first)
 
   // Going up the layers, each link is shortened after those that it leads to.
   for layer in 0..@layers.size {
@@ -172,6 +174,7 @@ pub fn Table.skip_needless_steps(edit self, first: Link) -> Link {
 // Leads past a step whose two results give the same answer.
 fn Table.shorten(self, link: Link) -> Link {
   proved require @state_at(link) is not none
+  claim @can_stand_for(result, link)
 
   :step(place) = link else return link
   step = @step_at(place)
@@ -206,6 +209,14 @@ pub spec fn height(link: Link) -> Int {
 
 pub spec fn Table.is_right_at(self, place: Place, step: Step) -> Bool {
   is_right_step(place, step, @meanings, @tests)
+}
+
+// Whether `short` is the same link, or else the answer that every run from there would give.
+pub spec fn Table.can_stand_for(self, short: Link, link: Link) -> Bool {
+  short == link
+    or (short is :settled(answer)
+      and @state_at(link) is some(state)
+      and every passing: Set<Text> { state.holds(passing, @tests) == answer })
 }
 
 pub spec fn Table.is_sound(self, tests: [Test]) -> Bool { identical(@tests, tests) }

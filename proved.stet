@@ -103,6 +103,14 @@ fn cost_of_branch(run: Run, tests: [Test], passing: Set<Text>) -> F64 {
   :check(name) = run.next() else return 0.0
   cost = test_named(name, tests).cost
   (if_passed, if_failed) = (after(run, true), after(run, false))
+  prove cost.is_finite() and cost >= 0.0
+  prove if run.costs_left() is some(left) {
+    if_passed.costs_left() is some(a)
+      and if_failed.costs_left() is some(b)
+      and a.worst >= 0.0
+      and b.worst >= 0.0
+      and identical(left.worst, cost + max(a.worst, b.worst))
+  }
 
   // allow(may-not-terminate): every run ends, as `evaluation_ends` shows.
   rest = cost_of_branch(if passing.has(name) { if_passed } else { if_failed }, tests, passing)
