@@ -48,6 +48,8 @@ pub type Strategy {
   claim match @first {
     :planned(link) => identical(@expected_cost, Cost.exact(expected_from(link, @steps, @tests)))
       and identical(@worst_cost, Cost.exact(worst_from(link, @steps, @tests)))
+      and @steps.is_short(link)
+      and @steps.has_short_links()
     :unplanned(start, _) => @expected_cost is :about(_)
       and @worst_cost is :at_most(bound)
       and is_bound(bound, start, @tests)
@@ -185,6 +187,9 @@ pub type Run { strategy: read Strategy, position: Position, history: ProofOnly<L
   claim state_at(@position, @strategy.steps) is some(state)
     and state.follows(@history, @strategy.formula, @strategy.tests)
   claim every outcome in @history { guard_has_allowed(outcome.name, @history, @strategy.tests) }
+  claim if @strategy.is_known_best {
+    @position is :planned(link) and @strategy.steps.is_short(link)
+  }
 
 pub type Next = check(Str) | answer(Bool)
 
@@ -254,6 +259,18 @@ spec fn state_at(position: Position, steps: Table) -> State? {
 spec fn Run.size_left(self) -> Int { state_at(@position, @strategy.steps)?.exact_size() else 0 }
 
 internal spec fn Run.tests(self) -> [Test] { @strategy.tests }
+
+internal spec fn Run.outcomes(self) -> [Outcome] { @history }
+
+internal spec fn Run.is_known_best(self) -> Bool { @strategy.is_known_best }
+
+// Whether things could still turn out as `passing` says, and the whole formula would then have this
+// answer.
+internal spec fn Run.could_end_with(self, passing: Set<Text>, answer: Bool) -> Bool {
+  is_possible(passing, @strategy.tests)
+    and agrees_with(passing, @history)
+    and @strategy.formula.holds(passing) == answer
+}
 
 // The costs from here on, by the table. It's none for a run that's applying the ratio rule.
 internal spec fn Run.costs_left(self) -> Costs? {

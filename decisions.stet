@@ -155,10 +155,21 @@ pub fn Table.skip_needless_steps(edit self, first: Link) -> Link {
   proved require @state_at(first) is not none
   claim identical(@meanings, old @meanings) and identical(@tests, old @tests)
   claim @can_stand_for(result, first)
+  claim @is_short(result) and @has_short_links()
 
   // Going up the layers, each link is shortened after those that it leads to.
   for layer in 0..@layers.size {
+    invariant every place: Place {
+      if place.layer < layer { @has_short_links_at(place) }
+    }
+
     for index in 0..@layers[layer].size {
+      invariant every place: Place {
+        if place.layer < layer or (place.layer == layer and place.index < index) {
+          @has_short_links_at(place)
+        }
+      }
+
       step = @layers[layer][index]
       @layers[layer][index] = Step {
         ..step,
@@ -174,7 +185,7 @@ pub fn Table.skip_needless_steps(edit self, first: Link) -> Link {
 // Leads past a step whose two results give the same answer.
 fn Table.shorten(self, link: Link) -> Link {
   proved require @state_at(link) is not none
-  claim @can_stand_for(result, link)
+  claim @can_stand_for(result, link) and @is_short(result)
 
   :step(place) = link else return link
   step = @step_at(place)
@@ -217,6 +228,23 @@ pub spec fn Table.can_stand_for(self, short: Link, link: Link) -> Bool {
     or (short is :settled(answer)
       and @state_at(link) is some(state)
       and every passing: Set<Text> { state.holds(passing, @tests) == answer })
+}
+
+// It doesn't lead to a step whose two results give the same answer.
+pub spec fn Table.is_short(self, link: Link) -> Bool {
+  if @step_from(link) is some(step) and step.if_passed is :settled(_) {
+    step.if_failed != step.if_passed
+  }
+}
+
+pub spec fn Table.has_short_links(self) -> Bool {
+  every place: Place { @has_short_links_at(place) }
+}
+
+spec fn Table.has_short_links_at(self, place: Place) -> Bool {
+  if @step_from(:step(place)) is some(step) {
+    @is_short(step.if_passed) and @is_short(step.if_failed)
+  }
 }
 
 pub spec fn Table.is_sound(self, tests: [Test]) -> Bool { identical(@tests, tests) }

@@ -148,3 +148,24 @@ pub spec fn guard_has_allowed(name: Str, history: [Outcome], tests: [Test]) -> B
     }
   }
 }
+
+// If a run has kept to the guards, each of its tests can run wherever its results hold.
+pub proof fn what_ran_can_run(
+  name: Str,
+  passing: Set<Text>,
+  history: [Outcome],
+  tests: [Test],
+  steps: Int,
+) {
+  require have_different_names(tests), agrees_with(passing, history)
+  require every outcome in history { guard_has_allowed(outcome.name, history, tests) }
+  claim if has_run(name, history) and guards_end(name, tests, steps) {
+    can_run(name, passing, tests, steps)
+  }
+
+  decreases max(steps + 1, 0)
+
+  if steps >= 0 and tests.first_where(test => test.name == name)?.guard is some(guard) {
+    what_ran_can_run(guard, passing, history, tests, steps - 1)
+  }
+}

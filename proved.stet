@@ -1,6 +1,7 @@
 // Claims that take more than one call to state. Nothing here ever runs.
 import ./checkorder { Formula, Limits, Run, Strategy, Test }
 import ./costs { cost_of }
+import ./formula as formulas { agrees_with, has_run }
 
 // An evaluation ends, and without a panic, if the caller's closure does. On `evaluate` itself these
 // claims would also be asked of every caller's closure.
@@ -76,6 +77,61 @@ pub fn no_run_passes_a_bound(
   }
 
   proof_only(cost_of(ran, tests) <= bound)
+}
+
+// Whatever the results so far, a strategy that's known to be best asks for another test only if the
+// whole formula could still be true, and could still be false.
+pub fn no_test_runs_once_certain(strategy: Strategy, results: [Bool]) -> ProofOnly<Bool> {
+  claim result
+
+  var run = strategy.start(), passing = Set<Text>()
+  for passed in results {
+    invariant run.is_known_best() == strategy.is_known_best and have_passed(passing, run)
+
+    :check(name) = run.next() else break
+    if passed { passing.add(name) }
+    run.record(passed)
+  }
+
+  if not strategy.is_known_best or run.next() is :answer(_) { return proof_only(true) }
+  (if_true, if_false) = (way_to(true, run, passing), way_to(false, run, passing))
+  proof_only(
+    if_true is some(one)
+      and run.could_end_with(one, true)
+      and if_false is some(other)
+      and run.could_end_with(other, false)
+  )
+}
+
+// The tests that pass on some branch that ends with this answer. `passing` has those so far.
+fn way_to(answer: Bool, run: Run, passing: Set<Text>) -> Set<Text>? {
+  proved require have_passed(passing, run)
+  claim if result is some(way) { run.could_end_with(way, answer) }
+  claim if run.next() == :answer(answer) { result is not none }
+  claim if run.is_known_best() and run.next() is :check(_) { result is not none }
+
+  :check(name) = run.next() else {
+    prove every test in run.tests() {
+      if passing.has(test.name) {
+        formulas.can_run(test.name, passing, run.tests(), run.tests().size)
+      }
+    } by {
+      formulas.what_ran_can_run(test.name, passing, run.outcomes(), run.tests(), run.tests().size)
+    }
+
+    return if run.next() == :answer(answer) { copy passing } else { none }
+  }
+
+  var with_test = copy passing
+  with_test.add(name)
+
+  // allow(may-not-terminate): every run ends, as `evaluation_ends` shows.
+  way_to(answer, after(run, true), with_test) else way_to(answer, after(run, false), passing)
+}
+
+// Whether these are just the tests that have run and passed.
+spec fn have_passed(passing: Set<Text>, run: Run) -> Bool {
+  agrees_with(passing, run.outcomes()) and every name in passing { has_run(name, run.outcomes()) }
 }
 
 // The expected and worst costs from here on.
