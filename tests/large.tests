@@ -59,6 +59,19 @@ test "the deepest formula that's allowed can be planned and run" {
   expect answer_when(strategy, at => at != 2) and not answer_when(strategy, at => at != 1)
 }
 
+test "the deepest formula can be planned and run when every other level is a not" {
+  set_time_limit(120s)
+  var formula = Formula.test("0")
+  for level in 1..=5_000 { formula = :not(:all_of([formula, :test("{level % 3}")])) }
+  strategy = checkorder.plan(formula, coins(3), each(Limits {}, Limits { table_size: 0 }))
+  for results in 0..8 {
+    passes = [0, 1, 2].map(at => (results >> at) % 2 == 1)
+    var answer = passes[0]
+    for level in 1..=5_000 { answer = not (answer and passes[level % 3]) }
+    expect answer_when(strategy, at => passes[at]) == answer
+  }
+}
+
 test "a tangle of repeated tests that fits in no table is still answered" {
   set_time_limit(120s)
   var rng = random.new(1)
@@ -86,7 +99,9 @@ test "the default search is enough for any one group of 14 tests" {
 
 test "the default search is enough for nested groups of 14 tests" {
   set_time_limit(120s)
-  problem = model.dense_problem(each(0..10), 14, 0)
+  seed = each(0..10)
+  plain = model.dense_problem(seed, 14, 0)
+  problem = each(plain, plain.with_failures(seed))
   tests = problem.tests.map(test => Test { ..test, guard: none })
   expect checkorder.plan(problem.formula, tests).is_known_best
 }

@@ -34,6 +34,16 @@ test "it's usually near the best, on random nested formulas with repeats and gua
   expect mean <= 1.04 and most <= 6.6
 }
 
+test "it's usually near the best with nots and guards that have to fail, too" {
+  set_time_limit(120s)
+  problems = List.filled_by(500, seed => model.dense_problem(seed, 10, 5).with_failures(seed))
+
+  // A mean would be infinite, since one of these is free at best, and the ratio rule pays for it.
+  excesses = problems.map(excess)
+  expect excesses.count(times => times > 1.0) <= 250 and excesses.count(times => times > 1.28) <= 50
+  expect excesses.count(times => times > 10.0) <= 4 and excesses.count(times => times > 53.0) <= 1
+}
+
 // Any of `count` rules, each of which needs a test like `own`, and `shared`. Returns the expected
 // costs of that as it stands, and with `shared` taken out in front.
 fn shared_test_costs(count: Size, own: Test, shared: Test) -> (Text, Text) {
