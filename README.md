@@ -1,6 +1,6 @@
 # checkorder
 
-Plans how to evaluate a condition whose tests have different costs and odds, so that the answer is reached at low expected cost. You give it a formula of and, or and at-least-so-many over independent tests. It gives you a strategy that picks each test from the results so far, with that strategy's expected and worst costs.
+Plans how to evaluate a condition whose tests have different costs and odds, so that the answer is reached at low expected cost. You give it a formula of and, or, not and at-least-so-many over independent tests. It gives you a strategy that picks each test from the results so far, with that strategy's expected and worst costs.
 
 Add it to a Stet project with `stet add PATH/TO/checkorder local/checkorder`.
 
@@ -43,21 +43,64 @@ spam: true
 
 demo/main.stet is a longer program, which also prints its strategy as a tree.
 
+## Depending on a test failing
+
+`:not` goes around any formula, and `guard_must_fail` makes a test wait for its guard to fail. This filter blocks an address that's on the list for its kind, and isn't on the allow list.
+
+```stet
+import local/checkorder { Formula, Test }
+
+fn main() {
+  tests: List<Test> = [
+    Test { name: "v4", cost: 1.0, chance: 0.75 },
+    Test { name: "old list", cost: 20.0, chance: 0.25, guard: "v4" },
+    Test { name: "new list", cost: 60.0, chance: 0.5, guard: "v4", guard_must_fail: true },
+    Test { name: "allowed", cost: 16.0, chance: 0.125 },
+  ]
+
+  is_blocked = Formula.all_of([
+    :any_of([:test("old list"), :test("new list")]),
+    :not(:test("allowed")),
+  ])
+
+  strategy = checkorder.plan(is_blocked, tests)
+  Console.print("expected {strategy.expected_cost}, worst {strategy.worst_cost}")
+
+  answer = strategy.evaluate(name => {
+    Console.print("checking {name}")
+    name == "new list"
+  })
+
+  Console.print("blocked: {answer}")
+}
+```
+```text
+expected 36, worst 77
+checking v4
+checking new list
+checking allowed
+blocked: true
+```
+
+A test that's both plain and under a not is still one test. It's run and paid for once, and its chance is its chance of passing.
+
+The answer can be certain while the formula still names tests, as in "a or not a", or "old list and new list". A strategy that `is_known_best` allows for that, and then runs nothing more, not even a free test. A result that you gave no chance still counts as possible. **A strategy that isn't known to be best may miss such a certainty,** and pay for tests that can't change its answer.
+
 ## The calls
 
 | Name | What it is |
 |-|-|
-| `Test { name, cost, chance, guard }` | A cost in any unit, a chance of passing from 0 to 1, and optionally the name of a test that has to pass first |
-| `Formula` | `:test(name)`, `:all_of(parts)`, `:any_of(parts)` or `:at_least(count, parts)` |
+| `Test { name, cost, chance, guard, guard_must_fail }` | A cost in any unit, a chance of passing from 0 to 1, and optionally the name of a test that has to pass first, or with `guard_must_fail: true`, to fail first |
+| `Formula` | `:test(name)`, `:all_of(parts)`, `:any_of(parts)`, `:at_least(count, parts)` or `:not(part)` |
 | `plan(formula, tests, limits)` | Returns a `Strategy`. `limits` is optional |
 | `strategy.evaluate(passes)` | Calls `passes` with the name of each test that it needs, and returns the answer. If `passes` fails, so does the evaluation |
 | `strategy.start()` | Returns a `Run`, for a loop of your own. `run.next()` is `:check(name)` or `:answer(answer)`, and `run.record(passed)` gives it that test's result |
 | `strategy.expected_cost`, `strategy.worst_cost` | Each is a `Cost`: `:exact(amount)`, `:about(amount)` or `:at_most(amount)`. `.amount()` is the number alone |
-| `strategy.is_known_best` | Whether the search finished and its table fitted, so that no strategy has a lower expected cost |
+| `strategy.is_known_best` | Whether the search finished and its table fitted, so that no strategy has a lower expected cost, and no test runs once the answer is certain |
 
-**Guards.** A guarded test counts as failed if its guard fails, and its chance is its chance once the guard has passed. A guard needn't be in the formula, and may have a guard of its own.
+**Guards.** A guarded test runs only after its guard has run and given the result that it needs, and its chance is its chance from then. If the guard gives the other result, or can't run itself, the test can't run. It then counts as failed, so its not is true. But it hasn't run and failed, so no test behind it runs, of either kind. A guard needn't be in the formula, may serve tests of both kinds, and may have a guard of its own.
 
-**Refusals.** `plan` fails with a `PlanError` if a name is unknown or is given to two tests, a cost is negative or not finite, a chance is outside 0 to 1, guards form a cycle, the costs' total is over half of the largest float, or the formula is nested more than 10,000 deep.
+**Refusals.** `plan` fails with a `PlanError` if a name is unknown or is given to two tests, a cost is negative or not finite, a chance is outside 0 to 1, guards form a cycle, the costs' total is over half of the largest float, or the formula is nested more than 10,000 deep. Each not is one level.
 
 ## Large formulas
 
@@ -69,12 +112,13 @@ Planning goes as far as its two `Limits` allow. Both are 1,000,000 by default.
 
 ### How good the ratio rule is
 
-It's the best order for a single and, or or at-least of different, unguarded tests, unless a cost divided by a chance is too large for a float. **On other formulas nothing limits how much more than the best it can cost.** It allows for a repeated test or guard being paid for once, but not for the parts that share it passing or failing together.
+It's the best order for a single and, or or at-least of different, unguarded tests, whether or not they or the group are negated, unless a cost divided by a chance is too large for a float. **On other formulas nothing limits how much more than the best it can cost.** It allows for a repeated test or guard being paid for once, but not for the parts that share it passing or failing together, or ruling each other out.
 
 | Formula | Its expected cost |
 |-|-|
 | 500 random nested ones of 10 tests | 2.3% over the best on average, and twice the best at worst |
 | 500 more, with guards and 5 repeats | 4% over on average, and 6.6 times the best at worst |
+| The same 500, with nots and with guards that have to fail | The best for half, and at most 28% over for nine in ten. Four are over ten times the best, and one of those could have been free |
 | Any of 20 or 200 rules that each need their own test and a shared one that rarely passes | The same as running the shared test first |
 | 800 random ones with 10 to 60 rules that share a test or a guard, and one unrelated test | Under 10% more than with that test written once, on average, and 6.6 times as much at worst |
 
@@ -91,7 +135,7 @@ Runs are simulated in batches, from 1,000 of them for a small formula down to on
 
 ### Time and memory
 
-A small formula is planned at once, and one of thousands of different tests usually in a second or two. "At least 500 of 1,000" takes about ten, as does one that's nested 10,000 deep, or a tangle that names tests 10,000 times. With the default limits these take up to some 130 MB.
+A small formula is planned at once, and one of thousands of different tests usually in a second or two. "At least 500 of 1,000" takes about ten, as does one that's nested 10,000 deep, or a tangle that names tests 10,000 times. With the default limits these take up to some 130 MB. Nots and guards that have to fail add nothing to a formula's size, and little to its time.
 
 The limits don't cover time, or the copies of the formula itself. Each step that's planned takes time in proportion to the formula that's left, and up to ten times as much if that has repeats. **With no table, each evaluation pays that again for every test that it runs.**
 
@@ -104,10 +148,12 @@ The limits don't cover time, or the copies of the formula itself. Each step that
 
 ## What's proved
 
-For every strategy that `plan` returns, however it was found, and through both `evaluate` and `Run`:
+For every strategy that `plan` returns, however it was found, with nots and either kind of guard, and through both `evaluate` and `Run`:
 - The answer is the one that evaluating the whole formula gives, whatever the tests that didn't run would have said.
 - No test runs twice in one evaluation.
-- A guarded test runs only after its guard has passed.
+- A guarded test runs only after its guard has run and given the result that it needs.
+
+A strategy that `is_known_best` runs no test once the answer is certain: whenever a `Run` names a test, the results so far still allow the whole formula to be true, and to be false.
 
 `evaluate` fails just when your closure does, and runs no test after that. Its proofs end at a one-line function that calls the closure. They were made for closures that return or fail, so one that itself calls `evaluate` is only tested.
 
@@ -125,9 +171,10 @@ Costs are floats, so each of those proofs fixes the order in which they're added
 
 ## What's only tested
 
-Random formulas with repeats and guards are compared with a plain model (model.tests). These are only tested:
+Random formulas with repeats, nots and both kinds of guard are compared with a plain model (model.tests). These are only tested:
 - A strategy that `is_known_best` is as cheap as the best of all strategies. That's tried on up to 13 tests, and on 7 with each limit just under, at and just over what the plan needs.
 - The ratio rule is the best on a single group, and costs what its table above says.
+- The not of a formula runs the same tests in the same order, at the same costs.
 - A test that the formula neither names nor needs as a guard is never run.
 - A sampled cost is the same each time, and near the real one for 20 tests or a chain of guards.
 - The default search is enough for 14 tests, and costs are exact whenever the table fits.
@@ -135,6 +182,6 @@ Random formulas with repeats and guards are compared with a plain model (model.t
 - Which `PlanError` a refusal gives, and how ties are broken.
 - The stack has room for a formula that's nested 10,000 deep.
 - Checking 200,000 tests' guards, or choosing among 150,000 tests, takes seconds at most.
-- Five large plans each take at most 130 MB and a minute (test/full_size.py). The other figures for time and memory, and the error of a large formula's sample, were measured by hand.
+- Eight large plans each take at most 130 MB and a minute (test/full_size.py). The other figures for time and memory, and the error of a large formula's sample, were measured by hand.
 
 Calling `record` on a run that has its answer is caught at run time, by a panic.
