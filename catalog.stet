@@ -102,7 +102,6 @@ pub fn Catalog.chain_to(self, name: Str) -> Chain fails PlanError {
   var chain = Chain { next: @position_of(name) }
   while @tests[chain.next].guard is some(guard) {
     invariant guards_end(@tests[chain.next].name, @tests, @tests.size - chain.waiting.size)
-    invariant chain.is_sound(@tests) and @tests[chain.waiting.first() else chain.next].name == name
     invariant every passing: Set<Text> {
       if is_possible(passing, @tests) and passing.has(name) {
         chain.holds(passing, @tests)

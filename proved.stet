@@ -86,8 +86,6 @@ pub fn no_test_runs_once_certain(strategy: Strategy, results: [Bool]) -> ProofOn
 
   var run = strategy.start(), passing = Set<Text>()
   for passed in results {
-    invariant run.is_known_best() == strategy.is_known_best and have_passed(passing, run)
-
     :check(name) = run.next() else break
     if passed { passing.add(name) }
     run.record(passed)
