@@ -23,5 +23,6 @@ None.
 - Where two next tests have the same expected cost, the search takes the one with the lower worst cost, and then the one that's first in what's left of the formula.
 - A test that the formula neither names nor needs as a guard is never run, but is still refused if it makes no sense.
 - The same input always gives the same strategy and costs, even where they're sampled.
+- Steps that are skipped because the answer is already certain still count toward `table_size`.
 - A strategy with no table uses only the ratio rule, even if the search had finished.
 - A limit of 0 or less turns off the search, or the table.
