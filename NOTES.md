@@ -1,16 +1,17 @@
 # Notes
 
 ## Open questions about the spec
-None.
+- **May a guarded test share a batch with its guard?** Taken word for word, the ticket for batches would put it there whenever the guard is likelier to allow it. But a batch runs all at once, so that would break rule 3, which the ticket doesn't lift. So the batch ends before that test, at the price of another trip. It could instead leave that test out and go on, which might save a trip, and would guess further ahead.
 
 ## Rules that must always hold
-1. The strategy gives the same answer as evaluating the whole formula, with nots and either kind of guard.
-2. No test runs twice, even if it appears twice in the formula, or both plain and under a not.
-3. A guarded test runs only after its guard has run and given the result that it needs.
-4. The costs that are reported are the strategy's real costs, or else say that they aren't exact.
+1. The strategy gives the same answer as evaluating the whole formula, with nots and either kind of guard. Evaluating in batches gives the same answer as one test at a time.
+2. No test runs twice, even if it appears twice in the formula, or both plain and under a not. Nor is one asked for twice in an evaluation's batches.
+3. A guarded test runs only after its guard has run and given the result that it needs. In batches, that has to be in an earlier batch.
+4. The costs that are reported are the strategy's real costs of running one test at a time, or else say that they aren't exact.
 5. When the search finishes and its table fits (`is_known_best`), no other strategy has a lower expected cost.
 6. A formula is never refused for having too many tests.
-7. A strategy that's known to be best runs no test, not even a free one, once the answer is certain. Results that were given no chance still count as possible.
+7. Running one test at a time, a strategy that's known to be best runs no test, not even a free one, once the answer is certain. Results that were given no chance still count as possible.
+8. No batch is empty, or larger than the size. A size below 1 counts as 1.
 
 ## Other rules
 - A test can't run if its guard gave the other result, or can't run itself. It then counts as failed, so its not is true, and no test behind it runs, of either kind.
@@ -26,3 +27,7 @@ None.
 - Steps that are skipped because the answer is already certain still count toward `table_size`.
 - A strategy with no table uses only the ratio rule, even if the search had finished.
 - A limit of 0 or less turns off the search, or the table.
+- A guard's result from an earlier batch lets its test into a batch, even if the strategy hasn't reached that guard yet.
+- A batch that can't be run fails the evaluation, even if the test at fault wouldn't have been needed.
+- The number of results is checked for every batch, even where the first result would settle the answer.
+- Results are kept for one evaluation only.
