@@ -181,6 +181,60 @@ pub fn Strategy.evaluate<E>(self, passes: fn(Str) -> Bool fails E) -> Bool fails
 // Claims can't name a closure's calls, so every call of `passes` has to go through here.
 fn run_test<E>(name: Str, passes: fn(Str) -> Bool fails E) -> Bool fails E { passes(name) }
 
+// Returns the same answer as `evaluate`, but asks for up to `size` tests at a time, some of which
+// may turn out not to be needed. `results_of` runs the tests that it's given the names of, and has
+// to return one result for each, in that order. If it fails, so does the evaluation.
+pub fn Strategy.evaluate_in_batches<E>(
+  self,
+  size: Int,
+  results_of: fn([Text]) -> List<Bool> fails E,
+) -> Bool fails E {
+  var run = @start(), known = Map<Text, Bool>()
+  loop {
+    match run.next() {
+      :answer(answer) => return answer
+      :check(name) => {
+        if not known.has(name) {
+          batch = run.next_batch(max(size, 1), known)
+          keep_results(edit known, batch, results_of(batch))
+        }
+
+        run.record(known.get(name) else panic("a batch begins with the test that's needed"))
+      }
+    }
+  }
+}
+
+// The tests with no known result that the run would name from here on, if each gave its likelier
+// result.
+fn Run.next_batch(self, size: Int, known: Map<Text, Bool>) -> List<Text> {
+  var ahead = copy self, batch = List<Text>()
+  while ahead.next_test() is some(test) {
+    if known.get(test.name) is some(passed) {
+      ahead.record(passed)
+      continue
+    }
+
+    // A guard with no known result is in this batch, and may yet rule its test out.
+    if test.guard is some(guard) and not known.has(guard) { break }
+    batch.push(test.name)
+
+    // Stopping before the next step saves applying the ratio rule, where there's no table.
+    if batch.size == size { break }
+    ahead.record(test.chance >= 0.5)
+  }
+
+  batch
+}
+
+fn keep_results(edit known: Map<Text, Bool>, batch: [Text], results: [Bool]) {
+  if results.size != batch.size {
+    panic("a batch needs one result for each test: asked for {batch.size}, got {results.size}")
+  }
+
+  for at, name in batch { known[name] = results[at] }
+}
+
 // One evaluation, for a caller who runs the tests in a loop of their own. A copy carries on by
 // itself, so copies can explore both results of a test.
 pub type Run { strategy: read Strategy, position: Position, history: ProofOnly<List<Outcome>> }
@@ -222,6 +276,15 @@ pub fn Run.next(self) -> Next {
     :planned(:settled(answer)) => :answer(answer)
     :planned(:step(place)) => :check(@strategy.tests[@strategy.steps.step_at(place).test].name)
     :unplanned(_, test) => :check(@strategy.tests[test].name)
+  }
+}
+
+// The test that `next` names. It's none once the run has its answer.
+fn Run.next_test(self) -> read Test? {
+  match @position {
+    :planned(:settled(_)) => none
+    :planned(:step(place)) => @strategy.tests[@strategy.steps.step_at(place).test]
+    :unplanned(_, test) => @strategy.tests[test]
   }
 }
 

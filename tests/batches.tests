@@ -1,0 +1,190 @@
+// Evaluating in batches, as a user would.
+import checkorder { Formula, Limits, Strategy, Test }
+import sim
+import tasks
+
+// The batches that are asked for, written as "[a, b] [c]", and the answer.
+fn trace_batches(strategy: Strategy, size: Int, passing: [Text]) -> (Text, Bool) {
+  var batches = List<Text>()
+  answer = strategy.evaluate_in_batches(size, names => {
+    batches.push("[{names.join(", ")}]")
+    names.map(name => passing.has(name))
+  })
+
+  (batches.join(" "), answer)
+}
+
+fn plan_all_of(tests: [Test], limits: Limits = Limits {}) -> Strategy {
+  checkorder.plan(:all_of(tests.map(test => Formula.test(test.name))), tests, limits)
+}
+
+fn likely(name: Str, cost: F64) -> Test { Test { name, cost, chance: 0.75 } }
+
+const five: List<Test> = [
+  likely("a", 1.0),
+  likely("b", 2.0),
+  likely("c", 4.0),
+  likely("d", 8.0),
+  likely("e", 16.0),
+]
+
+const all_five: List<Text> = ["a", "b", "c", "d", "e"]
+
+test "tests that usually pass share a trip, and the costs are those of one at a time" {
+  strategy = plan_all_of(five)
+  expect trace_batches(strategy, 3, all_five) == ("[a, b, c] [d, e]", true)
+  expect trace_batches(strategy, 3, ["a", "c", "d", "e"]) == ("[a, b, c]", false)
+  expect strategy.expected_cost == :exact(13.1875) and strategy.worst_cost == :exact(31.0)
+}
+
+test "a size below 1 counts as 1" {
+  size = each(1, 0, -5, Int.min_value())
+  expect trace_batches(plan_all_of(five), size, all_five) == ("[a] [b] [c] [d] [e]", true)
+}
+
+test "a size that's enough for every test makes one batch" {
+  size = each(5, Int.max_value())
+  expect trace_batches(plan_all_of(five), size, all_five) == ("[a, b, c, d, e]", true)
+}
+
+fn plan_pair(chance: F64) -> Strategy {
+  plan_all_of([Test { name: "a", cost: 1.0, chance }, Test { name: "b", cost: 2.0, chance }])
+}
+
+test "a batch ends where the likelier results would give the answer" {
+  strategy = plan_pair(each(0.0, 0.25, 0.5 - F64.epsilon()))
+  expect trace_batches(strategy, 2, ["b"]) == ("[a]", false)
+  expect trace_batches(strategy, 2, ["a", "b"]) == ("[a] [b]", true)
+}
+
+test "an even chance is taken to pass" {
+  expect trace_batches(plan_pair(0.5), 2, ["a", "b"]) == ("[a, b]", true)
+  expect trace_batches(plan_pair(0.5), 2, ["b"]) == ("[a, b]", false)
+}
+
+test "a result is used only if the strategy reaches its test" {
+  tests: List<Test> = [
+    Test { name: "known", cost: 8.0, chance: 0.75 },
+    Test { name: "forged", cost: 4.0, chance: 0.25 },
+    Test { name: "listed", cost: 40.0, chance: 0.5 },
+  ]
+
+  formula = Formula.any_of([
+    :all_of([:test("known"), :test("forged")]),
+    :all_of([:not(:test("known")), :test("listed")]),
+  ])
+
+  strategy = checkorder.plan(formula, tests)
+  passing: List<Text> = each([], ["forged"], ["listed"], ["forged", "listed"])
+  expect trace_batches(strategy, 2, passing + ["known"])
+    == ("[known, forged]", passing.has("forged"))
+
+  expect trace_batches(strategy, 2, passing) == ("[known, forged] [listed]", passing.has("listed"))
+}
+
+test "an earlier result is followed in place of the likelier one, and takes no room" {
+  tests = [
+    likely("a", 1.0),
+    likely("b", 4.0),
+    likely("c", 2.0),
+    Test { name: "d", cost: 16.0, chance: 0.5 },
+  ]
+
+  formula = Formula.all_of([:any_of([:test("a"), :test("c")]), :any_of([:test("b"), :test("d")])])
+  strategy = checkorder.plan(formula, tests)
+  passing: List<Text> = each([], ["c"], ["d"], ["c", "d"])
+  expect trace_batches(strategy, 2, passing + ["b"]) == ("[a, b] [c]", passing.has("c"))
+  expect trace_batches(strategy, 2, passing) == ("[a, b] [c, d]", passing.size == 2)
+}
+
+test "an answer that's certain from the start asks for no batch" {
+  tests: List<Test> = [Test { name: "a", cost: 1.0, chance: 0.5 }]
+  strategy = checkorder.plan(:any_of([:test("a"), :not(:test("a"))]), tests)
+  expect trace_batches(strategy, 2, []) == ("", true)
+}
+
+data LookupDown { first: Text }
+
+test "a batch that can't be run ends the evaluation with the caller's own failure" {
+  (size, batch_count) = each((3, 2), (1, 4))
+  var asked = 0
+  expect plan_all_of(five).evaluate_in_batches(size, names => {
+    asked += 1
+    if names.has("d") { fail LookupDown { first: names[0] } }
+    names.map(_ => true)
+  }) fails LookupDown { first: "d" }
+
+  expect asked == batch_count
+}
+
+test "the wrong number of results is caught, even if the first would settle the answer" {
+  sim.allow_panics(1)
+  strategy = plan_all_of(five)
+  (count, passed) = (each(0, 2, 4), each(true, false))
+  expect tasks.isolated(() => {
+    strategy.evaluate_in_batches(3, names => {
+      List.filled(if names[0] == "a" { count } else { names.size }, passed)
+    })
+  }) fails tasks.StopReport { .. }
+}
+
+test "a thousand tests make ten batches of 100, with or without the search and the table" {
+  set_time_limit(120s)
+  tests = List.filled_by(1_000, at => likely("{at}", 1.0))
+  strategy = plan_all_of(tests, each(Limits {}, Limits { search_size: 0, table_size: 0 }))
+  var ran = List<Text>(), batches = List<List<Text>>()
+  expect strategy.evaluate(name => {
+    ran.push(name)
+    true
+  })
+
+  expect strategy.evaluate_in_batches(100, names => {
+    batches.push(names)
+    names.map(_ => true)
+  })
+
+  expect batches.size == 10 and batches.all(batch => batch.size == 100)
+  expect batches.flat_map(batch => batch) == ran
+}
+
+test "a batch ends before a test whose guard is in it" {
+  var tests = copy five
+  tests[2].guard = "a"
+  strategy = plan_all_of(tests, each(Limits {}, Limits { table_size: 0 }))
+  expect trace_batches(strategy, 5, all_five) == ("[a, b] [c, d, e]", true)
+  expect trace_batches(strategy, 5, ["b", "c", "d", "e"]) == ("[a, b]", false)
+}
+
+test "a test waits for a guard that's given no chance of ruling it out, of either kind" {
+  guard_must_fail = each(false, true)
+  tests: List<Test> = [
+    Test { name: "guard", cost: 1.0, chance: if guard_must_fail { 0.0 } else { 1.0 } },
+    Test { ..likely("a", 2.0), guard: "guard", guard_must_fail },
+  ]
+
+  strategy = checkorder.plan(:test("a"), tests)
+  passing: List<Text> = each(["a"], ["guard", "a"])
+  is_allowed = passing.has("guard") != guard_must_fail
+  expect trace_batches(strategy, 2, passing)
+    == if is_allowed { ("[guard] [a]", true) } else { ("[guard]", false) }
+}
+
+test "a guard's result from an earlier batch counts before the strategy has reached it" {
+  tests = [
+    likely("a", 1.0),
+    likely("b", 8.0),
+    likely("c", 2.0),
+    Test { ..likely("d", 16.0), guard: "b" },
+  ]
+
+  strategy = checkorder.plan(:all_of([:any_of([:test("a"), :test("c")]), :test("d")]), tests)
+  expect trace_batches(strategy, 3, ["b", "c", "d"]) == ("[a, b] [c, d]", true)
+}
+
+test "a batch may itself evaluate the strategy, which starts with no results" {
+  strategy = plan_all_of(five)
+  expect strategy.evaluate_in_batches(3, names => {
+    expect trace_batches(strategy, 2, ["a", "b"]) == ("[a, b] [c, d]", false)
+    names.map(_ => true)
+  })
+}
