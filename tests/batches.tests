@@ -1,7 +1,9 @@
 // Evaluating in batches, as a user would.
 import checkorder { Formula, Limits, Strategy, Test }
+import random
 import sim
 import tasks
+import ../model { Problem, World }
 
 // The batches that are asked for, written as "[a, b] [c]", and the answer.
 fn trace_batches(strategy: Strategy, size: Int, passing: [Text]) -> (Text, Bool) {
@@ -187,4 +189,86 @@ test "a batch may itself evaluate the strategy, which starts with no results" {
     expect trace_batches(strategy, 2, ["a", "b"]) == ("[a, b] [c, d]", false)
     names.map(_ => true)
   })
+}
+
+// The batches that the rules give, found slowly. For each one, it follows the strategy from its
+// start to its answer.
+fn plain_batches(
+  strategy: Strategy,
+  problem: Problem,
+  size: Int,
+  world: World,
+) -> List<List<Text>> {
+  var batches = List<List<Text>>()
+  loop {
+    asked = batches.flat_map(batch => batch)
+    var ahead = List<Test>()
+    _ = strategy.evaluate(name => {
+      if asked.has(name) { return world.passing.has(name) }
+      test = problem.test_named(name)
+      ahead.push(test)
+      not test.chance < 0.5
+    })
+
+    if ahead.is_empty() { return batches }
+    if ahead.find_where(test => ahead.any(other => test.guard == other.name)) is some(at) {
+      ahead.truncate(at)
+    }
+
+    batches.push(ahead.first_items(max(size, 1)).map(test => test.name))
+  }
+}
+
+// Checks one evaluation against the rules that must always hold, and returns its batches.
+fn checked_batches(
+  strategy: Strategy,
+  problem: Problem,
+  size: Int,
+  world: World,
+) -> List<List<Text>> {
+  var batches = List<List<Text>>(), asked = Set<Text>()
+  answer = strategy.evaluate_in_batches(size, names => {
+    expect 1 <= names.size <= max(size, 1)
+    for name in names {
+      expect problem.needs(name)
+      test = problem.test_named(name)
+      if test.guard is some(guard) {
+        expect asked.has(guard) and world.passing.has(guard) != test.guard_must_fail
+      }
+    }
+
+    for name in names { expect asked.add(name) }
+    batches.push(names)
+    names.map(name => world.passing.has(name))
+  })
+
+  expect answer == problem.answer(world)
+  expect answer == strategy.evaluate(name => world.passing.has(name))
+  batches
+}
+
+test "every evaluation keeps the rules, and asks for the batches that a plain model does" (
+  seed: Int,
+) {
+  problem = each(model.random_problem(seed, 6), model.dense_problem(seed, 6, 3)).with_failures(seed)
+  limits = each(Limits {}, Limits { search_size: 0 }, Limits { search_size: 0, table_size: 0 })
+  strategy = checkorder.plan(problem.formula, problem.tests, limits)
+  for world in problem.worlds() {
+    for size in [0, 2, 3, Int.max_value()] {
+      expect checked_batches(strategy, problem, size, world)
+        == plain_batches(strategy, problem, size, world)
+    }
+  }
+}
+
+test "batches are the plain model's with too many tests to search" (seed: Int, size: u8) {
+  problem = model.dense_problem(seed, 20, 5).with_failures(seed)
+  strategy = checkorder.plan(problem.formula, problem.tests, Limits { search_size: 0 })
+  var rng = random.new(seed)
+  for _ in 0..20 {
+    passing = Set.of(problem.tests.filter(_ => rng.chance(0.5)).map(test => test.name))
+    world = World { passing, chance: 1.0 }
+    expect checked_batches(strategy, problem, size, world)
+      == plain_batches(strategy, problem, size, world)
+  }
 }
