@@ -189,14 +189,63 @@ pub fn Strategy.evaluate_in_batches<E>(
   size: Int,
   results_of: fn([Text]) -> List<Bool> fails E,
 ) -> Bool fails E {
+  // The answer is the whole formula's, whatever the tests that weren't asked for would have said.
+  claim every passing: Set<Text> {
+    if succeeds and is_possible(passing, @tests) and every run_batch(names, _) returned results {
+      every at, name in names { results.get(at) == passing.has(name) }
+    } {
+      result == @formula.holds(passing)
+    }
+  }
+
+  // No test is asked for twice, in one batch or in two.
+  claim before run_batch(names, _) { are_different(names) }
+  claim before run_batch(names, _) {
+    every run_batch(earlier, _) returned _ {
+      every name in names { not earlier.has(name) }
+    }
+  }
+
+  // No batch is empty, or larger than the size.
+  claim before run_batch(names, _) { 1 <= names.size <= max(size, 1) }
+
+  // A guarded test is asked for only after an earlier batch has given the result that it needs.
+  claim before run_batch(names, _) {
+    every test in @tests {
+      if names.has(test.name) and test.guard is some(guard) {
+        was_given(guard, not test.guard_must_fail)
+      }
+    }
+  }
+
+  // A batch that couldn't be run fails the evaluation, and nothing is asked for after it.
+  claim fails == run_batch failed
+  claim before run_batch(_, _) { run_batch never failed }
+
+  // The wrong number of results never leads to an answer.
+  claim if succeeds {
+    every run_batch(names, _) returned results { results.size == names.size }
+  }
+
   var run = @start(), known = Map<Text, Bool>()
   loop {
+    invariant identical(run.strategy, self)
+    invariant are_known(run.history, known)
+    invariant every name, passed in known { was_given(name, passed) }
+    invariant every run_batch(names, _) returned results {
+      results.size == names.size and every name in names { known.has(name) }
+    }
+
+    invariant run_batch never failed
+    decreases run.size_left()
+
     match run.next() {
       :answer(answer) => return answer
       :check(name) => {
         if not known.has(name) {
           batch = run.next_batch(max(size, 1), known)
-          keep_results(edit known, batch, results_of(batch))
+          keep_results(edit known, batch, run_batch(batch, results_of))
+          prove batch[0] == name and known.has(batch[0])
         }
 
         run.record(known.get(name) else panic("a batch begins with the test that's needed"))
@@ -205,11 +254,35 @@ pub fn Strategy.evaluate_in_batches<E>(
   }
 }
 
+// As with `run_test`, every call of `results_of` has to go through here.
+fn run_batch<E>(names: [Text], results_of: fn([Text]) -> List<Bool> fails E) -> List<Bool> fails E {
+  results_of(names)
+}
+
 // The tests with no known result that the run would name from here on, if each gave its likelier
 // result.
 fn Run.next_batch(self, size: Int, known: Map<Text, Bool>) -> List<Text> {
+  proved require size >= 1 and are_known(@history, known)
+  proved require @next() is :check(name) and not known.has(name)
+  claim @next() is :check(name) and result.size >= 1 and result[0] == name
+  claim result.size <= size and are_different(result)
+  claim every name in result { may_be_asked_for(name, known, @strategy.tests) }
+  claim terminates
+  claim never panics except ["deep recursion"]
+
   var ahead = copy self, batch = List<Text>()
   while ahead.next_test() is some(test) {
+    invariant identical(ahead.strategy, @strategy)
+    invariant batch.size < size and are_different(batch)
+    invariant if batch.is_empty() { identical(ahead, self) } else { @next() == :check(batch[0]) }
+    invariant every name in batch { has_run(name, ahead.history) }
+    invariant every name in batch { may_be_asked_for(name, known, @strategy.tests) }
+    invariant every outcome in ahead.history {
+      if known.get(outcome.name) is some(passed) { passed == outcome.passed }
+    }
+
+    decreases ahead.size_left()
+
     if known.get(test.name) is some(passed) {
       ahead.record(passed)
       continue
@@ -228,6 +301,13 @@ fn Run.next_batch(self, size: Int, known: Map<Text, Bool>) -> List<Text> {
 }
 
 fn keep_results(edit known: Map<Text, Bool>, batch: [Text], results: [Bool]) {
+  proved require are_different(batch)
+  claim results.size == batch.size
+  claim every at, name in batch { known.get(name) == results[at] }
+  claim every other: Text {
+    batch.has(other) or known.get(other) == (old known).get(other)
+  }
+
   if results.size != batch.size {
     panic("a batch needs one result for each test: asked for {batch.size}, got {results.size}")
   }
@@ -316,6 +396,32 @@ spec fn state_at(position: Position, steps: Table) -> State? {
   match position {
     :planned(link) => steps.state_at(link)
     :unplanned(residual, test) => if residual.is_ready(test) { State.open(residual) } else { none }
+  }
+}
+
+// Whether a batch has given this result for the test.
+spec fn was_given(name: Str, passed: Bool) -> Bool {
+  any run_batch(names, _) returned results {
+    any at, asked in names { asked == name and results.get(at) == passed }
+  }
+}
+
+spec fn are_different(names: [Text]) -> Bool {
+  every j in 0..names.size {
+    every i in 0..j { names[i] != names[j] }
+  }
+}
+
+spec fn are_known(history: [Outcome], known: Map<Text, Bool>) -> Bool {
+  every outcome in history { known.get(outcome.name) == outcome.passed }
+}
+
+// Whether the test has no result yet, and its guard is known to have given the one that it needs.
+spec fn may_be_asked_for(name: Str, known: Map<Text, Bool>, tests: [Test]) -> Bool {
+  not known.has(name) and every test in tests {
+    if test.name == name and test.guard is some(guard) {
+      known.get(guard) == (not test.guard_must_fail)
+    }
   }
 }
 

@@ -1,7 +1,7 @@
 // Claims that take more than one call to state. Nothing here ever runs.
 import ./checkorder { Formula, Limits, Run, Strategy, Test }
 import ./costs { cost_of }
-import ./formula as formulas { agrees_with, has_run }
+import ./formula as formulas { agrees_with, has_run, is_possible }
 
 // An evaluation ends, and without a panic, if the caller's closure does. On `evaluate` itself these
 // claims would also be asked of every caller's closure.
@@ -21,6 +21,44 @@ pub fn failing_evaluation_ends(strategy: Strategy, results: Map<Text, Bool>) -> 
   claim never panics except ["deep recursion"]
 
   strategy.evaluate(name => results.get(name) else fail NoResult {}) catch _ { none }
+}
+
+// An evaluation in batches ends too, and without a panic if each test gets a result.
+pub fn batches_end(strategy: Strategy, size: Int, passing: Set<Text>) -> Bool {
+  claim terminates
+  claim never panics except ["deep recursion"]
+
+  strategy.evaluate_in_batches(size, names => results_in(passing, names))
+}
+
+fn results_in(passing: Set<Text>, names: [Text]) -> List<Bool> {
+  claim result.size == names.size
+  claim every at, name in names { result[at] == passing.has(name) }
+
+  names.map(name => passing.has(name))
+}
+
+// Its answer is the one that evaluating one test at a time gives.
+pub fn batches_give_the_same_answer(strategy: Strategy, size: Int, passing: Set<Text>) -> Bool {
+  claim if is_possible(passing, strategy.start().tests()) { result }
+
+  one_at_a_time = strategy.evaluate(name => passing.has(name))
+  prove every checkorder.run_test(name, _) returned passed { passing.has(name) == passed }
+  in_batches = strategy.evaluate_in_batches(size, names => results_in(passing, names))
+  prove every checkorder.run_batch(names, _) returned results {
+    every at, name in names { results.get(at) == passing.has(name) }
+  }
+
+  in_batches == one_at_a_time
+}
+
+// This makes `evaluate_in_batches`'s claims cover a closure that fails, or returns any number of
+// results. Each batch gets the next reply, whatever it asked for.
+pub fn failing_batches_end(strategy: Strategy, size: Int, take replies: List<List<Bool>>) -> Bool? {
+  claim terminates
+  claim never panics except [checkorder.keep_results, "deep recursion"]
+
+  strategy.evaluate_in_batches(size, _ => replies.pop() else fail NoResult {}) catch _ { none }
 }
 
 // An exact cost is the one that's found by following a run down every branch.
