@@ -86,6 +86,41 @@ A test that's both plain and under a not is still one test. It's run and paid fo
 
 The answer can be certain while the formula still names tests, as in "a or not a", or "old list and new list". A strategy that `is_known_best` allows for that, and then runs nothing more, not even a free test. A result that you gave no chance still counts as possible. **A strategy that isn't known to be best may miss such a certainty,** and pay for tests that can't change its answer.
 
+## Several tests in one round trip
+
+Where the wait is mostly the trip, `evaluate_in_batches` asks for several tests at once. Your closure gets their names, and returns their results in that order.
+
+```stet
+import local/checkorder { Formula, Test }
+
+fn main() {
+  tests: List<Test> = [
+    Test { name: "active", cost: 1.0, chance: 0.75 },
+    Test { name: "paid", cost: 2.0, chance: 0.75 },
+    Test { name: "in stock", cost: 4.0, chance: 0.75 },
+    Test { name: "deliverable", cost: 8.0, chance: 0.75 },
+  ]
+
+  can_ship = Formula.all_of(tests.map(test => Formula.test(test.name)))
+  strategy = checkorder.plan(can_ship, tests)
+
+  answer = strategy.evaluate_in_batches(3, names => {
+    Console.print("looking up {names.join(", ")}")
+    names.map(name => name != "paid")
+  })
+
+  Console.print("can ship: {answer}")
+}
+```
+```text
+looking up active, paid, in stock
+can ship: false
+```
+
+A batch begins with the first test that the strategy needs and has no result for. It goes on with the tests that would come next if each gave its likelier result, which is to pass if its chance is 0.5 or more. A result from an earlier batch is followed in place of the likelier one, and takes no room. The batch ends when it's full, where the strategy would have its answer, or before a test whose guard is in the same batch. So a guarded test still runs only after its guard has allowed it.
+
+A result is used only when the strategy reaches its test, so **a batch may hold tests that turn out not to be needed,** as "in stock" wasn't here. The reported costs, and the promise that a best strategy stops once the answer is certain, remain those of running one test at a time. The tests in an evaluation's batches can add up to more than `worst_cost`.
+
 ## The calls
 
 | Name | What it is |
@@ -94,6 +129,7 @@ The answer can be certain while the formula still names tests, as in "a or not a
 | `Formula` | `:test(name)`, `:all_of(parts)`, `:any_of(parts)`, `:at_least(count, parts)` or `:not(part)` |
 | `plan(formula, tests, limits)` | Returns a `Strategy`. `limits` is optional |
 | `strategy.evaluate(passes)` | Calls `passes` with the name of each test that it needs, and returns the answer. If `passes` fails, so does the evaluation |
+| `strategy.evaluate_in_batches(size, results_of)` | Calls `results_of` with the names of up to `size` tests at a time, and returns the same answer. A size below 1 counts as 1. If `results_of` fails, so does the evaluation |
 | `strategy.start()` | Returns a `Run`, for a loop of your own. `run.next()` is `:check(name)` or `:answer(answer)`, and `run.record(passed)` gives it that test's result |
 | `strategy.expected_cost`, `strategy.worst_cost` | Each is a `Cost`: `:exact(amount)`, `:about(amount)` or `:at_most(amount)`. `.amount()` is the number alone |
 | `strategy.is_known_best` | Whether the search finished and its table fitted, so that no strategy has a lower expected cost, and no test runs once the answer is certain |
@@ -146,6 +182,8 @@ The limits don't cover time, or the copies of the formula itself. Each step that
 | A tangle that names them a million times | 6 minutes and 450 MB | 13 s |
 | All of 5,000 tests that are each guarded by the one before | 15 s and 340 MB | 20 s, if they all pass |
 
+Batches look ahead, which takes steps too. With a table that's little: 10 ms for all of an or of 50,000 tests. With no table, an evaluation in batches usually takes two to four times as long as one test at a time. **It's far slower if many guesses are wrong while many kept results lie ahead,** since each batch steps through those again. With no table, 1,000 wrong guesses ahead of 1,000 kept results took 15 s, against under 0.1 s.
+
 ## What's proved
 
 For every strategy that `plan` returns, however it was found, with nots and either kind of guard, and through both `evaluate` and `Run`:
@@ -153,14 +191,24 @@ For every strategy that `plan` returns, however it was found, with nots and eith
 - No test runs twice in one evaluation.
 - A guarded test runs only after its guard has run and given the result that it needs.
 
-A strategy that `is_known_best` runs no test once the answer is certain: whenever a `Run` names a test, the results so far still allow the whole formula to be true, and to be false.
+One test at a time, a strategy that `is_known_best` runs no test once the answer is certain: whenever a `Run` names a test, the results so far still allow the whole formula to be true, and to be false.
 
 `evaluate` fails just when your closure does, and runs no test after that. Its proofs end at a one-line function that calls the closure. They were made for closures that return or fail, so one that itself calls `evaluate` is only tested.
+
+Of `evaluate_in_batches`, for every strategy and any size:
+- The answer is the whole formula's, and so the one that `evaluate` gives.
+- No test is asked for twice, in one batch or in two.
+- No batch is empty, or larger than the size.
+- A guarded test is asked for only after an earlier batch has given the result that it needs from its guard.
+- It fails just when your closure does, and asks for nothing after that.
+- The wrong number of results never leads to an answer. That's checked on every batch.
+
+Those proofs also end at a one-line function that calls the closure, and were made for closures that return or fail.
 
 For any input and any limits:
 - `plan` refuses just what's listed under Refusals, and accepts everything else.
 - Planning and running always end, if your closure does. The proof doesn't say how soon.
-- They don't panic, unless your closure does, or the stack or memory runs out. A count of things in memory that passes 2^56 is treated as the latter.
+- They don't panic, unless your closure does or returns the wrong number of results, or the stack or memory runs out. A count of things in memory that passes 2^56 is treated as the latter.
 
 Of the costs (proved.stet):
 - An `:exact` expected cost is the real one: what you get by following a `Run` down every branch, and weighing each by its chance.
@@ -173,6 +221,7 @@ Costs are floats, so each of those proofs fixes the order in which they're added
 
 Random formulas with repeats, nots and both kinds of guard are compared with a plain model (model.tests). These are only tested:
 - A strategy that `is_known_best` is as cheap as the best of all strategies. That's tried on up to 13 tests, and on 7 with each limit just under, at and just over what the plan needs.
+- Which tests a batch holds, and in what order. The model for that is in tests/batches.tests, and test/large_batches.stet tries 10,000 tests.
 - The ratio rule is the best on a single group, and costs what its table above says.
 - The not of a formula runs the same tests in the same order, at the same costs.
 - A test that the formula neither names nor needs as a guard is never run.
@@ -184,4 +233,4 @@ Random formulas with repeats, nots and both kinds of guard are compared with a p
 - Checking 200,000 tests' guards, or choosing among 150,000 tests, takes seconds at most.
 - Eight large plans each take at most 130 MB and a minute (test/full_size.py). The other figures for time and memory, and the error of a large formula's sample, were measured by hand.
 
-Calling `record` on a run that has its answer is caught at run time, by a panic.
+Calling `record` on a run that has its answer is caught at run time, by a panic. So is returning the wrong number of results for a batch.

@@ -30,7 +30,8 @@ pub data Limits {
   table_size: Int = 1_000_000,
 }
 
-// Says which test to run next, given the results so far.
+// Says which test to run next, given the results so far. Its costs, and `is_known_best`, are about
+// running one test at a time.
 pub type Strategy {
   pub readonly expected_cost: Cost,
   // The most that any run costs, even one whose results were given no chance.
