@@ -186,36 +186,33 @@ Batches look ahead, which takes steps too. With a table that's little: 10 ms for
 
 ## What's proved
 
-For every strategy that `plan` returns, however it was found, with nots and either kind of guard, and through both `evaluate` and `Run`:
+These hold for every strategy that `plan` returns, with nots and either kind of guard.
+
+Whether you use `evaluate`, `evaluate_in_batches` or a `Run`:
 - The answer is the one that evaluating the whole formula gives, whatever the tests that didn't run would have said.
 - No test runs twice in one evaluation.
-- A guarded test runs only after its guard has run and given the result that it needs.
+- A guarded test runs only after its guard has run and given the result that it needs. In batches, that's in an earlier batch.
 
-One test at a time, a strategy that `is_known_best` runs no test once the answer is certain: whenever a `Run` names a test, the results so far still allow the whole formula to be true, and to be false.
+If you use a closure, the evaluation fails just when the closure does, and asks for nothing after that.
 
-`evaluate` fails just when your closure does, and runs no test after that. Its proofs end at a one-line function that calls the closure. They were made for closures that return or fail, so one that itself calls `evaluate` is only tested.
-
-Of `evaluate_in_batches`, for every strategy and any size:
-- The answer is the whole formula's, and so the one that `evaluate` gives.
-- No test is asked for twice, in one batch or in two.
-- No batch is empty, or larger than the size.
-- A guarded test is asked for only after an earlier batch has given the result that it needs from its guard.
-- It fails just when your closure does, and asks for nothing after that.
+In batches of any size:
+- No batch is empty, or larger than the size. A size below 1 counts as 1.
 - The wrong number of results never leads to an answer. That's checked on every batch.
 
-Those proofs also end at a one-line function that calls the closure, and were made for closures that return or fail.
+In a `Run`:
+- An `:exact` expected cost is the real one: what you get by following every branch, and weighing each by its chance.
+- An `:exact` worst cost is that of the costliest branch.
+- No run costs more than the worst cost, whether that's `:exact` or `:at_most`.
+- A strategy that `is_known_best` runs no test once the answer is certain.
+
+For `evaluate`, which is a loop over a `Run`, those four are only tested. **They don't hold for batches.** Costs are floats, so your own total may differ by rounding.
 
 For any input and any limits:
 - `plan` refuses just what's listed under Refusals, and accepts everything else.
 - Planning and running always end, if your closure does. The proof doesn't say how soon.
-- They don't panic, unless your closure does or returns the wrong number of results, or the stack or memory runs out. A count of things in memory that passes 2^56 is treated as the latter.
+- They panic only if your closure panics or returns the wrong number of results, you call `record` on a run that has its answer, or the stack or memory runs out.
 
-Of the costs (proved.stet):
-- An `:exact` expected cost is the real one: what you get by following a `Run` down every branch, and weighing each by its chance.
-- An `:exact` worst cost is that of the costliest branch.
-- No `Run` costs more than the worst cost, whether that's `:exact` or `:at_most`.
-
-Costs are floats, so each of those proofs fixes the order in which they're added: from a run's last test to its first, or for `:at_most`, as you listed the tests. Your own total may differ by rounding. They're stated for `Run`, which `evaluate` is a loop over.
+The proofs about your closure stop at the one line that calls it, and were made for closures that just return or fail. One that itself evaluates a strategy is only tested.
 
 ## What's only tested
 
