@@ -1,7 +1,7 @@
 # Notes
 
 ## Open questions about the spec
-- **May a guarded test share a batch with its guard?** Taken word for word, the ticket for batches would put it there whenever the guard is likelier to allow it. But a batch runs all at once, so that would break rule 3, which the ticket doesn't lift. So the batch ends before that test, at the price of another trip. It could instead leave that test out and go on, which might save a trip, and would guess further ahead.
+None.
 
 ## Rules that must always hold
 1. The strategy gives the same answer as evaluating the whole formula, with nots and either kind of guard. Evaluating in batches gives the same answer as one test at a time.

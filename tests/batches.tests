@@ -157,6 +157,18 @@ test "a batch ends before a test whose guard is in it" {
   expect trace_batches(strategy, 5, ["b", "c", "d", "e"]) == ("[a, b]", false)
 }
 
+test "a batch doesn't go on past a test that waits for its guard" {
+  tests = [
+    Test { name: "g", cost: 1.0, chance: 0.9 },
+    Test { ..likely("x", 2.0), guard: "g" },
+    Test { name: "h", cost: 4.0, chance: 0.9 },
+    Test { ..likely("y", 8.0), guard: "h" },
+  ]
+
+  strategy = checkorder.plan(:all_of([:test("x"), :test("y")]), tests)
+  expect trace_batches(strategy, 100, ["g", "x", "h", "y"]) == ("[g] [x, h] [y]", true)
+}
+
 test "a test waits for a guard that's given no chance of ruling it out, of either kind" {
   guard_must_fail = each(false, true)
   tests: List<Test> = [
