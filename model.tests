@@ -210,6 +210,48 @@ pub fn Problem.lowest_cost_by_table(self) -> F64 {
   costs[costs.size - 1]
 }
 
+// The lowest expected cost, and the worst cost if each tie goes to the lower one. It's for whole
+// costs and chances in whole tenths, and works in integers.
+pub fn Problem.best_costs_without_rounding(self) -> (F64, F64) {
+  scale = Int(10).pow(@tests.size)
+  (expected, worst) = @best_whole_costs(@worlds(), Map(), scale)
+  (F64(expected) / F64(scale), F64(worst))
+}
+
+// The expected cost is multiplied by `scale`.
+fn Problem.best_whole_costs(
+  self,
+  worlds: [World],
+  results: Map<Text, Bool>,
+  scale: Int,
+) -> (Int, Int) {
+  answer = @answer(worlds[0])
+  if worlds.all(world => @answer(world) == answer) { return (0, 0) }
+
+  var choices = List<(Int, Int)>()
+  for test in @tests {
+    if results.has(test.name) { continue }
+    if test.guard is some(guard) and results.get(guard) != (not test.guard_must_fail) { continue }
+
+    (cost, pass_tenths) = (whole(test.cost), whole(10.0 * test.chance))
+    var expected = cost * scale, worst = 0
+    for (passed, tenths) in [(true, pass_tenths), (false, 10 - pass_tenths)] {
+      var more_results = copy results
+      more_results[test.name] = passed
+      left = worlds.filter(world => world.passing.has(test.name) == passed)
+      rest = @best_whole_costs(left, more_results, scale / 10)
+      expected += tenths * rest.0
+      worst = max(worst, cost + rest.1)
+    }
+
+    choices.push((expected, worst))
+  }
+
+  choices.min() else panic("an answer that's in doubt has a test to run")
+}
+
+fn whole(number: F64) -> Int { number.round().to_int() else panic("{number} is too large") }
+
 test "the two ways to find the lowest cost agree" (seed: Int) {
   plain = random_problem(seed, 5)
   problem = each(plain, plain.with_failures(seed))

@@ -1,7 +1,12 @@
 // Next tests whose expected costs are the same, but for rounding.
 import checkorder { Cost, Formula, Strategy, Test }
+import random
+import ../model { Problem }
 
-// "(a and b) or (not a and c)", with these costs.
+const choice =
+  Formula.any_of([:all_of([:test("a"), :test("b")]), :all_of([:not(:test("a")), :test("c")])])
+
+// Plans it with these costs.
 fn plan_choice(a: F64, b: F64, c: F64) -> Strategy {
   tests: List<Test> = [
     Test { name: "a", cost: a, chance: 0.2 },
@@ -9,9 +14,7 @@ fn plan_choice(a: F64, b: F64, c: F64) -> Strategy {
     Test { name: "c", cost: c, chance: 0.5 },
   ]
 
-  formula =
-    Formula.any_of([:all_of([:test("a"), :test("b")]), :all_of([:not(:test("a")), :test("c")])])
-  checkorder.plan(formula, tests)
+  checkorder.plan(choice, tests)
 }
 
 fn is_exactly(cost: Cost, amount: F64) -> Bool {
@@ -31,4 +34,58 @@ test "a small saving is no tie, in any unit" {
   expect strategy.start().next() == :check("c")
   expect is_exactly(strategy.expected_cost, (c + 1.8) * unit)
   expect is_exactly(strategy.worst_cost, (c + 3.0) * unit)
+}
+
+// Costs of 1 or 2 and chances in whole tenths, which often tie, and seldom add up exactly as
+// floats.
+fn round_problem(seed: Int) -> Problem {
+  var rng = random.new(seed)
+  var problem = model.dense_problem(seed, rng.between(3, 4), 2).with_failures(seed)
+
+  // In few drawn formulas does the order change the worst cost, as it does in this one.
+  if rng.chance(0.5) {
+    tests = ["a", "b", "c"].map(name => Test { name, cost: 1.0, chance: 0.5 })
+    problem = Problem { formula: choice, tests }
+  }
+
+  for edit test in problem.tests {
+    test.cost = F64(rng.between(1, 2))
+    test.chance = F64(rng.between(0, 10)) / 10.0
+  }
+
+  problem
+}
+
+test "the expected and worst costs are those that exact arithmetic would choose" {
+  set_time_limit(120s)
+  for seed in 0..5_000 {
+    problem = round_problem(seed)
+    strategy = checkorder.plan(problem.formula, problem.tests)
+    (expected, worst) = problem.best_costs_without_rounding()
+    expect is_exactly(strategy.expected_cost, expected) and strategy.worst_cost == :exact(worst)
+  }
+}
+
+// The tests that run in each world, with every cost multiplied by `unit`.
+fn runs_in_unit(problem: Problem, unit: F64) -> List<List<Text>> {
+  tests = problem.tests.map(test => Test { ..test, cost: test.cost * unit })
+  strategy = checkorder.plan(problem.formula, tests)
+  problem.worlds().map(world => {
+    var ran = List<Text>()
+    _ = strategy.evaluate(name => {
+      ran.push(name)
+      world.passing.has(name)
+    })
+
+    ran
+  })
+}
+
+test "a best strategy is the same in any unit of cost" {
+  set_time_limit(120s)
+  unit = each(10.0, 0.1, 1.0 / 3.0, 1e-200, 1e200)
+  for seed in 0..2_000 {
+    problem = round_problem(seed)
+    expect runs_in_unit(problem, unit) == runs_in_unit(problem, 1.0)
+  }
 }
