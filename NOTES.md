@@ -8,7 +8,7 @@ None.
 2. No test runs twice, even if it appears twice in the formula, or both plain and under a not. Nor is one asked for twice in an evaluation's batches.
 3. A guarded test runs only after its guard has run and given the result that it needs. In batches, that has to be in an earlier batch.
 4. The costs that are reported are the strategy's real costs of running one test at a time, or else say that they aren't exact.
-5. When the search finishes and its table fits (`is_known_best`), no other strategy has a lower expected cost.
+5. When the search finishes and its table fits (`is_known_best`), no other strategy has a lower expected cost, apart from ties.
 6. A formula is never refused for having too many tests.
 7. Running one test at a time, a strategy that's known to be best runs no test, not even a free one, once the answer is certain. Results that were given no chance still count as possible.
 8. No batch is empty, or larger than the size. A size below 1 counts as 1.
@@ -21,7 +21,7 @@ None.
 - A test that appears twice among the parts of an at-least counts twice, though it runs once.
 - An empty `all_of` is true, and an empty `any_of` is false. An `at_least` of 0 or fewer is true, and one of more than its number of parts is false.
 - A test whose chance is 0 or 1 is still run when the answer depends on it. Chances only affect the order and the expected cost, so the worst cost includes results that were given no chance.
-- Where two next tests have the same expected cost, the search takes the one with the lower worst cost, and then the one that's first in what's left of the formula.
+- The margin for ties is the search's. The ratio rule compares its figures as they are, so rounding can decide between two that are equal.
 - A test that the formula neither names nor needs as a guard is never run, but is still refused if it makes no sense.
 - The same input always gives the same strategy and costs, even where they're sampled.
 - Steps that are skipped because the answer is already certain still count toward `table_size`.

@@ -132,9 +132,11 @@ A result is used only when the strategy reaches its test, so **a batch may hold 
 | `strategy.evaluate_in_batches(size, results_of)` | Calls `results_of` with the names of up to `size` tests at a time, and returns the same answer. A size below 1 counts as 1. If `results_of` fails, so does the evaluation |
 | `strategy.start()` | Returns a `Run`, for a loop of your own. `run.next()` is `:check(name)` or `:answer(answer)`, and `run.record(passed)` gives it that test's result |
 | `strategy.expected_cost`, `strategy.worst_cost` | Each is a `Cost`: `:exact(amount)`, `:about(amount)` or `:at_most(amount)`. `.amount()` is the number alone |
-| `strategy.is_known_best` | Whether the search finished and its table fitted, so that no strategy has a lower expected cost, and no test runs once the answer is certain |
+| `strategy.is_known_best` | Whether the search finished and its table fitted, so that no strategy has a lower expected cost, ties aside, and no test runs once the answer is certain |
 
 **Guards.** A guarded test runs only after its guard has run and given the result that it needs, and its chance is its chance from then. If the guard gives the other result, or can't run itself, the test can't run. It then counts as failed, so its not is true. But it hasn't run and failed, so no test behind it runs, of either kind. A guard needn't be in the formula, may serve tests of both kinds, and may have a guard of its own.
+
+**Ties.** The search takes the next test with the lowest expected cost. A cost that's above the lowest by at most one part in a trillion (1e-12) ties with it, so that neither rounding nor the unit decides. A tie goes to the lowest worst cost, with the same margin, and then to the test that's first in what's left of the formula.
 
 **Refusals.** `plan` fails with a `PlanError` if a name is unknown or is given to two tests, a cost is negative or not finite, a chance is outside 0 to 1, guards form a cycle, the costs' total is over half of the largest float, or the formula is nested more than 10,000 deep. Each not is one level.
 

@@ -3,6 +3,10 @@ import ./costs { Costs }
 import ./formula { Test }
 import ./residual { Residual, State }
 
+// A cost ties with the lowest if it's above it by at most this fraction. That's thousands of times
+// the error of one rounding.
+const tie_margin = 1e-12
+
 // The formulas that have been solved, and how much more may be spent on others.
 pub type Search { solved: Map<Residual, Choice>, budget: Int }
   claim every residual, choice in @solved { residual.is_ready(choice.test) }
@@ -38,25 +42,28 @@ fn Search.solve(edit self, residual: Residual, tests: [Test]) -> Choice? {
   if size > @budget { return none }
   @budget -= size
 
-  var best: Choice? = none
+  var choices = List<Choice>()
   ready = residual.ready_tests()
+  choices.reserve(ready.size)
   for test in ready {
-    invariant best is not none or _rest.size() == ready.size
+    invariant not choices.is_empty() or _rest.size() == ready.size
+    invariant every choice in choices { residual.is_ready(choice.test) }
 
     // allow(deep-input): each level spends some of the budget.
     if_passed = try @prospect_of(residual.after(test, true, tests), tests)
     if_failed = try @prospect_of(residual.after(test, false, tests), tests)
     if if_passed.certain_answer is some(answer) and if_failed.certain_answer == answer {
-      best = Choice { test, prospect: Prospect { certain_answer: answer } }
+      choices = [Choice { test, prospect: Prospect { certain_answer: answer } }]
       break
     }
 
     total = costs.starting_with(tests[test], if_passed.costs, if_failed.costs)
-    if best is some(rival) and not is_cheaper(total, rival.prospect.costs) { continue }
-    best = Choice { test, prospect: Prospect { costs: total } }
+    choices.push(Choice { test, prospect: Prospect { costs: total } })
   }
 
-  chosen = best else panic("an open formula has a ready test")
+  keep_lowest(edit choices, ahead => ahead.expected)
+  keep_lowest(edit choices, ahead => ahead.worst)
+  chosen = choices.first() else panic("an open formula has a ready test")
   @solved[residual] = chosen
   chosen
 }
@@ -71,4 +78,13 @@ fn Search.prospect_of(edit self, state: State, tests: [Test]) -> Prospect? {
   }
 }
 
-fn is_cheaper(a: Costs, b: Costs) -> Bool { (a.expected, a.worst) < (b.expected, b.worst) }
+// Keeps the choices that tie for the lowest amount, in their order.
+fn keep_lowest(edit choices: List<Choice>, amount_of: pure fn(Costs) -> F64) {
+  best = choices.min_by(choice => amount_of(choice.prospect.costs)) else return
+  lowest = amount_of(best.prospect.costs)
+  choices.retain(choice => not is_clearly_above(amount_of(choice.prospect.costs), lowest))
+}
+
+fn is_clearly_above(amount: F64, lowest: F64) -> Bool {
+  amount - lowest > tie_margin * lowest.abs()
+}
