@@ -1,5 +1,6 @@
 // Plans and evaluates formulas over long chains of guards, where there's never a choice of test.
 import checkorder { Formula, Strategy, Test }
+import random
 import tasks
 
 fn check(is_right: Bool, what: Str) {
@@ -43,4 +44,35 @@ fn check_first_match_list() {
   check(evaluate_in_time(strategy, Set()) == (names, false), "run to the end")
 }
 
-fn main() { check_first_match_list() }
+// Draws a chain with both kinds of guard, where the result that ends it may lead to one more test.
+// They're listed and grouped in any order.
+fn check_drawn_chain(seed: Int) {
+  var rng = random.new(seed), tests = List<Test>(), passing = Set<Text>()
+  side_chance = F64(seed % 3) / 2.0
+  for at in 0..4_000 {
+    guard: Text? = if at == 0 { none } else { "{at - 1}" }
+    must_pass = rng.chance(0.5)
+    chance = if must_pass { 0.9999 } else { 0.0001 }
+    test = Test { name: "{at}", cost: rng.float(), chance, guard }
+    tests.push(Test { ..test, guard_must_fail: not passing.has("{at - 1}") })
+    if must_pass { passing.add(test.name) }
+    if rng.chance(side_chance) {
+      tests.push(Test { ..test, name: "side {at}", guard: test.name, guard_must_fail: must_pass })
+    }
+  }
+
+  // Each part is true if the chain runs to its end, so the answer isn't known before that.
+  rng.shuffle(edit tests)
+  parts = tests.map(test => {
+    if passing.has(test.name) { Formula.test(test.name) } else { Formula.not(:test(test.name)) }
+  })
+
+  groups = parts.chunks(rng.between(10, 100)).map(group => Formula.all_of(group))
+  (ran, answer) = evaluate_in_time(plan_in_time(:all_of(groups), tests), passing)
+  check(answer and ran == List.filled_by(4_000, at => "{at}"), "run of drawn chain {seed}")
+}
+
+fn main() {
+  for seed in 0..6 { check_drawn_chain(seed) }
+  check_first_match_list()
+}
