@@ -39,21 +39,24 @@ pub type Strategy {
   // Whether the search finished and its table fitted, so that no strategy has a lower expected
   // cost, and no test runs once the answer is certain.
   pub readonly is_known_best: Bool,
-  tests: List<Test>,
+  catalog: Catalog,
   steps: Table,
   first: Position,
   formula: ProofOnly<Formula>,
 }
-  claim are_valid(@tests) and @steps.is_sound(@tests)
-  claim state_at(@first, @steps) is some(state) and state.follows([], @formula, @tests)
+  claim are_valid(@catalog.tests) and @steps.is_sound(@catalog.tests)
+  claim state_at(@first, @steps) is some(state) and state.follows([], @formula, @catalog.tests)
   claim match @first {
-    :planned(link) => identical(@expected_cost, Cost.exact(expected_from(link, @steps, @tests)))
-      and identical(@worst_cost, Cost.exact(worst_from(link, @steps, @tests)))
+    :planned(link) => identical(
+      @expected_cost,
+      Cost.exact(expected_from(link, @steps, @catalog.tests)),
+    )
+      and identical(@worst_cost, Cost.exact(worst_from(link, @steps, @catalog.tests)))
       and @steps.is_short(link)
       and @steps.has_short_links()
     :unplanned(start, _) => @expected_cost is :about(_)
       and @worst_cost is :at_most(bound)
-      and is_bound(bound, start, @tests)
+      and is_bound(bound, start, @catalog.tests)
       and not @is_known_best
   }
 
@@ -65,70 +68,74 @@ pub fn plan(formula: Formula, tests: [Test], limits: Limits = Limits {}) -> Stra
     fails PlanError {
   // All valid input is accepted, whatever its size and the limits, and the rest is refused.
   claim succeeds == (are_valid(tests) and formula.is_valid(tests, max_nesting))
-  claim if succeeds { result.formula == formula and identical(result.tests, tests) }
+  claim if succeeds {
+    result.formula == formula and identical(result.catalog.tests, tests)
+  }
+
   claim terminates
   claim never panics except [residuals.add_sizes, "deep recursion", "deep values"]
 
-  start = match residuals.start(formula, Catalog(tests)) {
+  catalog = Catalog(tests)
+  start = match residuals.start(formula, catalog) {
     :settled(answer) =>
-      return with_table(Table.empty(tests), :settled(answer), formula, tests, true)
+      return with_table(Table.empty(tests), :settled(answer), formula, catalog, true)
     :open(residual) => residual
   }
 
   var search = Search(limits.search_size)
-  is_known_best = search.best_test(start, tests) is not none
-  written = decisions.tabulate(start, tests, limits.table_size, (left, among) => {
+  is_known_best = search.best_test(start, catalog) is not none
+  written = decisions.tabulate(start, catalog, limits.table_size, (left, among) => {
     search.best_test(left, among) else ratio.next_test(left, among)
   })
 
-  (steps, first) = written else return without_table(start, formula, tests)
-  with_table(steps, first, formula, tests, is_known_best)
+  (steps, first) = written else return without_table(start, formula, catalog)
+  with_table(steps, first, formula, catalog, is_known_best)
 }
 
 fn with_table(
   take steps: Table,
   start: Link,
   formula: Formula,
-  tests: [Test],
+  take catalog: Catalog,
   is_known_best: Bool,
 ) -> Strategy {
-  proved require are_valid(tests) and steps.is_sound(tests)
-  proved require steps.state_at(start) is some(state) and state.follows([], formula, tests)
+  proved require are_valid(catalog.tests) and steps.is_sound(catalog.tests)
+  proved require steps.state_at(start) is some(state) and state.follows([], formula, catalog.tests)
 
   first = steps.skip_needless_steps(start)
-  exact = costs.of_table(steps, first, tests)
+  exact = costs.of_table(steps, first, catalog.tests)
   Strategy {
     expected_cost: :exact(exact.expected),
     worst_cost: :exact(exact.worst),
     is_known_best,
-    tests,
+    catalog,
     steps,
     first: :planned(first),
     formula: proof_only(formula),
   }
 }
 
-fn without_table(start: Residual, formula: Formula, tests: [Test]) -> Strategy {
-  proved require are_valid(tests) and State.open(start).follows([], formula, tests)
+fn without_table(start: Residual, formula: Formula, take catalog: Catalog) -> Strategy {
+  proved require are_valid(catalog.tests) and State.open(start).follows([], formula, catalog.tests)
 
   Strategy {
-    expected_cost: :about(sampling.mean_cost(start, tests)),
-    worst_cost: :at_most(costs.of_every_test(start, tests)),
+    expected_cost: :about(sampling.mean_cost(start, catalog)),
+    worst_cost: :at_most(costs.of_every_test(start, catalog.tests)),
     is_known_best: false,
-    tests,
-    steps: Table.empty(tests),
-    first: by_ratio_rule(:open(start), tests),
+    steps: Table.empty(catalog.tests),
+    first: by_ratio_rule(:open(start), catalog),
+    catalog,
     formula: proof_only(formula),
   }
 }
 
-fn by_ratio_rule(take state: State, tests: [Test]) -> Position {
-  proved require state.is_sound(tests)
+fn by_ratio_rule(take state: State, catalog: Catalog) -> Position {
+  proved require state.is_sound(catalog.tests)
 
   match take state {
     :settled(answer) => :planned(:settled(answer))
     :open(residual) => {
-      test = ratio.next_test(residual, tests)
+      test = ratio.next_test(residual, catalog)
       :unplanned(residual, test)
     }
   }
@@ -140,7 +147,7 @@ pub fn Strategy.evaluate<E>(self, passes: fn(Str) -> Bool fails E) -> Bool fails
   // The answer is the whole formula's, whatever the tests that didn't run would have said.
   claim every passing: Set<Text> {
     if succeeds
-        and is_possible(passing, @tests)
+        and is_possible(passing, @catalog.tests)
         and every run_test(name, _) returned passed { passing.has(name) == passed } {
       result == @formula.holds(passing)
     }
@@ -151,7 +158,7 @@ pub fn Strategy.evaluate<E>(self, passes: fn(Str) -> Bool fails E) -> Bool fails
 
   // A guarded test runs only after its guard has run and given the result that it needs.
   claim before run_test(name, _) {
-    every test in @tests {
+    every test in @catalog.tests {
       if test.name == name and test.guard is some(guard) {
         any run_test(ran, _) returned passed { ran == guard and passed != test.guard_must_fail }
       }
@@ -192,9 +199,11 @@ pub fn Strategy.evaluate_in_batches<E>(
 ) -> Bool fails E {
   // The answer is the whole formula's, whatever the tests that weren't asked for would have said.
   claim every passing: Set<Text> {
-    if succeeds and is_possible(passing, @tests) and every run_batch(names, _) returned results {
-      every at, name in names { results.get(at) == passing.has(name) }
-    } {
+    if succeeds
+        and is_possible(passing, @catalog.tests)
+        and every run_batch(names, _) returned results {
+          every at, name in names { results.get(at) == passing.has(name) }
+        } {
       result == @formula.holds(passing)
     }
   }
@@ -212,7 +221,7 @@ pub fn Strategy.evaluate_in_batches<E>(
 
   // A guarded test is asked for only after an earlier batch has given the result that it needs.
   claim before run_batch(names, _) {
-    every test in @tests {
+    every test in @catalog.tests {
       if names.has(test.name) and test.guard is some(guard) {
         was_given(guard, not test.guard_must_fail)
       }
@@ -267,7 +276,7 @@ fn Run.next_batch(self, size: Int, known: Map<Text, Bool>) -> List<Text> {
   proved require @next() is :check(name) and not known.has(name)
   claim @next() is :check(name) and result.size >= 1 and result[0] == name
   claim result.size <= size and are_different(result)
-  claim every name in result { may_be_asked_for(name, known, @strategy.tests) }
+  claim every name in result { may_be_asked_for(name, known, @strategy.catalog.tests) }
   claim terminates
   claim never panics except ["deep recursion"]
 
@@ -277,7 +286,7 @@ fn Run.next_batch(self, size: Int, known: Map<Text, Bool>) -> List<Text> {
     invariant batch.size < size and are_different(batch)
     invariant if batch.is_empty() { identical(ahead, self) } else { @next() == :check(batch[0]) }
     invariant every name in batch { has_run(name, ahead.history) }
-    invariant every name in batch { may_be_asked_for(name, known, @strategy.tests) }
+    invariant every name in batch { may_be_asked_for(name, known, @strategy.catalog.tests) }
     invariant every outcome in ahead.history {
       if known.get(outcome.name) is some(passed) { passed == outcome.passed }
     }
@@ -320,8 +329,10 @@ fn keep_results(edit known: Map<Text, Bool>, batch: [Text], results: [Bool]) {
 // itself, so copies can explore both results of a test.
 pub type Run { strategy: read Strategy, position: Position, history: ProofOnly<List<Outcome>> }
   claim state_at(@position, @strategy.steps) is some(state)
-    and state.follows(@history, @strategy.formula, @strategy.tests)
-  claim every outcome in @history { guard_has_allowed(outcome.name, @history, @strategy.tests) }
+    and state.follows(@history, @strategy.formula, @strategy.catalog.tests)
+  claim every outcome in @history {
+    guard_has_allowed(outcome.name, @history, @strategy.catalog.tests)
+  }
   claim if @strategy.is_known_best {
     @position is :planned(link) and @strategy.steps.is_short(link)
   }
@@ -339,7 +350,7 @@ pub fn Run.next(self) -> Next {
   // The answer is the whole formula's, whatever the tests that didn't run would have said.
   claim every passing: Set<Text> {
     if result is :answer(answer)
-        and is_possible(passing, @strategy.tests)
+        and is_possible(passing, @strategy.catalog.tests)
         and agrees_with(passing, @history) {
       answer == @strategy.formula.holds(passing)
     }
@@ -349,14 +360,15 @@ pub fn Run.next(self) -> Next {
   claim if result is :check(name) { not has_run(name, @history) }
 
   // A guarded test runs only after its guard has run and given the result that it needs.
-  claim if result is :check(name) { guard_has_allowed(name, @history, @strategy.tests) }
+  claim if result is :check(name) { guard_has_allowed(name, @history, @strategy.catalog.tests) }
 
   claim never panics
 
   match @position {
     :planned(:settled(answer)) => :answer(answer)
-    :planned(:step(place)) => :check(@strategy.tests[@strategy.steps.step_at(place).test].name)
-    :unplanned(_, test) => :check(@strategy.tests[test].name)
+    :planned(:step(place)) =>
+      :check(@strategy.catalog.tests[@strategy.steps.step_at(place).test].name)
+    :unplanned(_, test) => :check(@strategy.catalog.tests[test].name)
   }
 }
 
@@ -364,8 +376,8 @@ pub fn Run.next(self) -> Next {
 fn Run.next_test(self) -> read Test? {
   match @position {
     :planned(:settled(_)) => none
-    :planned(:step(place)) => @strategy.tests[@strategy.steps.step_at(place).test]
-    :unplanned(_, test) => @strategy.tests[test]
+    :planned(:step(place)) => @strategy.catalog.tests[@strategy.steps.step_at(place).test]
+    :unplanned(_, test) => @strategy.catalog.tests[test]
   }
 }
 
@@ -388,7 +400,7 @@ pub fn Run.record(edit self, passed: Bool) {
       :planned(if passed { step.if_passed } else { step.if_failed })
     }
     :unplanned(residual, test) =>
-      by_ratio_rule(residual.after(test, passed, @strategy.tests), @strategy.tests)
+      by_ratio_rule(residual.after(test, passed, @strategy.catalog), @strategy.catalog)
   }
 }
 
@@ -428,7 +440,7 @@ spec fn may_be_asked_for(name: Str, known: Map<Text, Bool>, tests: [Test]) -> Bo
 
 spec fn Run.size_left(self) -> Int { state_at(@position, @strategy.steps)?.exact_size() else 0 }
 
-internal spec fn Run.tests(self) -> [Test] { @strategy.tests }
+internal spec fn Run.tests(self) -> [Test] { @strategy.catalog.tests }
 
 internal spec fn Run.outcomes(self) -> [Outcome] { @history }
 
@@ -437,7 +449,7 @@ internal spec fn Run.is_known_best(self) -> Bool { @strategy.is_known_best }
 // Whether things could still turn out as `passing` says, and the whole formula would then have this
 // answer.
 internal spec fn Run.could_end_with(self, passing: Set<Text>, answer: Bool) -> Bool {
-  is_possible(passing, @strategy.tests)
+  is_possible(passing, @strategy.catalog.tests)
     and agrees_with(passing, @history)
     and @strategy.formula.holds(passing) == answer
 }
@@ -446,8 +458,8 @@ internal spec fn Run.could_end_with(self, passing: Set<Text>, answer: Bool) -> B
 internal spec fn Run.costs_left(self) -> Costs? {
   :planned(link) = @position else return none
   Costs {
-    expected: expected_from(link, @strategy.steps, @strategy.tests),
-    worst: worst_from(link, @strategy.steps, @strategy.tests),
+    expected: expected_from(link, @strategy.steps, @strategy.catalog.tests),
+    worst: worst_from(link, @strategy.steps, @strategy.catalog.tests),
   }
 }
 

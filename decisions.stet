@@ -1,5 +1,6 @@
 // A strategy that's written out in full, as a table with one step for each formula that a run may
 // be left with. Runs that are left with the same formula share its step.
+import ./catalog { Catalog }
 import ./formula { Test }
 import ./residual { Residual, State, add_sizes }
 
@@ -34,12 +35,12 @@ pub fn Table.empty(tests: [Test]) -> Table {
 // `limit`.
 pub fn tabulate(
   start: Residual,
-  tests: [Test],
+  catalog: Catalog,
   limit: Int,
-  choose: fn(Residual, [Test]) -> Size,
+  choose: fn(Residual, Catalog) -> Size,
 ) -> (Table, Link)? {
-  proved require start.is_sound(tests)
-  claim if result is some((steps, _)) { steps.is_sound(tests) }
+  proved require start.is_sound(catalog.tests)
+  claim if result is some((steps, _)) { steps.is_sound(catalog.tests) }
   claim if result is some((steps, first)) { steps.state_at(first) == State.open(start) }
 
   // The empty layers take more memory than the formula does, so this has to come before them.
@@ -58,9 +59,12 @@ pub fn tabulate(
   // Nothing leads back to a layer that's done, so its formulas needn't be kept.
   while backlog.layers.pop() is some(residuals) {
     invariant state_of(first, backlog.meanings) == State.open(start)
-    invariant every layer, steps in layers { is_right_layer(layer, steps, backlog.meanings, tests) }
+    invariant every layer, steps in layers {
+      is_right_layer(layer, steps, backlog.meanings, catalog.tests)
+    }
+
     invariant backlog.total_size == size_of(backlog.layers)
-    invariant backlog.layers.size <= layers.size and are_sound(backlog.meanings, tests)
+    invariant backlog.layers.size <= layers.size and are_sound(backlog.meanings, catalog.tests)
     invariant every place: Place {
       if backlog.meanings.has(place) and place.layer >= backlog.layers.size {
         has_place(layers, place)
@@ -73,11 +77,11 @@ pub fn tabulate(
       invariant backlog.layers.size == layer and steps.size == index
       invariant state_of(first, backlog.meanings) == State.open(start)
       invariant every done, done_steps in layers {
-        is_right_layer(done, done_steps, backlog.meanings, tests)
+        is_right_layer(done, done_steps, backlog.meanings, catalog.tests)
       }
 
-      invariant is_right_layer(layer, steps, backlog.meanings, tests)
-      invariant are_sound(backlog.meanings, tests)
+      invariant is_right_layer(layer, steps, backlog.meanings, catalog.tests)
+      invariant are_sound(backlog.meanings, catalog.tests)
       invariant backlog.total_size == size_of(backlog.layers) + layer * residuals.size
       invariant every place: Place {
         if backlog.meanings.has(place) and place.layer >= layer {
@@ -91,9 +95,9 @@ pub fn tabulate(
 
       if step_count + backlog.total_size > limit { return none }
       residual = residuals.key_at(index)
-      test = choose(residual, tests)
-      if_passed = backlog.link_to(residual.after(test, true, tests))
-      if_failed = backlog.link_to(residual.after(test, false, tests))
+      test = choose(residual, catalog)
+      if_passed = backlog.link_to(residual.after(test, true, catalog))
+      if_failed = backlog.link_to(residual.after(test, false, catalog))
       steps.push(Step { test, if_passed, if_failed })
       step_count = add_sizes(step_count, 1)
     }
@@ -102,7 +106,7 @@ pub fn tabulate(
     backlog.total_size -= layer * residuals.size
   }
 
-  (Table { layers, meanings: backlog.meanings, tests: proof_only(tests) }, first)
+  (Table { layers, meanings: backlog.meanings, tests: proof_only(catalog.tests) }, first)
 }
 
 // The formulas that have no step yet, each in the place that its step will have.

@@ -3,8 +3,7 @@
 // It's the best order for one "and", "or" or "at least" of different, unguarded tests. A nested
 // part is treated as one large test, and a repeated test's mentions as if they passed or failed
 // independently, so there it's only a good guess.
-import ./catalog { Chain }
-import ./formula { Test }
+import ./catalog { Catalog, Chain }
 import ./repeats { Repeats }
 import ./residual { Residual }
 
@@ -22,22 +21,22 @@ type Outlook {
   refute_ratio: F64,
 }
 
-pub fn next_test(residual: Residual, tests: [Test]) -> Size {
-  proved require residual.is_sound(tests)
+pub fn next_test(residual: Residual, catalog: Catalog) -> Size {
+  proved require residual.is_sound(catalog.tests)
   claim residual.is_ready(result)
 
   if only_ready_test(residual) is some(test) { return test }
-  at_full_cost = first_test_of(residual, tests, Repeats.ignored())
+  at_full_cost = first_test_of(residual, catalog, Repeats.ignored())
   repeats = Repeats.of(residual)
   if repeats.is_empty() { return at_full_cost }
 
   // A repeated test is paid for once, so charging each mention in full puts it off for too long.
   // But splitting its cost brings it too far forward if few of the mentions would be reached. So
   // where the two disagree, look at what each choice would leave.
-  at_split_cost = first_test_of(residual, tests, repeats)
+  at_split_cost = first_test_of(residual, catalog, repeats)
   if at_split_cost != at_full_cost
-      and guess_cost_from(at_split_cost, residual, tests)
-        < guess_cost_from(at_full_cost, residual, tests) {
+      and guess_cost_from(at_split_cost, residual, catalog)
+        < guess_cost_from(at_full_cost, residual, catalog) {
     at_split_cost
   } else {
     at_full_cost
@@ -58,27 +57,30 @@ fn only_ready_test(residual: Residual) -> Size? {
 }
 
 // What it costs to run `test`, and then to finish with repeated tests at their split costs.
-fn guess_cost_from(test: Size, residual: Residual, tests: [Test]) -> F64 {
-  proved require residual.is_sound(tests) and residual.is_ready(test)
+fn guess_cost_from(test: Size, residual: Residual, catalog: Catalog) -> F64 {
+  proved require residual.is_sound(catalog.tests) and residual.is_ready(test)
 
-  var cost = tests[test].cost
-  for (passed, chance) in [(true, tests[test].chance), (false, 1.0 - tests[test].chance)] {
-    if residual.after(test, passed, tests) is :open(left) {
-      cost += chance * outlook_of(left, tests, Repeats.of(left)).cost
+  var cost = catalog.tests[test].cost
+  for (passed, chance) in [
+    (true, catalog.tests[test].chance),
+    (false, 1.0 - catalog.tests[test].chance),
+  ] {
+    if residual.after(test, passed, catalog) is :open(left) {
+      cost += chance * outlook_of(left, catalog, Repeats.of(left)).cost
     }
   }
 
   cost
 }
 
-fn first_test_of(residual: Residual, tests: [Test], repeats: Repeats) -> Size {
-  proved require residual.is_sound(tests)
+fn first_test_of(residual: Residual, catalog: Catalog, repeats: Repeats) -> Size {
+  proved require residual.is_sound(catalog.tests)
   claim residual.is_ready(result)
 
   match residual {
     :chain(chain) | :not_chain(chain) => chain.next
     :at_least(count, parts) | :fewer_than(count, parts) =>
-      first_test_among(count, outlooks_of(parts, tests, repeats))
+      first_test_among(count, outlooks_of(parts, catalog, repeats))
   }
 }
 
@@ -94,22 +96,22 @@ fn first_test_among(count: Int, take parts: List<Outlook>) -> Size {
   best.first_test
 }
 
-fn outlooks_of(parts: [Residual], tests: [Test], repeats: Repeats) -> List<Outlook> {
-  proved require every part in parts { part.is_sound(tests) }
+fn outlooks_of(parts: [Residual], catalog: Catalog, repeats: Repeats) -> List<Outlook> {
+  proved require every part in parts { part.is_sound(catalog.tests) }
   claim result.size == parts.size
   claim every at, outlook in result { parts[at].is_ready(outlook.first_test) }
 
-  parts.map(part => outlook_of(part, tests, repeats))
+  parts.map(part => outlook_of(part, catalog, repeats))
 }
 
-inline fn outlook_of(residual: Residual, tests: [Test], repeats: Repeats) -> Outlook {
-  proved require residual.is_sound(tests)
+inline fn outlook_of(residual: Residual, catalog: Catalog, repeats: Repeats) -> Outlook {
+  proved require residual.is_sound(catalog.tests)
   claim residual.is_ready(result.first_test)
 
   outlook = match residual {
-    :chain(chain) | :not_chain(chain) => chain_outlook(chain, tests, repeats)
+    :chain(chain) | :not_chain(chain) => chain_outlook(chain, catalog, repeats)
     :at_least(count, parts) | :fewer_than(count, parts) =>
-      group_outlook(count, outlooks_of(parts, tests, repeats))
+      group_outlook(count, outlooks_of(parts, catalog, repeats))
   }
 
   if residual.is_negated() { outlook.negated() } else { outlook }
@@ -125,19 +127,19 @@ fn Outlook.negated(self) -> Outlook {
   }
 }
 
-fn chain_outlook(chain: Chain, tests: [Test], repeats: Repeats) -> Outlook {
-  proved require chain.is_sound(tests)
+fn chain_outlook(chain: Chain, catalog: Catalog, repeats: Repeats) -> Outlook {
+  proved require chain.is_sound(catalog.tests)
 
-  var cost = repeats.split_cost(chain.next, tests), pass_chance = 1.0
-  var refute_ratio = F64.infinity(), chance = tests[chain.next].chance
+  var cost = repeats.split_cost(chain.next, catalog.tests), pass_chance = 1.0
+  var refute_ratio = F64.infinity(), chance = catalog.tests[chain.next].chance
   for test in reverse chain.waiting {
-    pass_chance *= if tests[test].guard_must_fail { 1.0 - chance } else { chance }
+    pass_chance *= if catalog.tests[test].guard_must_fail { 1.0 - chance } else { chance }
 
     // A guard that often rules out its test is worth running, however slow that test is.
     by_guards = ratio(cost, 1.0 - pass_chance)
     if by_guards < refute_ratio { refute_ratio = by_guards }
-    cost += pass_chance * repeats.split_cost(test, tests)
-    chance = tests[test].chance
+    cost += pass_chance * repeats.split_cost(test, catalog.tests)
+    chance = catalog.tests[test].chance
   }
 
   pass_chance *= chance

@@ -1,6 +1,5 @@
 import random
-import ./catalog { Catalog }
-import ./formula { Formula }
+import ./formula { Formula, Test }
 import ./residual as residuals
 
 const tests: List<Test> = [
@@ -14,7 +13,7 @@ const tests: List<Test> = [
 
 fn first_test(formula: Formula) -> Text {
   :open(residual) = residuals.start(formula, Catalog(tests)) else panic("the formula is open")
-  tests[next_test(residual, tests)].name
+  tests[next_test(residual, Catalog(tests))].name
 }
 
 const three: List<Formula> = [:test("likely"), :test("even"), :test("unlikely")]
@@ -50,7 +49,8 @@ test "a chain is weighed by the result that each of its tests needs" {
     Test { name: "c", cost: 8.0, chance: 0.125, guard: "b", guard_must_fail: true },
   ]
 
-  outlook = chain_outlook(Catalog(chained).chain_to("c"), chained, Repeats.ignored())
+  catalog = Catalog(chained)
+  outlook = chain_outlook(catalog.chain_to("c"), catalog, Repeats.ignored())
   expect outlook.cost == 1.0 + 0.75 * (2.0 + 0.75 * 8.0)
   expect outlook.pass_chance == 0.75 * 0.75 * 0.125
 }
@@ -106,5 +106,5 @@ test "choosing a test takes about as long as reading the formula, whatever its g
   }
 
   :open(residual) = residuals.start(parts[0], Catalog(many)) else panic("the formula is open")
-  expect residual.ready_tests().has(next_test(residual, many))
+  expect residual.ready_tests().has(next_test(residual, Catalog(many)))
 }

@@ -68,17 +68,17 @@ fn start_group(count: Int, parts: [Formula], catalog: Catalog, depth: Int) -> St
 }
 
 // The state once `test`, which has to be ready, has passed or failed.
-pub fn Residual.after(self, test: Size, passed: Bool, tests: [Test]) -> State {
-  proved require @is_sound(tests)
+pub fn Residual.after(self, test: Size, passed: Bool, catalog: Catalog) -> State {
+  proved require @is_sound(catalog.tests)
   claim result.exact_size() <= @exact_size() - Int(@is_ready(test))
   claim every other: Size {
     if result.names(other) { @names(other) }
   }
 
-  claim @leads_to(result, test, passed, tests)
+  claim @leads_to(result, test, passed, catalog.tests)
 
   state = match self {
-    :chain(chain) | :not_chain(chain) => chain_after(chain, test, passed, tests)
+    :chain(chain) | :not_chain(chain) => chain_after(chain, test, passed, catalog)
     :at_least(count, parts) | :fewer_than(count, parts) => {
       var group = Group { needed: count }
       group.parts.reserve(parts.size)
@@ -87,28 +87,28 @@ pub fn Residual.after(self, test: Size, passed: Bool, tests: [Test]) -> State {
           <= parts[..at].sum(done => done.exact_size())
             - Int(any done in parts[..at] { done.is_ready(test) })
 
-        invariant every kept in group.parts { kept.is_sound(tests) }
+        invariant every kept in group.parts { kept.is_sound(catalog.tests) }
         invariant every other: Size {
           if any kept in group.parts { kept.names(other) } { @names(other) }
         }
 
         invariant every other: Size {
           if any kept in group.parts { kept.is_ready(other) } {
-            @may_be_ready_after(other, test, passed, tests)
+            @may_be_ready_after(other, test, passed, catalog.tests)
           }
         }
 
         invariant every passing: Set<Text> {
-          if passes(test, passing, tests) == passed {
-            group.surplus(passing, tests)
-              == parts[..at].count(done => done.holds(passing, tests)) - count
+          if passes(test, passing, catalog.tests) == passed {
+            group.surplus(passing, catalog.tests)
+              == parts[..at].count(done => done.holds(passing, catalog.tests)) - count
           }
         }
 
         // Most parts are plain chains, and it's quicker not to recurse for those.
         match part {
-          :chain(chain) => group.add(chain_after(chain, test, passed, tests))
-          else => group.add(part.after(test, passed, tests))
+          :chain(chain) => group.add(chain_after(chain, test, passed, catalog))
+          else => group.add(part.after(test, passed, catalog))
         }
       }
 
@@ -131,12 +131,12 @@ fn State.negated(take self) -> State {
   }
 }
 
-inline fn chain_after(take chain: Chain, test: Size, passed: Bool, tests: [Test]) -> State {
-  proved require chain.is_sound(tests)
-  claim Residual.chain(old chain).leads_to(result, test, passed, tests)
+inline fn chain_after(take chain: Chain, test: Size, passed: Bool, catalog: Catalog) -> State {
+  proved require chain.is_sound(catalog.tests)
+  claim Residual.chain(old chain).leads_to(result, test, passed, catalog.tests)
 
   if chain.next != test { return :open(:chain(chain)) }
-  if passed == chain.next_must_fail(tests) { return :settled(false) }
+  if passed == chain.next_must_fail(catalog.tests) { return :settled(false) }
   chain.next = chain.waiting.pop() else return :settled(true)
   :open(:chain(chain))
 }

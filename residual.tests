@@ -26,15 +26,15 @@ test "an unknown test is refused, even where it couldn't matter" {
 
 test "one result settles every mention of a test" {
   :open(residual) = start_abc(:at_least(2, [:test("a"), :test("b"), :test("a")])) else panic("open")
-  expect residual.after(0, true, abc) == :settled(true)
-  expect residual.after(0, false, abc) == :settled(false)
+  expect residual.after(0, true, Catalog(abc)) == :settled(true)
+  expect residual.after(0, false, Catalog(abc)) == :settled(false)
 }
 
 test "a guarded test is ready once its guard passes, and fails with it" {
   :open(residual) = start_abc(:all_of([:test("a"), :test("c")])) else panic("open")
   expect residual.ready_tests().keys() == [0]
-  expect residual.after(0, true, abc) == only(2)
-  expect residual.after(0, false, abc) == :settled(false)
+  expect residual.after(0, true, Catalog(abc)) == only(2)
+  expect residual.after(0, false, Catalog(abc)) == :settled(false)
 }
 
 test "nesting is limited only by the stack" {
@@ -47,13 +47,14 @@ test "nesting is limited only by the stack" {
 test "running ready tests in any order shrinks a formula to its answer" (seed: Int) {
   plain = model.random_problem(seed, 6)
   problem = each(plain, plain.with_failures(seed))
-  first = start(problem.formula, Catalog(problem.tests))
+  catalog = Catalog(problem.tests)
+  first = start(problem.formula, catalog)
   var rng = random.new(seed)
   for world in problem.worlds() {
     var state = copy first
     while state is :open(residual) {
       test = rng.choice(residual.ready_tests().keys()) else panic("some test is ready")
-      next = residual.after(test, world.passing.has(problem.tests[test].name), problem.tests)
+      next = residual.after(test, world.passing.has(problem.tests[test].name), catalog)
       if next is :open(smaller) { expect smaller.size() < residual.size() }
       state = next
     }

@@ -4,6 +4,7 @@
 // But runs that are left with the same formula can take their step together. So they go in batches,
 // and a batch gets a close estimate for as long as its runs stay together.
 import random { Rng }
+import ./catalog { Catalog }
 import ./formula { Test }
 import ./ratio
 import ./residual { Residual, State }
@@ -21,12 +22,12 @@ const most_batches = 1_000
 const most_work = 20_000_000.0
 
 // The same input always gives the same number.
-pub fn mean_cost(start: Residual, tests: [Test]) -> F64 {
-  proved require start.is_sound(tests)
+pub fn mean_cost(start: Residual, catalog: Catalog) -> F64 {
+  proved require start.is_sound(catalog.tests)
 
   var rng = random.new(0), mean = 0.0, work = 0.0
   for batches in 1..=most_batches {
-    mean += (batch_cost(start, tests, edit rng, edit work) - mean) / F64(batches)
+    mean += (batch_cost(start, catalog, edit rng, edit work) - mean) / F64(batches)
     if work >= most_work { break }
   }
 
@@ -37,23 +38,23 @@ pub fn mean_cost(start: Residual, tests: [Test]) -> F64 {
 type Crowd { residual: Residual, runs: F64 }
 
 // The mean cost of one batch's runs. Every rounding is fair, so on average it's the real cost.
-fn batch_cost(start: Residual, tests: [Test], edit rng: Rng, edit work: F64) -> F64 {
-  proved require start.is_sound(tests)
+fn batch_cost(start: Residual, catalog: Catalog, edit rng: Rng, edit work: F64) -> F64 {
+  proved require start.is_sound(catalog.tests)
 
   var crowds: List<Crowd> = [Crowd { residual: copy start, runs: batch_size }], cost = 0.0
   spec var largest = start.exact_size()
   while 1 <= crowds.size <= few_formulas {
-    invariant are_within(largest, crowds, tests)
+    invariant are_within(largest, crowds, catalog.tests)
     decreases max(largest + 1, 0)
 
     var next_crowds = List<Crowd>()
     for crowd in take crowds {
       work += F64(crowd.residual.size())
-      test = ratio.next_test(crowd.residual, tests)
-      cost += crowd.runs / batch_size * tests[test].cost
-      passes = (crowd.runs * tests[test].chance + rng.float()).floor()
+      test = ratio.next_test(crowd.residual, catalog)
+      cost += crowd.runs / batch_size * catalog.tests[test].cost
+      passes = (crowd.runs * catalog.tests[test].chance + rng.float()).floor()
       for (passed, runs) in [(true, passes), (false, crowd.runs - passes)] {
-        if runs > 0.0 and take crowd.residual.after(test, passed, tests) is :open(residual) {
+        if runs > 0.0 and take crowd.residual.after(test, passed, catalog) is :open(residual) {
           join(edit next_crowds, Crowd { residual, runs })
         }
       }
@@ -70,7 +71,7 @@ fn batch_cost(start: Residual, tests: [Test], edit rng: Rng, edit work: F64) -> 
     samples = due.floor()
     due -= samples
     for _ in 0..samples.to_int_clamped(0, Int.max_value()) {
-      cost += runs_per_sample / batch_size * run_cost(crowd.residual, tests, edit rng, edit work)
+      cost += runs_per_sample / batch_size * run_cost(crowd.residual, catalog, edit rng, edit work)
     }
   }
 
@@ -78,17 +79,17 @@ fn batch_cost(start: Residual, tests: [Test], edit rng: Rng, edit work: F64) -> 
 }
 
 // The cost of one random run.
-fn run_cost(start: Residual, tests: [Test], edit rng: Rng, edit work: F64) -> F64 {
-  proved require start.is_sound(tests)
+fn run_cost(start: Residual, catalog: Catalog, edit rng: Rng, edit work: F64) -> F64 {
+  proved require start.is_sound(catalog.tests)
 
   var state = State.open(copy start), cost = 0.0
   while state is :open(residual) {
     decreases state.exact_size()
 
     work += F64(residual.size())
-    test = ratio.next_test(residual, tests)
-    cost += tests[test].cost
-    state = residual.after(test, rng.chance(tests[test].chance), tests)
+    test = ratio.next_test(residual, catalog)
+    cost += catalog.tests[test].cost
+    state = residual.after(test, rng.chance(catalog.tests[test].chance), catalog)
   }
 
   cost

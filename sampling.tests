@@ -1,5 +1,4 @@
 // A large formula may only get one batch, so these tests look at batches one at a time.
-import ./catalog { Catalog }
 import ./checkorder { Limits }
 import ./formula { Formula }
 import ./residual as residuals
@@ -14,9 +13,10 @@ fn named(tests: [Test]) -> List<Formula> { tests.map(test => Formula.test(test.n
 fn batch_errors(formula: Formula, tests: [Test], count: Size) -> List<F64> {
   :exact(real) = checkorder.plan(formula, tests, Limits { search_size: 0 }).expected_cost
     else panic("the table fits")
-  :open(start) = residuals.start(formula, Catalog(tests)) else panic("the formula is open")
+  catalog = Catalog(tests)
+  :open(start) = residuals.start(formula, catalog) else panic("the formula is open")
   var rng = random.new(1), work = 0.0
-  List.filled_by(count, _ => batch_cost(start, tests, edit rng, edit work) / real - 1.0)
+  List.filled_by(count, _ => batch_cost(start, catalog, edit rng, edit work) / real - 1.0)
 }
 
 test "one batch is within 1% on a chain of guards, alone or as part of a formula" {

@@ -1,6 +1,6 @@
 // Finds the best next test for a formula, by trying each one and searching what it would leave.
+import ./catalog { Catalog }
 import ./costs { Costs }
-import ./formula { Test }
 import ./residual { Residual, State }
 
 // A cost ties with the lowest if it's above it by at most this fraction. That's thousands of times
@@ -22,15 +22,15 @@ pub fn Search.new(budget: Int) -> Search { Search { solved: Map(), budget } }
 
 // The test that leads to the lowest expected cost, or none if the budget runs out. Once a formula
 // has been solved, so have the formulas that its best test could leave.
-pub fn Search.best_test(edit self, residual: Residual, tests: [Test]) -> Size? {
-  proved require residual.is_sound(tests)
+pub fn Search.best_test(edit self, residual: Residual, catalog: Catalog) -> Size? {
+  proved require residual.is_sound(catalog.tests)
   claim if result is some(test) { residual.is_ready(test) }
 
-  @solve(residual, tests)?.test
+  @solve(residual, catalog)?.test
 }
 
-fn Search.solve(edit self, residual: Residual, tests: [Test]) -> Choice? {
-  proved require residual.is_sound(tests)
+fn Search.solve(edit self, residual: Residual, catalog: Catalog) -> Choice? {
+  proved require residual.is_sound(catalog.tests)
   claim if result is some(choice) { residual.is_ready(choice.test) }
   claim terminates
   decreases (residual.exact_size(), 0)
@@ -50,14 +50,14 @@ fn Search.solve(edit self, residual: Residual, tests: [Test]) -> Choice? {
     invariant every choice in choices { residual.is_ready(choice.test) }
 
     // allow(deep-input): each level spends some of the budget.
-    if_passed = try @prospect_of(residual.after(test, true, tests), tests)
-    if_failed = try @prospect_of(residual.after(test, false, tests), tests)
+    if_passed = try @prospect_of(residual.after(test, true, catalog), catalog)
+    if_failed = try @prospect_of(residual.after(test, false, catalog), catalog)
     if if_passed.certain_answer is some(answer) and if_failed.certain_answer == answer {
       choices = [Choice { test, prospect: Prospect { certain_answer: answer } }]
       break
     }
 
-    total = costs.starting_with(tests[test], if_passed.costs, if_failed.costs)
+    total = costs.starting_with(catalog.tests[test], if_passed.costs, if_failed.costs)
     choices.push(Choice { test, prospect: Prospect { costs: total } })
   }
 
@@ -68,13 +68,13 @@ fn Search.solve(edit self, residual: Residual, tests: [Test]) -> Choice? {
   chosen
 }
 
-fn Search.prospect_of(edit self, state: State, tests: [Test]) -> Prospect? {
-  proved require state.is_sound(tests)
+fn Search.prospect_of(edit self, state: State, catalog: Catalog) -> Prospect? {
+  proved require state.is_sound(catalog.tests)
   decreases (state.exact_size(), 1)
 
   match state {
     :settled(answer) => Prospect { certain_answer: answer }
-    :open(residual) => @solve(residual, tests)?.prospect
+    :open(residual) => @solve(residual, catalog)?.prospect
   }
 }
 
