@@ -2,8 +2,10 @@
 import ./formula {
   PlanError, Test, are_valid, can_run, guards_end, have_different_names, is_possible, total_cost,
 }
+import ./guards { Guards, guard_of, nth_guard }
 
-pub type Catalog { pub readonly tests: List<Test>, positions: Map<Text, Size> }
+pub type Catalog { pub readonly tests: List<Test>, positions: Map<Text, Size>, guards: Guards }
+  claim @guards.is_for(@tests)
   claim have_different_names(@tests)
   claim every position, test in @tests { @positions.get(test.name) == position }
   claim every name, position in @positions {
@@ -15,15 +17,39 @@ pub type Catalog { pub readonly tests: List<Test>, positions: Map<Text, Size> }
 pub data Chain {
   // The only one that may run now.
   next: Size,
-  // The others. Each is guarded by the one after it, and the last by `next`.
-  waiting: List<Size> = [],
+  // The one that the formula names.
+  last: Size,
+  // How many wait behind `next`. Chains overlap, so listing them in each would take time and memory
+  // that grow with the square of their length.
+  waiting: Size = 0,
 }
 
-// Whether `next` has to fail for the chain to go on.
-pub fn Chain.next_must_fail(self, tests: [Test]) -> Bool {
-  proved require @is_sound(tests)
+// The chain without its next test.
+pub inline fn Catalog.rest_of(self, chain: Chain) -> Chain {
+  proved require chain.is_sound(@tests) and chain.waiting >= 1
+  claim result.is_sound(@tests)
+    and result.last == chain.last
+    and result.waiting == chain.waiting - 1
 
-  @waiting.last() is some(guarded) and tests[guarded].guard_must_fail
+  waiting = chain.waiting - 1
+  if waiting == 0 { return Chain { next: chain.last, last: chain.last } }
+  stretch = @guards.last_stretch(chain.last, waiting)
+  Chain { next: stretch[stretch.size - 1], last: chain.last, waiting }
+}
+
+// Visits the tests that wait in the chain, in the order that they'd run.
+pub inline fn Catalog.each_waiting(self, chain: Chain, visit: fn(Size)) {
+  proved require chain.is_sound(@tests)
+
+  if chain.waiting == 0 { return }
+  var steps = chain.waiting - 1
+  while steps > 0 {
+    stretch = @guards.last_stretch(chain.last, steps)
+    for test in reverse stretch { visit(test) }
+    steps -= stretch.size
+  }
+
+  visit(chain.last)
 }
 
 pub fn Catalog.new(tests: [Test]) -> Catalog fails PlanError {
@@ -50,7 +76,8 @@ pub fn Catalog.new(tests: [Test]) -> Catalog fails PlanError {
   // No run costs more than the total. Doubling it leaves room for rounding.
   if not (2.0 * total).is_finite() { fail :costs_overflow }
 
-  catalog = Catalog { tests, positions }
+  guards = Guards(tests.map(test => positions.get(try test.guard)), tests)
+  catalog = Catalog { tests, positions, guards }
 
   // A bad guard is refused even on a test that the formula doesn't use.
   catalog.check_guards()
@@ -66,20 +93,25 @@ fn Catalog.check_guards(self) fails PlanError {
     invariant is_checked.size == @tests.size and checked_guards_end(is_checked, @tests)
     invariant every earlier in @tests[..position] { guards_end(earlier.name, @tests, @tests.size) }
 
-    var chain = Chain { next: position }
-    while not is_checked[chain.next] and @tests[chain.next].guard is some(guard) {
-      invariant chain.is_sound(@tests) and (chain.waiting.first() else chain.next) == position
-      invariant guards_end(test.name, @tests, @tests.size)
-        == guards_end(@tests[chain.next].name, @tests, @tests.size - chain.waiting.size)
+    // Each test in `waiting` is guarded by the one after it, and the last by `next`.
+    var next = position, waiting = List<Size>()
+    while not is_checked[next] and @tests[next].guard is some(guard) {
+      invariant next < @tests.size and (waiting.first() else next) == position
+      invariant every at, guarded in waiting {
+        is_guarded_by(guarded, waiting.get(at + 1) else next, @tests)
+      }
 
-      if chain.waiting.size >= @tests.size { fail :guard_cycle(test.name) }
-      chain.waiting.push(chain.next)
-      chain.next = @position_of(guard)
+      invariant guards_end(test.name, @tests, @tests.size)
+        == guards_end(@tests[next].name, @tests, @tests.size - waiting.size)
+
+      if waiting.size >= @tests.size { fail :guard_cycle(test.name) }
+      waiting.push(next)
+      next = @position_of(guard)
     }
 
-    is_checked[chain.next] = true
-    for at, guarded in reverse chain.waiting {
-      invariant is_checked[chain.waiting.get(at) else chain.next]
+    is_checked[next] = true
+    for at, guarded in reverse waiting {
+      invariant is_checked[waiting.get(at) else next]
 
       is_checked[guarded] = true
     }
@@ -99,19 +131,20 @@ pub fn Catalog.chain_to(self, name: Str) -> Chain fails PlanError {
     }
   }
 
-  var chain = Chain { next: @position_of(name) }
+  last = @position_of(name)
+  var chain = Chain { next: last, last }
   while @tests[chain.next].guard is some(guard) {
-    invariant guards_end(@tests[chain.next].name, @tests, @tests.size - chain.waiting.size)
+    invariant guards_end(@tests[chain.next].name, @tests, @tests.size - chain.waiting)
     invariant every passing: Set<Text> {
       if is_possible(passing, @tests) and passing.has(name) {
         chain.holds(passing, @tests)
-          and can_run(@tests[chain.next].name, passing, @tests, @tests.size - chain.waiting.size)
+          and can_run(@tests[chain.next].name, passing, @tests, @tests.size - chain.waiting)
       }
     }
 
-    decreases @tests.size - chain.waiting.size
+    decreases @tests.size - chain.waiting
 
-    chain.waiting.push(chain.next)
+    chain.waiting += 1
     chain.next = @position_of(guard)
   }
 
@@ -140,15 +173,21 @@ pub spec fn is_allowed_by(test: Int, guard_passed: Bool, tests: [Test]) -> Bool 
 }
 
 pub spec fn Chain.holds(self, passing: Set<Text>, tests: [Test]) -> Bool {
-  passes(@waiting.first() else @next, passing, tests) and every at, test in @waiting {
-    is_allowed_by(test, passes(@waiting.get(at + 1) else @next, passing, tests), tests)
-  }
+  passes(@last, passing, tests)
+    and every steps in 0..@waiting { is_allowed(nth_guard(@last, steps, tests), passing, tests) }
 }
 
-// Its tests exist, and each is guarded as `waiting` says.
+spec fn is_allowed(test: Int, passing: Set<Text>, tests: [Test]) -> Bool {
+  is_allowed_by(test, passes(guard_of(test, tests), passing, tests), tests)
+}
+
+pub spec fn Chain.names(self, test: Int, tests: [Test]) -> Bool {
+  @next == test or any steps in 0..@waiting { nth_guard(@last, steps, tests) == test }
+}
+
+// Its tests exist, and following guards from the last leads to `next`.
 pub spec fn Chain.is_sound(self, tests: [Test]) -> Bool {
-  @next < tests.size
-    and every at, test in @waiting { is_guarded_by(test, @waiting.get(at + 1) else @next, tests) }
+  @next < tests.size and @last < tests.size and nth_guard(@last, @waiting, tests) == @next
 }
 
 // No checked test has more guards to follow than there are checked tests.

@@ -4,8 +4,30 @@ fn coin(name: Str, guard: Text? = none) -> Test { Test { name, cost: 1.0, chance
 
 test "a chain starts at the outermost guard, wherever that was declared" {
   catalog = Catalog([coin("body", "header"), coin("open"), coin("header", "open")])
-  expect catalog.chain_to("open") == Chain { next: 1 }
-  expect catalog.chain_to("body") == Chain { next: 1, waiting: [0, 2] }
+  expect catalog.chain_to("open") == Chain { next: 1, last: 1 }
+  expect catalog.chain_to("body") == Chain { next: 1, last: 0, waiting: 2 }
+}
+
+test "a chain has its test's guards in order, however the guards branch" (seed: Int) {
+  var rng = random.new(seed)
+  reach = rng.between(1, 6)
+  var tests = List.filled_by(40, at => {
+    coin("{at}", if at < reach { none } else { "{at - rng.between(1, reach)}" })
+  })
+
+  rng.shuffle(edit tests)
+  catalog = Catalog(tests)
+  for test in tests {
+    var chain = catalog.chain_to(test.name)
+    expect tests[chain.next].guard is none
+    catalog.each_waiting(copy chain, guarded => {
+      expect tests[guarded].guard == tests[chain.next].name
+      chain = catalog.rest_of(chain)
+      expect chain.next == guarded
+    })
+
+    expect chain.waiting == 0 and tests[chain.next].name == test.name
+  }
 }
 
 test "each name has to mean one test" {

@@ -120,7 +120,7 @@ fn without_table(start: Residual, formula: Formula, take catalog: Catalog) -> St
 
   Strategy {
     expected_cost: :about(sampling.mean_cost(start, catalog)),
-    worst_cost: :at_most(costs.of_every_test(start, catalog.tests)),
+    worst_cost: :at_most(costs.of_every_test(start, catalog)),
     is_known_best: false,
     steps: Table.empty(catalog.tests),
     first: by_ratio_rule(:open(start), catalog),

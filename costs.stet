@@ -1,4 +1,5 @@
 // What it costs to follow a strategy.
+import ./catalog { Catalog }
 import ./decisions { Link, Place, Table, height }
 import ./formula { Test, are_valid }
 import ./residual { Residual }
@@ -65,33 +66,38 @@ fn from(link: Link, layers: [List<Costs>]) -> Costs {
 }
 
 // The cost of running every test that the formula names, and their guards, once each.
-pub fn of_every_test(residual: Residual, tests: [Test]) -> F64 {
-  proved require are_valid(tests)
-  claim is_bound(result, residual, tests)
+pub fn of_every_test(residual: Residual, catalog: Catalog) -> F64 {
+  proved require are_valid(catalog.tests)
+  claim is_bound(result, residual, catalog.tests)
 
-  var needed = Set<Size>(), total = 0.0
-  add_tests(residual, edit needed)
-  for at, test in tests {
-    invariant total >= 0.0 and is_bound(total, residual, tests[..at])
+  var needed = List.filled(catalog.tests.size, false), total = 0.0
+  add_tests(residual, catalog, edit needed)
+  for at, test in catalog.tests {
+    invariant total >= 0.0 and is_bound_among(catalog.tests[..at], total, residual, catalog.tests)
 
-    if needed.has(at) { total += test.cost }
+    if needed[at] { total += test.cost }
   }
 
   total
 }
 
-fn add_tests(residual: Residual, edit needed: Set<Size>) {
-  claim every test: Size {
-    needed.has(test) == ((old needed).has(test) or residual.names(test))
+fn add_tests(residual: Residual, catalog: Catalog, edit needed: [Bool]) {
+  proved require residual.is_sound(catalog.tests) and needed.size == catalog.tests.size
+  claim every test, is_needed in needed {
+    is_needed == ((old needed)[test] or residual.names(test, catalog.tests))
   }
 
   match residual {
     :chain(chain) | :not_chain(chain) => {
-      needed.add(chain.next)
-      needed.extend(chain.waiting)
+      var rest = chain
+      needed[rest.next] = true
+      while rest.waiting > 0 {
+        rest = catalog.rest_of(rest)
+        needed[rest.next] = true
+      }
     }
     :at_least(_, parts) | :fewer_than(_, parts) => for part in parts {
-      add_tests(part, edit needed)
+      add_tests(part, catalog, edit needed)
     }
   }
 }
@@ -132,11 +138,16 @@ pub spec fn cost_of(names: [Text], tests: [Test]) -> F64 {
 
 // Whether no choice among the formula's tests costs more than `bound`.
 pub spec fn is_bound(bound: F64, residual: Residual, tests: [Test]) -> Bool {
+  is_bound_among(tests, bound, residual, tests)
+}
+
+// The same, counting only `first_tests`, which `tests` starts with.
+spec fn is_bound_among(first_tests: [Test], bound: F64, residual: Residual, tests: [Test]) -> Bool {
   every names: List<Text> {
-    if every at, test in tests {
-      if names.has(test.name) { residual.names(at) }
+    if every at, test in first_tests {
+      if names.has(test.name) { residual.names(at, tests) }
     } {
-      0.0 <= cost_of(names, tests) <= bound
+      0.0 <= cost_of(names, first_tests) <= bound
     }
   }
 }

@@ -103,11 +103,11 @@ pub fn no_run_passes_a_bound(
   while run.next() is :check(name) {
     invariant identical(run.tests(), tests)
     invariant run.unplanned_state() is some(state) and every at: Size {
-      if state.names(at) { first.names(at) }
+      if state.names(at, tests) { first.names(at, tests) }
     }
 
     invariant every at, test in tests {
-      if ran.has(test.name) { first.names(at) }
+      if ran.has(test.name) { first.names(at, tests) }
     }
 
     ran.push(name)

@@ -27,7 +27,7 @@ pub fn next_test(residual: Residual, catalog: Catalog) -> Size {
 
   if only_ready_test(residual) is some(test) { return test }
   at_full_cost = first_test_of(residual, catalog, Repeats.ignored())
-  repeats = Repeats.of(residual)
+  repeats = Repeats.of(residual, catalog)
   if repeats.is_empty() { return at_full_cost }
 
   // A repeated test is paid for once, so charging each mention in full puts it off for too long.
@@ -66,7 +66,7 @@ fn guess_cost_from(test: Size, residual: Residual, catalog: Catalog) -> F64 {
     (false, 1.0 - catalog.tests[test].chance),
   ] {
     if residual.after(test, passed, catalog) is :open(left) {
-      cost += chance * outlook_of(left, catalog, Repeats.of(left)).cost
+      cost += chance * outlook_of(left, catalog, Repeats.of(left, catalog)).cost
     }
   }
 
@@ -87,13 +87,19 @@ fn first_test_of(residual: Residual, catalog: Catalog, repeats: Repeats) -> Size
 // Before it can pass, `count` parts have to, so it may as well start with one of the `count` that
 // are cheapest to confirm. The one of those that's cheapest to refute is just as safe a start if
 // it's going to fail. This is Salloum and Breuer's rule.
-fn first_test_among(count: Int, take parts: List<Outlook>) -> Size {
+fn first_test_among(count: Int, parts: [Outlook]) -> Size {
   proved require 1 <= count <= parts.size
-  claim any part in old parts { part.first_test == result }
+  claim any part in parts { part.first_test == result }
 
-  if count < parts.size { parts.sort_by(part => part.confirm_ratio) }
-  best = parts[..count].min_by(part => part.refute_ratio) else panic("an open group needs a part")
-  best.first_test
+  best = if count == parts.size {
+    copy parts.min_by(part => part.refute_ratio)
+  } else if count == 1 {
+    copy parts.min_by(part => part.confirm_ratio)
+  } else {
+    copy parts.sorted_by(part => part.confirm_ratio)[..count].min_by(part => part.refute_ratio)
+  }
+
+  best?.first_test else panic("an open group needs a part")
 }
 
 fn outlooks_of(parts: [Residual], catalog: Catalog, repeats: Repeats) -> List<Outlook> {
@@ -132,7 +138,7 @@ fn chain_outlook(chain: Chain, catalog: Catalog, repeats: Repeats) -> Outlook {
 
   var cost = repeats.split_cost(chain.next, catalog.tests), pass_chance = 1.0
   var refute_ratio = F64.infinity(), chance = catalog.tests[chain.next].chance
-  for test in reverse chain.waiting {
+  catalog.each_waiting(chain, test => {
     pass_chance *= if catalog.tests[test].guard_must_fail { 1.0 - chance } else { chance }
 
     // A guard that often rules out its test is worth running, however slow that test is.
@@ -140,7 +146,7 @@ fn chain_outlook(chain: Chain, catalog: Catalog, repeats: Repeats) -> Outlook {
     if by_guards < refute_ratio { refute_ratio = by_guards }
     cost += pass_chance * repeats.split_cost(test, catalog.tests)
     chance = catalog.tests[test].chance
-  }
+  })
 
   pass_chance *= chance
   refute_ratio = min(refute_ratio, ratio(cost, 1.0 - pass_chance))

@@ -72,7 +72,7 @@ pub fn Residual.after(self, test: Size, passed: Bool, catalog: Catalog) -> State
   proved require @is_sound(catalog.tests)
   claim result.exact_size() <= @exact_size() - Int(@is_ready(test))
   claim every other: Size {
-    if result.names(other) { @names(other) }
+    if result.names(other, catalog.tests) { @names(other, catalog.tests) }
   }
 
   claim @leads_to(result, test, passed, catalog.tests)
@@ -89,7 +89,9 @@ pub fn Residual.after(self, test: Size, passed: Bool, catalog: Catalog) -> State
 
         invariant every kept in group.parts { kept.is_sound(catalog.tests) }
         invariant every other: Size {
-          if any kept in group.parts { kept.names(other) } { @names(other) }
+          if any kept in group.parts { kept.names(other, catalog.tests) } {
+            @names(other, catalog.tests)
+          }
         }
 
         invariant every other: Size {
@@ -131,14 +133,15 @@ fn State.negated(take self) -> State {
   }
 }
 
-inline fn chain_after(take chain: Chain, test: Size, passed: Bool, catalog: Catalog) -> State {
+inline fn chain_after(chain: Chain, test: Size, passed: Bool, catalog: Catalog) -> State {
   proved require chain.is_sound(catalog.tests)
-  claim Residual.chain(old chain).leads_to(result, test, passed, catalog.tests)
+  claim Residual.chain(chain).leads_to(result, test, passed, catalog.tests)
 
   if chain.next != test { return :open(:chain(chain)) }
-  if passed == chain.next_must_fail(catalog.tests) { return :settled(false) }
-  chain.next = chain.waiting.pop() else return :settled(true)
-  :open(:chain(chain))
+  if chain.waiting == 0 { return :settled(passed) }
+  rest = catalog.rest_of(chain)
+  if passed == catalog.tests[rest.next].guard_must_fail { return :settled(false) }
+  :open(:chain(rest))
 }
 
 // An `at_least` that's being put together from the states of its parts.
@@ -175,9 +178,9 @@ fn Group.into_state(take self) -> State {
     }
   }
 
-  claim every test: Size {
-    if result.names(test) {
-      any part in old @parts { part.names(test) }
+  claim every tests: List<Test>, test: Size {
+    if result.names(test, tests) {
+      any part in old @parts { part.names(test, tests) }
     }
   }
 
@@ -219,7 +222,7 @@ pub fn Residual.size(self) -> Size {
   claim result == @exact_size()
 
   match self {
-    :chain(chain) | :not_chain(chain) => 1 + chain.waiting.size
+    :chain(chain) | :not_chain(chain) => add_sizes(1, chain.waiting)
     :at_least(_, parts) | :fewer_than(_, parts) => {
       var total: Size = 0
       for part in parts { total = add_sizes(total, part.size()) }
@@ -251,7 +254,7 @@ pub spec fn Residual.exact_size(self) -> Int {
   claim result >= 0
 
   match self {
-    :chain(chain) | :not_chain(chain) => 1 + chain.waiting.size
+    :chain(chain) | :not_chain(chain) => 1 + chain.waiting
     :at_least(_, parts) | :fewer_than(_, parts) => parts.sum(part => part.exact_size())
   }
 }
@@ -264,13 +267,12 @@ pub spec fn Residual.is_ready(self, test: Int) -> Bool {
 }
 
 // Whether it names the test, if only as a guard.
-pub spec fn Residual.names(self, test: Int) -> Bool {
+pub spec fn Residual.names(self, test: Int, tests: [Test]) -> Bool {
   claim if @is_ready(test) { result }
 
   match self {
-    :chain(chain) | :not_chain(chain) => chain.next == test
-      or any other in chain.waiting { other == test }
-    :at_least(_, parts) | :fewer_than(_, parts) => any part in parts { part.names(test) }
+    :chain(chain) | :not_chain(chain) => chain.names(test, tests)
+    :at_least(_, parts) | :fewer_than(_, parts) => any part in parts { part.names(test, tests) }
   }
 }
 
@@ -323,8 +325,8 @@ pub spec fn State.is_ready(self, test: Int) -> Bool {
   self is :open(residual) and residual.is_ready(test)
 }
 
-pub spec fn State.names(self, test: Int) -> Bool {
-  self is :open(residual) and residual.names(test)
+pub spec fn State.names(self, test: Int, tests: [Test]) -> Bool {
+  self is :open(residual) and residual.names(test, tests)
 }
 
 pub spec fn State.is_sound(self, tests: [Test]) -> Bool {

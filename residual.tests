@@ -11,7 +11,7 @@ const abc: List<Test> = [
 
 fn start_abc(formula: Formula) -> State { start(formula, Catalog(abc)) }
 
-fn only(test: Size) -> State { :open(:chain(Chain { next: test })) }
+fn only(test: Size) -> State { :open(:chain(Chain { next: test, last: test })) }
 
 test "a formula that needs no tests is settled from the start" {
   expect start_abc(:all_of([])) == :settled(true)
