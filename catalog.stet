@@ -2,7 +2,7 @@
 import ./formula {
   PlanError, Test, are_valid, can_run, guards_end, have_different_names, is_possible, total_cost,
 }
-import ./guards { Guards, guard_of, nth_guard }
+import ./guards { Guards, guard_of, has_earlier_guards, nth_guard }
 
 pub type Catalog { pub readonly tests: List<Test>, positions: Map<Text, Size>, guards: Guards }
   claim @guards.is_for(@tests)
@@ -44,6 +44,9 @@ pub inline fn Catalog.each_waiting(self, chain: Chain, visit: fn(Size)) {
   if chain.waiting == 0 { return }
   var steps = chain.waiting - 1
   while steps > 0 {
+    invariant steps < chain.waiting
+
+    proof has_earlier_guards(chain.last, steps, chain.waiting, @tests)
     stretch = @guards.last_stretch(chain.last, steps)
     for test in reverse stretch { visit(test) }
     steps -= stretch.size

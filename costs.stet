@@ -2,6 +2,7 @@
 import ./catalog { Catalog }
 import ./decisions { Link, Place, Table, height }
 import ./formula { Test, are_valid }
+import ./guards { nth_guard }
 import ./residual { Residual }
 
 // A cost, and how well it's known.
@@ -67,7 +68,7 @@ fn from(link: Link, layers: [List<Costs>]) -> Costs {
 
 // The cost of running every test that the formula names, and their guards, once each.
 pub fn of_every_test(residual: Residual, catalog: Catalog) -> F64 {
-  proved require are_valid(catalog.tests)
+  proved require are_valid(catalog.tests) and residual.is_sound(catalog.tests)
   claim is_bound(result, residual, catalog.tests)
 
   var needed = List.filled(catalog.tests.size, false), total = 0.0
@@ -92,6 +93,18 @@ fn add_tests(residual: Residual, catalog: Catalog, edit needed: [Bool]) {
       var rest = chain
       needed[rest.next] = true
       while rest.waiting > 0 {
+        invariant rest.is_sound(catalog.tests)
+          and rest.last == chain.last
+          and rest.waiting <= chain.waiting
+        invariant every test, is_needed in needed {
+          is_needed
+            == ((old needed)[test]
+              or test == chain.next
+              or any steps in rest.waiting..chain.waiting {
+                nth_guard(chain.last, steps, catalog.tests) == test
+              })
+        }
+
         rest = catalog.rest_of(rest)
         needed[rest.next] = true
       }

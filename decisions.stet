@@ -135,7 +135,9 @@ fn Backlog.link_to(edit self, take state: State) -> Link {
   claim @layers.size == old @layers.size
   claim @total_size - size_of(@layers) == old @total_size - size_of(old @layers)
   claim every place: Place {
-    if (old @meanings).has(place) { @meanings.get(place) == (old @meanings).get(place) }
+    if (old @meanings).has(place) or place.layer >= @layers.size {
+      @meanings.get(place) == (old @meanings).get(place)
+    }
   }
 
   match take state {

@@ -24,9 +24,19 @@ pub fn Guards.new(guards: [Size?], tests: [Test]) -> Guards {
   order.sort_by(test => -depths[test])
 
   var paths = List<List<Size>>(), spots = List<Spot?>.filled(guards.size, none)
-  for first in order {
+  prove every test in 0..guards.size { order.has(test) }
+  for done, first in order {
+    invariant spots.size == guards.size and every path in paths { is_path(path, tests) }
+    invariant every test in order[..done] { spots[test] is not none or guards[test] is none }
+    invariant are_right(spots, paths, tests)
+
     var path = List<Size>(), test = first
     while spots[test] is none and guards[test] is some(guard) {
+      invariant spots.size == guards.size and test < guards.size
+      invariant every other in order[..done] { spots[other] is not none or guards[other] is none }
+      invariant if path.is_empty() { test == first } else { spots[first] is not none }
+      invariant is_path(path, tests) and (path.last() else test) == test
+      invariant are_right(spots, paths + [path], tests)
       decreases spots.count(spot => spot is none)
 
       spots[test] = Spot { path: paths.size, index: path.size }
@@ -75,8 +85,18 @@ pub inline fn Guards.last_stretch(self, test: Size, steps: Size) -> [Size] {
 
   var reached = test, left = steps
   loop {
+    invariant 1 <= left <= steps and reached == nth_guard(test, steps - left, @tests)
+    decreases left
+
+    proof has_earlier_guards(test, steps - left + 1, steps, @tests)
     spot = @spots[reached] else panic("a guarded test has a spot")
     stretch = @paths[spot.path][spot.index..]
+    prove every at, guard in stretch {
+      guard == nth_guard(test, steps - left + 1 + at, @tests)
+    } by {
+      follows_path(stretch, test, steps - left + 1, at, @tests)
+    }
+
     if left <= stretch.size { return stretch[..left] }
     reached = stretch[stretch.size - 1]
     left -= stretch.size
@@ -95,11 +115,31 @@ pub spec fn guard_of(test: Int, tests: [Test]) -> Int {
 }
 
 pub spec fn nth_guard(test: Int, steps: Int, tests: [Test]) -> Int {
+  claim if steps >= 1 { -1 <= result < tests.size }
+
   if steps <= 0 { test } else { guard_of(nth_guard(test, steps - 1, tests), tests) }
 }
 
 spec fn is_path(path: [Size], tests: [Test]) -> Bool {
   every at in 1..path.size { path[at] == guard_of(path[at - 1], tests) }
+}
+
+pub proof fn has_earlier_guards(test: Int, fewer: Int, steps: Int, tests: [Test]) {
+  claim if fewer <= steps and nth_guard(test, steps, tests) >= 0 {
+    nth_guard(test, fewer, tests) >= 0
+  }
+}
+
+proof fn follows_path(path: [Size], test: Int, steps: Int, at: Int, tests: [Test]) {
+  require is_path(path, tests), 0 <= at < path.size, steps >= 0
+  require path[0] == nth_guard(test, steps, tests)
+  claim path[at] == nth_guard(test, steps + at, tests)
+}
+
+spec fn are_right(spots: [Spot?], paths: [List<Size>], tests: [Test]) -> Bool {
+  every test, spot in spots {
+    spot is none or guard_at(spot, paths) == guard_of(test, tests)
+  }
 }
 
 // It's none for a spot that isn't in the paths.

@@ -80,8 +80,14 @@ fn Search.prospect_of(edit self, state: State, catalog: Catalog) -> Prospect? {
 
 // Keeps the choices that tie for the lowest amount, in their order.
 fn keep_lowest(edit choices: List<Choice>, amount_of: pure fn(Costs) -> F64) {
+  claim choices.is_empty() == (old choices).is_empty()
+  claim every choice in choices {
+    any other in old choices { other.test == choice.test }
+  }
+
   best = choices.min_by(choice => amount_of(choice.prospect.costs)) else return
   lowest = amount_of(best.prospect.costs)
+  prove not is_clearly_above(lowest, lowest)
   choices.retain(choice => not is_clearly_above(amount_of(choice.prospect.costs), lowest))
 }
 
