@@ -1,30 +1,7 @@
 // Plans and evaluates formulas over long chains of guards, where there's never a choice of test.
-import checkorder { Formula, Strategy, Test }
+import checkorder { Formula, Test }
 import random
-import tasks
-
-fn check(is_right: Bool, what: Str) {
-  if not is_right { panic("wrong {what}") }
-}
-
-fn cpu(limit: Duration) -> tasks.Limits { tasks.Limits { cpu: :total(limit) } }
-
-fn plan_in_time(formula: Formula, tests: [Test]) -> Strategy {
-  tasks.isolated(limits: cpu(20s), () => checkorder.plan(formula, tests))
-}
-
-// The names of the tests that run, in order, and the answer.
-fn evaluate_in_time(strategy: Strategy, passing: Set<Text>) -> (List<Text>, Bool) {
-  tasks.isolated(limits: cpu(1s), () => {
-    var ran = List<Text>()
-    answer = strategy.evaluate(name => {
-      ran.push(name)
-      passing.has(name)
-    })
-
-    (ran, answer)
-  })
-}
+import ./timed { check, evaluate_in_time, plan_in_time }
 
 fn check_first_match_list() {
   var tests = List<Test>(), allowing = List<Formula>()

@@ -1,0 +1,27 @@
+// Helpers for the scripts that check how long a call takes. They limit processor time, so a busy
+// machine doesn't fail them.
+import checkorder { Formula, Strategy, Test }
+import tasks
+
+pub fn check(is_right: Bool, what: Str) {
+  if not is_right { panic("wrong {what}") }
+}
+
+pub fn cpu(limit: Duration) -> tasks.Limits { tasks.Limits { cpu: :total(limit) } }
+
+pub fn plan_in_time(formula: Formula, tests: [Test]) -> Strategy {
+  tasks.isolated(limits: cpu(20s), () => checkorder.plan(formula, tests))
+}
+
+// The names of the tests that run, in order, and the answer.
+pub fn evaluate_in_time(strategy: Strategy, passing: Set<Text>) -> (List<Text>, Bool) {
+  tasks.isolated(limits: cpu(1s), () => {
+    var ran = List<Text>()
+    answer = strategy.evaluate(name => {
+      ran.push(name)
+      passing.has(name)
+    })
+
+    (ran, answer)
+  })
+}
