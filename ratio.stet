@@ -12,7 +12,7 @@ import ./residual { Residual }
 const most_tallies = 64
 
 // What it would take to evaluate one part of a formula.
-type Outlook {
+pub data Outlook {
   first_test: Size,
   cost: F64,
   pass_chance: F64,
@@ -102,7 +102,7 @@ fn first_test_among(count: Int, parts: [Outlook]) -> Size {
   best?.first_test else panic("an open group needs a part")
 }
 
-fn outlooks_of(parts: [Residual], catalog: Catalog, repeats: Repeats) -> List<Outlook> {
+pub fn outlooks_of(parts: [Residual], catalog: Catalog, repeats: Repeats) -> List<Outlook> {
   proved require every part in parts { part.is_sound(catalog.tests) }
   claim result.size == parts.size
   claim every at, outlook in result { parts[at].is_ready(outlook.first_test) }
