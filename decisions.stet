@@ -2,6 +2,7 @@
 // be left with. Runs that are left with the same formula share its step.
 import ./catalog { Catalog }
 import ./formula { Test }
+import ./ranking { Cursor, Progress, Ranking }
 import ./residual { Residual, State, add_sizes }
 
 // A step's layer is the size of its formula, so every step leads to lower layers.
@@ -30,7 +31,8 @@ pub fn Table.empty(tests: [Test]) -> Table {
   Table { layers: [], meanings: proof_only(Meanings()), tests: proof_only(tests) }
 }
 
-// Returns the table and the link to its start. `choose` picks one of a formula's ready tests.
+// Returns the table and the link to its start. `choose` picks one of a formula's ready tests,
+// until all runs are left with one large group, which is ranked instead.
 // Gives up if the steps so far and the sizes of the formulas that wait for one add up to more than
 // `limit`.
 pub fn tabulate(
@@ -49,7 +51,7 @@ pub fn tabulate(
 
   layer_count = size + 1
   var backlog = Backlog {
-    layers: List.filled(layer_count, Set<Residual>()),
+    layers: List.filled(layer_count, Set<Entry>()),
     meanings: proof_only(Meanings()),
   }
 
@@ -57,7 +59,7 @@ pub fn tabulate(
   first = backlog.link_to(:open(start))
 
   // Nothing leads back to a layer that's done, so its formulas needn't be kept.
-  while backlog.layers.pop() is some(residuals) {
+  while backlog.layers.pop() is some(entries) {
     invariant state_of(first, backlog.meanings) == State.open(start)
     invariant every layer, steps in layers {
       is_right_layer(layer, steps, backlog.meanings, catalog.tests)
@@ -73,7 +75,7 @@ pub fn tabulate(
 
     var steps = List<Step>()
     layer = backlog.layers.size
-    for index in 0..residuals.size {
+    for index in 0..entries.size {
       invariant backlog.layers.size == layer and steps.size == index
       invariant state_of(first, backlog.meanings) == State.open(start)
       invariant every done, done_steps in layers {
@@ -82,39 +84,50 @@ pub fn tabulate(
 
       invariant is_right_layer(layer, steps, backlog.meanings, catalog.tests)
       invariant are_sound(backlog.meanings, catalog.tests)
-      invariant backlog.total_size == size_of(backlog.layers) + layer * residuals.size
+      invariant backlog.total_size == size_of(backlog.layers) + layer * entries.size
       invariant every place: Place {
         if backlog.meanings.has(place) and place.layer >= layer {
-          if place.layer == layer { place.index < residuals.size } else { has_place(layers, place) }
+          if place.layer == layer { place.index < entries.size } else { has_place(layers, place) }
         }
       }
 
-      invariant every at in 0..residuals.size {
-        backlog.meanings.get(Place { layer, index: at }) == residuals.key_at(at)
+      invariant every at in 0..entries.size {
+        is_in_place(
+          entries.key_at(at),
+          Place { layer, index: at },
+          backlog.meanings,
+          backlog.ranking,
+        )
       }
 
       if step_count + backlog.total_size > limit { return none }
-      residual = residuals.key_at(index)
-      test = choose(residual, catalog)
-      if_passed = backlog.link_to(residual.after(test, true, catalog))
-      if_failed = backlog.link_to(residual.after(test, false, catalog))
-      steps.push(Step { test, if_passed, if_failed })
+      entry = entries.key_at(index)
+      is_alone = backlog.total_size == layer
+      steps.push(backlog.step_for(entry, is_alone, catalog, choose))
       step_count = add_sizes(step_count, 1)
     }
 
     layers[layer] = steps
-    backlog.total_size -= layer * residuals.size
+    backlog.total_size -= layer * entries.size
   }
 
   (Table { layers, meanings: backlog.meanings, tests: proof_only(catalog.tests) }, first)
 }
 
+// A formula, or a cursor in the backlog's ranking that stands for one.
+type Entry = formula(Residual) | ranked(Cursor)
+
 // The formulas that have no step yet, each in the place that its step will have.
-type Backlog { layers: List<Set<Residual>>, total_size: Size = 0, meanings: ProofOnly<Meanings> }
+type Backlog {
+  layers: List<Set<Entry>>,
+  total_size: Size = 0,
+  ranking: Ranking? = none,
+  meanings: ProofOnly<Meanings>,
+}
   claim are_in_their_layers(@meanings)
-  claim every layer, residuals in @layers {
-    every index in 0..residuals.size {
-      @meanings.get(Place { layer, index }) == residuals.key_at(index)
+  claim every layer, entries in @layers {
+    every index in 0..entries.size {
+      is_in_place(entries.key_at(index), Place { layer, index }, @meanings, @ranking)
     }
   }
   claim every place: Place {
@@ -123,36 +136,100 @@ type Backlog { layers: List<Set<Residual>>, total_size: Size = 0, meanings: Proo
     }
   }
 
-fn Backlog.link_to(edit self, take state: State) -> Link {
-  proved require state is :settled(_) or state.exact_size() < @layers.size
-  claim state_of(result, @meanings) == old state
+// Plans the step for an entry of the layer that was just removed. Only a formula that's alone is
+// ranked, since others couldn't share the steps that follow it.
+fn Backlog.step_for(
+  edit self,
+  entry: Entry,
+  is_alone: Bool,
+  catalog: Catalog,
+  choose: fn(Residual, Catalog) -> Size,
+) -> Step {
+  proved require meaning(entry, @ranking) is some(residual)
+    and residual.is_sound(catalog.tests)
+    and residual.exact_size() == @layers.size
+  proved require are_sound(@meanings, catalog.tests)
+  claim meaning(entry, old @ranking) is some(residual)
+    and is_step_for(residual, result, @meanings, catalog.tests)
+  claim are_sound(@meanings, catalog.tests) and @has_grown_from(old self)
+  claim (old @ranking) is none or identical(@ranking, old @ranking)
+
+  match entry {
+    :ranked(cursor) => @ranked_step(cursor, proof_only(catalog.tests))
+    :formula(residual) => {
+      if is_alone
+          and @ranking is none
+          and take Ranking.of(residual, catalog) is some((ranking, start)) {
+        @ranking = ranking
+        return @ranked_step(start, proof_only(catalog.tests))
+      }
+
+      test = choose(residual, catalog)
+      if_passed = @link_to(residual.after(test, true, catalog))
+      if_failed = @link_to(residual.after(test, false, catalog))
+      Step { test, if_passed, if_failed }
+    }
+  }
+}
+
+fn Backlog.ranked_step(edit self, cursor: Cursor, tests: ProofOnly<List<Test>>) -> Step {
+  proved require meaning(:ranked(cursor), @ranking) is some(residual)
+    and residual.is_sound(tests)
+    and residual.exact_size() == @layers.size
+  proved require are_sound(@meanings, tests)
+  claim meaning(:ranked(cursor), @ranking) is some(residual)
+    and is_step_for(residual, result, @meanings, tests)
+  claim are_sound(@meanings, tests) and @has_grown_from(old self)
+  claim identical(@ranking, old @ranking)
+
+  test = @ranked().test_at(cursor)
+  if_passed = @link_to_ranked(@ranked().after(cursor, true))
+  if_failed = @link_to_ranked(@ranked().after(cursor, false))
+  Step { test, if_passed, if_failed }
+}
+
+fn Backlog.ranked(self) -> read Ranking { @ranking else panic("a cursor comes from a ranking") }
+
+inline fn Backlog.link_to(edit self, take state: State) -> Link {
+  match take state {
+    :settled(answer) => :settled(answer)
+    :open(residual) => :step(@place_for(residual.size(), :formula(residual)))
+  }
+}
+
+inline fn Backlog.link_to_ranked(edit self, progress: Progress) -> Link {
+  match progress {
+    :settled(answer) => :settled(answer)
+    :open(cursor) => :step(@place_for(@ranked().size_at(cursor), :ranked(cursor)))
+  }
+}
+
+fn Backlog.place_for(edit self, layer: Size, take entry: Entry) -> Place {
+  proved require meaning(entry, @ranking)?.exact_size() == layer and layer < @layers.size
+  claim @meanings.get(result) == meaning(old entry, @ranking)
   claim every tests: List<Test> {
-    if are_sound(old @meanings, tests) and (old state).is_sound(tests) {
+    if are_sound(old @meanings, tests)
+        and meaning(old entry, @ranking) is some(residual)
+        and residual.is_sound(tests) {
       are_sound(@meanings, tests)
     }
   }
 
-  claim @layers.size == old @layers.size
-  claim @total_size - size_of(@layers) == old @total_size - size_of(old @layers)
-  claim every place: Place {
-    if (old @meanings).has(place) or place.layer >= @layers.size {
-      @meanings.get(place) == (old @meanings).get(place)
-    }
-  }
+  claim @has_grown_from(old self) and identical(@ranking, old @ranking)
 
-  match take state {
-    :settled(answer) => :settled(answer)
-    :open(residual) => {
-      layer = residual.size()
-      if @layers[layer].position(residual) is some(index) { return :step(Place { layer, index }) }
-      place = Place { layer, index: @layers[layer].size }
-      @meanings = proof_only(@meanings.with_entry(place, residual))
-      @layers[layer].put(residual)
-      proof one_more_formula(old @layers, @layers, layer)
-      @total_size = add_sizes(@total_size, layer)
-      :step(place)
+  if @layers[layer].position(entry) is some(index) { return Place { layer, index } }
+  place = Place { layer, index: @layers[layer].size }
+  @meanings = proof_only(
+    if meaning(entry, @ranking) is some(residual) {
+      @meanings.with_entry(place, residual)
+    } else {
+      @meanings
     }
-  }
+  )
+  @layers[layer].put(entry)
+  proof one_more_formula(old @layers, @layers, layer)
+  @total_size = add_sizes(@total_size, layer)
+  place
 }
 
 // Makes every link go straight to the answer if all the runs from there would end with the same
@@ -255,6 +332,28 @@ spec fn Table.has_short_links_at(self, place: Place) -> Bool {
 
 pub spec fn Table.is_sound(self, tests: [Test]) -> Bool { identical(@tests, tests) }
 
+spec fn meaning(entry: Entry, ranking: Ranking?) -> Residual? {
+  match entry {
+    :formula(residual) => residual
+    :ranked(cursor) => (try ranking).residual_at(cursor)
+  }
+}
+
+spec fn is_in_place(entry: Entry, place: Place, meanings: Meanings, ranking: Ranking?) -> Bool {
+  meanings.has(place) and meanings.get(place) == meaning(entry, ranking)
+}
+
+// Whether formulas have only been added, and counted, in the layers that it had.
+spec fn Backlog.has_grown_from(self, before: Backlog) -> Bool {
+  @layers.size == before.layers.size
+    and @total_size - size_of(@layers) == before.total_size - size_of(before.layers)
+    and every place: Place {
+      if before.meanings.has(place) or place.layer >= @layers.size {
+        @meanings.get(place) == before.meanings.get(place)
+      }
+    }
+}
+
 spec fn are_sound(meanings: Meanings, tests: [Test]) -> Bool {
   every place: Place {
     if meanings.get(place) is some(residual) { residual.is_sound(tests) }
@@ -268,14 +367,14 @@ spec fn are_in_their_layers(meanings: Meanings) -> Bool {
 }
 
 // The sizes of a backlog's formulas, added up.
-spec fn size_of(layers: [Set<Residual>]) -> Int {
+spec fn size_of(layers: [Set<Entry>]) -> Int {
   claim result >= 0
 
   top = layers.last() else return 0
   size_of(layers[..layers.size - 1]) + (layers.size - 1) * top.size
 }
 
-proof fn one_more_formula(before: [Set<Residual>], after: [Set<Residual>], layer: Int) {
+proof fn one_more_formula(before: [Set<Entry>], after: [Set<Entry>], layer: Int) {
   require before.size == after.size, layer >= 0
   require every at in 0..after.size { after[at].size == before[at].size + Int(at == layer) }
   claim size_of(after) == size_of(before) + if layer < after.size { layer } else { 0 }
@@ -300,11 +399,14 @@ spec fn is_right_layer(layer: Size, steps: [Step], meanings: Meanings, tests: [T
   every index, step in steps { is_right_step(Place { layer, index }, step, meanings, tests) }
 }
 
+spec fn is_right_step(place: Place, step: Step, meanings: Meanings, tests: [Test]) -> Bool {
+  meanings.get(place) is some(residual) and is_step_for(residual, step, meanings, tests)
+}
+
 // A step runs a test that's ready, and each of its links leads to what that result leaves, which is
 // smaller.
-spec fn is_right_step(place: Place, step: Step, meanings: Meanings, tests: [Test]) -> Bool {
-  meanings.get(place) is some(residual)
-    and residual.is_ready(step.test)
+spec fn is_step_for(residual: Residual, step: Step, meanings: Meanings, tests: [Test]) -> Bool {
+  residual.is_ready(step.test)
     and state_of(step.if_passed, meanings) is some(if_passed)
     and state_of(step.if_failed, meanings) is some(if_failed)
     and if_passed.exact_size() < residual.exact_size()
