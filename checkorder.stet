@@ -10,6 +10,7 @@ import ./formula as formulas {
   Outcome, agrees_with, are_valid, guard_has_allowed, has_run, is_possible, max_nesting,
 }
 import ./ratio
+import ./remainder { Remainder, Sequel }
 import ./residual as residuals { Residual, State }
 import ./sampling
 import ./search { Search }
@@ -54,14 +55,15 @@ pub type Strategy {
       and identical(@worst_cost, Cost.exact(worst_from(link, @steps, @catalog.tests)))
       and @steps.is_short(link)
       and @steps.has_short_links()
-    :unplanned(start, _) => @expected_cost is :about(_)
+    :unplanned(remainder, _) => @expected_cost is :about(_)
+      and remainder.residual() is some(start)
       and @worst_cost is :at_most(bound)
       and is_bound(bound, start, @catalog.tests)
       and not @is_known_best
   }
 
 // How far a run has got. Without a table, that's the formula that's left and its next test.
-type Position = planned(Link) | unplanned(Residual, Size)
+type Position = planned(Link) | unplanned(Remainder, Size)
 
 // `tests` has to have each test that the formula names, and their guards. It may have others.
 pub fn plan(formula: Formula, tests: [Test], limits: Limits = Limits {}) -> Strategy
@@ -123,20 +125,22 @@ fn without_table(start: Residual, formula: Formula, take catalog: Catalog) -> St
     worst_cost: :at_most(costs.of_every_test(start, catalog)),
     is_known_best: false,
     steps: Table.empty(catalog.tests),
-    first: by_ratio_rule(:open(start), catalog),
+    first: by_ratio_rule(:open(:formula(start)), catalog),
     catalog,
     formula: proof_only(formula),
   }
 }
 
-fn by_ratio_rule(take state: State, catalog: Catalog) -> Position {
-  proved require state.is_sound(catalog.tests)
+fn by_ratio_rule(take sequel: Sequel, catalog: Catalog) -> Position {
+  proved require sequel.state() is some(state) and state.is_sound(catalog.tests)
 
-  match take state {
+  match take sequel {
     :settled(answer) => :planned(:settled(answer))
-    :open(residual) => {
-      test = ratio.next_test(residual, catalog)
-      :unplanned(residual, test)
+    :open(remainder) => {
+      var left = remainder
+      left.rank(catalog)
+      test = left.next_test(catalog)
+      :unplanned(left, test)
     }
   }
 }
@@ -399,8 +403,8 @@ pub fn Run.record(edit self, passed: Bool) {
       step = @strategy.steps.step_at(place)
       :planned(if passed { step.if_passed } else { step.if_failed })
     }
-    :unplanned(residual, test) =>
-      by_ratio_rule(residual.after(test, passed, @strategy.catalog), @strategy.catalog)
+    :unplanned(remainder, test) =>
+      by_ratio_rule(remainder.after(test, passed, @strategy.catalog), @strategy.catalog)
   }
 }
 
@@ -408,7 +412,11 @@ pub fn Run.record(edit self, passed: Bool) {
 spec fn state_at(position: Position, steps: Table) -> State? {
   match position {
     :planned(link) => steps.state_at(link)
-    :unplanned(residual, test) => if residual.is_ready(test) { State.open(residual) } else { none }
+    :unplanned(remainder, test) => if remainder.may_run(test) {
+      Sequel.open(remainder).state()
+    } else {
+      none
+    }
   }
 }
 
@@ -468,6 +476,6 @@ internal spec fn Run.unplanned_state(self) -> State? {
   match @position {
     :planned(:step(_)) => none
     :planned(:settled(answer)) => State.settled(answer)
-    :unplanned(residual, _) => State.open(residual)
+    :unplanned(remainder, _) => Sequel.open(remainder).state()
   }
 }

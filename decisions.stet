@@ -155,13 +155,13 @@ fn Backlog.step_for(
   claim (old @ranking) is none or identical(@ranking, old @ranking)
 
   match entry {
-    :ranked(cursor) => @ranked_step(cursor, proof_only(catalog.tests))
+    :ranked(cursor) => @ranked_step(cursor, catalog.tests)
     :formula(residual) => {
       if is_alone
           and @ranking is none
           and take Ranking.of(residual, catalog) is some((ranking, start)) {
         @ranking = ranking
-        return @ranked_step(start, proof_only(catalog.tests))
+        return @ranked_step(start, catalog.tests)
       }
 
       test = choose(residual, catalog)
@@ -172,7 +172,7 @@ fn Backlog.step_for(
   }
 }
 
-fn Backlog.ranked_step(edit self, cursor: Cursor, tests: ProofOnly<List<Test>>) -> Step {
+fn Backlog.ranked_step(edit self, cursor: Cursor, tests: [Test]) -> Step {
   proved require meaning(:ranked(cursor), @ranking) is some(residual)
     and residual.is_sound(tests)
     and residual.exact_size() == @layers.size
@@ -183,8 +183,10 @@ fn Backlog.ranked_step(edit self, cursor: Cursor, tests: ProofOnly<List<Test>>) 
   claim identical(@ranking, old @ranking)
 
   test = @ranked().test_at(cursor)
-  if_passed = @link_to_ranked(@ranked().after(cursor, true))
-  if_failed = @link_to_ranked(@ranked().after(cursor, false))
+  after_pass = @ranked().after(cursor, true, tests)
+  after_failure = @ranked().after(cursor, false, tests)
+  if_passed = @link_to_ranked(after_pass)
+  if_failed = @link_to_ranked(after_failure)
   Step { test, if_passed, if_failed }
 }
 

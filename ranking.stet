@@ -85,6 +85,7 @@ fn different_parts(group: [Residual]) -> List<Part>? {
 pub fn Ranking.test_at(self, cursor: Cursor) -> Size {
   proved require @residual_at(cursor) is not none
   claim @residual_at(cursor) is some(residual) and residual.is_ready(result)
+  claim @is_next(result, cursor)
 
   proof one_part_fewer(self, cursor, @parts.size)
   @parts[cursor.part].test
@@ -98,21 +99,12 @@ pub fn Ranking.size_at(self, cursor: Cursor) -> Size {
 }
 
 // What's left once the cursor's test has passed or failed.
-pub fn Ranking.after(self, cursor: Cursor, passed: Bool) -> Progress {
-  proved require @residual_at(cursor) is not none
-  claim @residual_at(cursor) is some(residual)
-    and @state_at(result) is some(state)
-    and state.exact_size() < residual.exact_size()
-    and every tests: List<Test> {
-      if residual.is_sound(tests) {
-        residual.leads_to(state, @parts[cursor.part].test, passed, tests) and every other: Size {
-          if state.names(other, tests) { residual.names(other, tests) }
-        }
-      }
-    }
+pub fn Ranking.after(self, cursor: Cursor, passed: Bool, tests: [Test]) -> Progress {
+  proved require @residual_at(cursor) is some(residual) and residual.is_sound(tests)
+  claim @is_left_after(cursor, passed, result, tests)
 
   progress = @advance(cursor, passed)
-  proof step_is_right(self, cursor, passed, progress)
+  proof step_is_right(self, cursor, passed, progress, tests)
   progress
 }
 
@@ -229,6 +221,24 @@ pub spec fn Ranking.state_at(self, progress: Progress) -> State? {
   }
 }
 
+pub spec fn Ranking.is_next(self, test: Int, cursor: Cursor) -> Bool {
+  @parts.get(cursor.part) is some(part) and part.test == test
+}
+
+// Whether `progress` can stand for the cursor's formula, once its test has had this result.
+spec fn Ranking.is_left_after(
+  self,
+  cursor: Cursor,
+  passed: Bool,
+  progress: Progress,
+  tests: [Test],
+) -> Bool {
+  @residual_at(cursor) is some(residual)
+    and @state_at(progress) is some(state)
+    and @parts.get(cursor.part) is some(part)
+    and if residual.is_sound(tests) { residual.shrinks_to(state, part.test, passed, tests) }
+}
+
 spec fn Ranking.fits(self, cursor: Cursor) -> Bool {
   @has_marks(cursor.marks)
     and @has_reached(cursor.part, cursor.marks)
@@ -343,19 +353,15 @@ proof fn leaves_those_ahead(ranking: Ranking, marks: Marks, next: Cursor, count:
   if count > 0 { leaves_those_ahead(ranking, marks, next, count - 1) }
 }
 
-proof fn step_is_right(ranking: Ranking, cursor: Cursor, passed: Bool, progress: Progress) {
+proof fn step_is_right(
+  ranking: Ranking,
+  cursor: Cursor,
+  passed: Bool,
+  progress: Progress,
+  tests: [Test],
+) {
   require ranking.fits(cursor), ranking.is_step(cursor, passed, progress)
-  claim ranking.residual_at(cursor) is some(residual)
-    and ranking.state_at(progress) is some(state)
-    and state.exact_size() < residual.exact_size()
-    and every tests: List<Test> {
-      if residual.is_sound(tests) {
-        residual.leads_to(state, ranking.parts[cursor.part].test, passed, tests)
-          and every other: Size {
-            if state.names(other, tests) { residual.names(other, tests) }
-          }
-      }
-    }
+  claim ranking.is_left_after(cursor, passed, progress, tests)
 
   one_part_fewer(ranking, cursor, ranking.parts.size)
   if progress is :open(next) {

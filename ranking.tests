@@ -33,7 +33,7 @@ test "on every branch it runs the ratio rule's test, and has one cursor for each
       expect ranking.test_at(cursor) == test and ranking.size_at(cursor) == residual.size()
       for passed in [true, false] {
         state = residual.after(test, passed, catalog)
-        match ranking.after(cursor, passed) {
+        match ranking.after(cursor, passed, catalog.tests) {
           :settled(answer) => expect state == :settled(answer)
           :open(next) => {
             :open(left) = state else panic("the formula is settled")

@@ -298,6 +298,21 @@ pub spec fn Residual.leads_to(self, state: State, test: Int, passed: Bool, tests
     }
 }
 
+// The same, where `state` is also smaller, and names no new test.
+pub spec fn Residual.shrinks_to(
+  self,
+  state: State,
+  test: Int,
+  passed: Bool,
+  tests: [Test],
+) -> Bool {
+  @leads_to(state, test, passed, tests)
+    and state.exact_size() < @exact_size()
+    and every other: Size {
+      if state.names(other, tests) { @names(other, tests) }
+    }
+}
+
 // The test that ran is no longer ready, and makes ready only tests that needed this result of it.
 pub spec fn Residual.may_be_ready_after(
   self,

@@ -6,8 +6,8 @@
 import random { Rng }
 import ./catalog { Catalog }
 import ./formula { Test }
-import ./ratio
-import ./residual { Residual, State }
+import ./remainder { Remainder }
+import ./residual { Residual }
 
 // A batch follows all of its runs while they're left with at most `few_formulas` different
 // formulas. Once they spread out further, it follows one in every `runs_per_sample`, each by
@@ -35,27 +35,30 @@ pub fn mean_cost(start: Residual, catalog: Catalog) -> F64 {
 }
 
 // The runs that are left with one formula.
-type Crowd { residual: Residual, runs: F64 }
+type Crowd { remainder: Remainder, runs: F64 }
 
 // The mean cost of one batch's runs. Every rounding is fair, so on average it's the real cost.
 fn batch_cost(start: Residual, catalog: Catalog, edit rng: Rng, edit work: F64) -> F64 {
   proved require start.is_sound(catalog.tests)
 
-  var crowds: List<Crowd> = [Crowd { residual: copy start, runs: batch_size }], cost = 0.0
+  var crowds: List<Crowd> = [Crowd { remainder: :formula(start), runs: batch_size }], cost = 0.0
   spec var largest = start.exact_size()
   while 1 <= crowds.size <= few_formulas {
     invariant are_within(largest, crowds, catalog.tests)
     decreases max(largest + 1, 0)
 
+    // Crowds that were ranked apart couldn't join up again.
+    if crowds.size == 1 { crowds[0].remainder.rank(catalog) }
+
     var next_crowds = List<Crowd>()
     for crowd in take crowds {
-      work += F64(crowd.residual.size())
-      test = ratio.next_test(crowd.residual, catalog)
+      work += F64(crowd.remainder.size())
+      test = crowd.remainder.next_test(catalog)
       cost += crowd.runs / batch_size * catalog.tests[test].cost
       passes = (crowd.runs * catalog.tests[test].chance + rng.float()).floor()
       for (passed, runs) in [(true, passes), (false, crowd.runs - passes)] {
-        if runs > 0.0 and take crowd.residual.after(test, passed, catalog) is :open(residual) {
-          join(edit next_crowds, Crowd { residual, runs })
+        if runs > 0.0 and take crowd.remainder.after(test, passed, catalog) is :open(remainder) {
+          join(edit next_crowds, Crowd { remainder, runs })
         }
       }
     }
@@ -71,7 +74,7 @@ fn batch_cost(start: Residual, catalog: Catalog, edit rng: Rng, edit work: F64) 
     samples = due.floor()
     due -= samples
     for _ in 0..samples.to_int_clamped(0, Int.max_value()) {
-      cost += runs_per_sample / batch_size * run_cost(crowd.residual, catalog, edit rng, edit work)
+      cost += runs_per_sample / batch_size * run_cost(crowd.remainder, catalog, edit rng, edit work)
     }
   }
 
@@ -79,24 +82,27 @@ fn batch_cost(start: Residual, catalog: Catalog, edit rng: Rng, edit work: F64) 
 }
 
 // The cost of one random run.
-fn run_cost(start: Residual, catalog: Catalog, edit rng: Rng, edit work: F64) -> F64 {
-  proved require start.is_sound(catalog.tests)
+fn run_cost(take left: Remainder, catalog: Catalog, edit rng: Rng, edit work: F64) -> F64 {
+  proved require left.is_sound(catalog.tests)
 
-  var state = State.open(copy start), cost = 0.0
-  while state is :open(residual) {
-    decreases state.exact_size()
+  var cost = 0.0
+  loop {
+    invariant left.is_sound(catalog.tests)
+    decreases left.exact_size()
 
-    work += F64(residual.size())
-    test = ratio.next_test(residual, catalog)
+    work += F64(left.size())
+    left.rank(catalog)
+    test = left.next_test(catalog)
     cost += catalog.tests[test].cost
-    state = residual.after(test, rng.chance(catalog.tests[test].chance), catalog)
+    match take left.after(test, rng.chance(catalog.tests[test].chance), catalog) {
+      :settled(_) => return cost
+      :open(smaller) => left = smaller
+    }
   }
-
-  cost
 }
 
 fn join(edit crowds: List<Crowd>, take crowd: Crowd) {
-  match crowds.find_where(other => other.residual == crowd.residual) {
+  match crowds.find_where(other => other.remainder == crowd.remainder) {
     some(at) => crowds[at].runs += crowd.runs
     none => crowds.push(crowd)
   }
@@ -105,6 +111,6 @@ fn join(edit crowds: List<Crowd>, take crowd: Crowd) {
 // Whether their formulas are sound, and no larger than `size`.
 spec fn are_within(size: Int, crowds: [Crowd], tests: [Test]) -> Bool {
   every crowd in crowds {
-    crowd.residual.is_sound(tests) and crowd.residual.exact_size() <= size
+    crowd.remainder.is_sound(tests) and crowd.remainder.exact_size() <= size
   }
 }

@@ -48,7 +48,10 @@ fn check_drawn_group(seed: Int) {
   if rng.chance(0.5) { formula = :all_of([:test("gate"), formula]) }
 
   strategy = plan_in_time(formula, tests + [Test { name: "gate", cost: 0.0, chance: 0.5 }])
-  check(strategy.expected_cost is :exact(_) or 12 < needed < 19_989, "costs of drawn group {seed}")
+
+  // Where nearly all are needed, ties can leave too many different formulas for a table.
+  must_fit = needed <= 12 or (needed >= 19_989 and round_chance == 0.0)
+  check(strategy.expected_cost is :exact(_) or not must_fit, "costs of drawn group {seed}")
   check(evaluate_in_time(strategy, passing).1 == answer, "answer of drawn group {seed}")
 }
 

@@ -4,7 +4,9 @@ import checkorder { Formula, Strategy, Test }
 import tasks
 
 pub fn check(is_right: Bool, what: Str) {
-  if not is_right { panic("wrong {what}") }
+  if is_right { return }
+  Console.print("wrong {what}")
+  panic("a check failed")
 }
 
 pub fn cpu(limit: Duration) -> tasks.Limits { tasks.Limits { cpu: :total(limit) } }
