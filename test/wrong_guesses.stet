@@ -1,0 +1,46 @@
+// Evaluates in batches where many guesses are wrong, and many kept results lie beyond them.
+import checkorder { Formula, Limits, Strategy, Test }
+import tasks
+import ./timed { check, cpu }
+
+const no_table = Limits { table_size: 0 }
+
+fn coins(kind: Str, count: Size, cost: F64) -> List<Test> {
+  List.filled_by(count, at => Test { name: "{kind} {at}", cost, chance: 0.5 })
+}
+
+fn named(tests: [Test]) -> List<Formula> { tests.map(test => Formula.test(test.name)) }
+
+// The answer, the number of batches, and the number of tests in them.
+fn batches_in_time(strategy: Strategy, size: Int, passing: Set<Text>) -> (Bool, Int, Int) {
+  tasks.isolated(limits: cpu(20s), () => {
+    var trips = 0, asked = 0
+    answer = strategy.evaluate_in_batches(size, names => {
+      trips += 1
+      asked += names.size
+      names.map(name => passing.has(name))
+    })
+
+    (answer, trips, asked)
+  })
+}
+
+// Every rule fails at once, where its batch guessed that it would pass and went on to the votes.
+fn check_rules_and_votes() {
+  (own, votes) = (coins("rule", 10_000, 1.0), coins("vote", 5_000, 100.0))
+  rules = own.chunks(10).map(rule => Formula.all_of(named(rule)))
+  passing = Set.of(votes.chunks(2).map(pair => pair[0].name))
+  strategy = checkorder.plan(:all_of([:any_of(rules), :at_least(2_500, named(votes))]), own + votes)
+  check(batches_in_time(strategy, 100, passing) == (false, 1_000, 14_999), "batches")
+
+  // Here the votes are nested, so each step through them is slow.
+  pairs = votes.chunks(2).map(pair => Formula.any_of(named(pair)))
+  paired = checkorder.plan(
+    :all_of([:any_of(copy rules[..300]), :at_least(2_000, pairs)]),
+    own + votes,
+    no_table,
+  )
+  check(batches_in_time(paired, 100, passing) == (false, 300, 5_000), "batches of pairs")
+}
+
+fn main() { check_rules_and_votes() }
