@@ -1,5 +1,6 @@
 // Evaluates in batches where many guesses are wrong, and many kept results lie beyond them.
 import checkorder { Formula, Limits, Strategy, Test }
+import random
 import tasks
 import ./timed { check, cpu }
 
@@ -43,4 +44,31 @@ fn check_rules_and_votes() {
   check(batches_in_time(paired, 100, passing) == (false, 300, 5_000), "batches of pairs")
 }
 
-fn main() { check_rules_and_votes() }
+// Draws rules that may have guards, which cut batches short, or end with a test that they share.
+// The votes are in groups of any kind.
+fn check_drawn_rules(seed: Int) {
+  var rng = random.new(seed)
+  length = rng.between(2, 6)
+  var own = coins("rule", 500 * length, 1.0), rules = List<Formula>()
+  (shared, votes) = (coins("shared", seed % 2, 10.0), coins("vote", 4_000, 1e6))
+  for at in 0..own.size by length {
+    if rng.chance(0.5) { own[at + 1].guard = own[at].name }
+    rules.push(:all_of(named(own[at..at + length]) + named(shared)))
+  }
+
+  groups = votes.chunks(rng.between(2, 4))
+    .map(group => { Formula.at_least(rng.between(1, group.size), named(group)) })
+
+  // Each rule's first test passes, and its second fails.
+  var passing = Set.of(own.chunks(length).map(rule => rule[0].name))
+  passing.extend((shared + votes.filter(_ => rng.chance(0.5))).map(test => test.name))
+  formula = Formula.all_of([:any_of(rules), :at_least(groups.size / 2, groups)])
+  strategy = checkorder.plan(formula, own + shared + votes, no_table)
+  (answer, trips, _) = batches_in_time(strategy, rng.between(20, 300), passing)
+  check(not answer and trips >= 500, "batches of drawn rules {seed}")
+}
+
+fn main() {
+  for seed in 0..4 { check_drawn_rules(seed) }
+  check_rules_and_votes()
+}

@@ -284,3 +284,28 @@ test "batches are the plain model's with too many tests to search" (seed: Int, s
       == plain_batches(strategy, problem, size, world)
   }
 }
+
+test "batches are the plain model's where long stretches of results are already known" {
+  set_time_limit(120s)
+  seed = each(0..4)
+  var rng = random.new(seed)
+  tests = List.filled_by(90, at => Test {
+    name: "{at}",
+    cost: (if at < 40 { 1.0 } else { 20.0 }) + rng.float(),
+    chance: 0.45 + 0.3 * rng.float(),
+    guard: if at > 0 and rng.chance(0.1) { "{at - 1}" } else { none },
+  })
+
+  parts = tests.map(test => Formula.test(test.name))
+  rules = parts[..40].chunks(2).map(rule => Formula.all_of(rule))
+  formula = Formula.all_of([:at_least(rng.between(1, 3), rules), :at_least(20, copy parts[40..])])
+  problem = Problem { formula, tests }
+  limits = Limits { search_size: 0, table_size: if seed == 0 { 0 } else { 1_000_000 } }
+  strategy = checkorder.plan(formula, tests, limits)
+  for size in 3..40 {
+    passing = Set.of(tests.filter(_ => rng.chance(0.4)).map(test => test.name))
+    world = World { passing, chance: 1.0 }
+    expect checked_batches(strategy, problem, size, world)
+      == plain_batches(strategy, problem, size, world)
+  }
+}
