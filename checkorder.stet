@@ -3,6 +3,8 @@
 
 pub module
 
+part shortcut
+
 import ./catalog { Catalog }
 import ./costs { Costs, expected_from, is_bound, worst_from }
 import ./decisions { Link, Table }
@@ -55,15 +57,16 @@ pub type Strategy {
       and identical(@worst_cost, Cost.exact(worst_from(link, @steps, @catalog.tests)))
       and @steps.is_short(link)
       and @steps.has_short_links()
-    :unplanned(remainder, _) => @expected_cost is :about(_)
+    :unplanned(_, remainder) => @expected_cost is :about(_)
       and remainder.residual() is some(start)
       and @worst_cost is :at_most(bound)
       and is_bound(bound, start, @catalog.tests)
       and not @is_known_best
   }
 
-// How far a run has got. Without a table, that's the formula that's left and its next test.
-type Position = planned(Link) | unplanned(Remainder, Size)
+// How far a run has got. Without a table, that's its next test and the formula that's left. The
+// test is first so that positions that differ are quick to compare.
+type Position = planned(Link) | unplanned(Size, Remainder)
 
 // `tests` has to have each test that the formula names, and their guards. It may have others.
 pub fn plan(formula: Formula, tests: [Test], limits: Limits = Limits {}) -> Strategy
@@ -140,7 +143,7 @@ fn by_ratio_rule(take sequel: Sequel, catalog: Catalog) -> Position {
       var left = remainder
       left.rank(catalog)
       test = left.next_test(catalog)
-      :unplanned(left, test)
+      :unplanned(test, left)
     }
   }
 }
@@ -241,9 +244,9 @@ pub fn Strategy.evaluate_in_batches<E>(
     every run_batch(names, _) returned results { results.size == names.size }
   }
 
-  var run = @start(), known = Map<Text, Bool>()
+  var run = @start(), known = Map<Text, Bool>(), shortcuts = List<Shortcut>()
   loop {
-    invariant identical(run.strategy, self)
+    invariant identical(run.strategy, self) and are_right(shortcuts, self)
     invariant are_known(run.history, known)
     invariant every name, passed in known { was_given(name, passed) }
     invariant every run_batch(names, _) returned results {
@@ -257,7 +260,7 @@ pub fn Strategy.evaluate_in_batches<E>(
       :answer(answer) => return answer
       :check(name) => {
         if not known.has(name) {
-          batch = run.next_batch(max(size, 1), known)
+          batch = run.next_batch(max(size, 1), known, edit shortcuts)
           keep_results(edit known, batch, run_batch(batch, results_of))
           prove batch[0] == name and known.has(batch[0])
         }
@@ -275,35 +278,38 @@ fn run_batch<E>(names: [Text], results_of: fn([Text]) -> List<Bool> fails E) -> 
 
 // The tests with no known result that the run would name from here on, if each gave its likelier
 // result.
-fn Run.next_batch(self, size: Int, known: Map<Text, Bool>) -> List<Text> {
+fn Run.next_batch(
+  self,
+  size: Int,
+  known: Map<Text, Bool>,
+  edit shortcuts: List<Shortcut>,
+) -> List<Text> {
+  proved require are_right(shortcuts, @strategy)
   proved require size >= 1 and are_known(@history, known)
   proved require @next() is :check(name) and not known.has(name)
   claim @next() is :check(name) and result.size >= 1 and result[0] == name
+  claim are_right(shortcuts, @strategy)
   claim result.size <= size and are_different(result)
   claim every name in result { may_be_asked_for(name, known, @strategy.catalog.tests) }
   claim terminates
-  claim never panics except ["deep recursion"]
+  claim never panics except ["deep recursion", "deep values"]
 
   var ahead = copy self, batch = List<Text>()
   while ahead.next_test() is some(test) {
-    invariant identical(ahead.strategy, @strategy)
+    invariant identical(ahead.strategy, @strategy) and are_right(shortcuts, @strategy)
     invariant batch.size < size and are_different(batch)
     invariant if batch.is_empty() { identical(ahead, self) } else { @next() == :check(batch[0]) }
     invariant every name in batch { has_run(name, ahead.history) }
     invariant every name in batch { may_be_asked_for(name, known, @strategy.catalog.tests) }
-    invariant every outcome in ahead.history {
-      if known.get(outcome.name) is some(passed) { passed == outcome.passed }
-    }
-
     decreases ahead.size_left()
 
-    if known.get(test.name) is some(passed) {
-      ahead.record(passed)
+    if known.has(test.name) {
+      ahead.skip_known(known, edit shortcuts)
       continue
     }
 
-    // A guard with no known result is in this batch, and may yet rule its test out.
-    if test.guard is some(guard) and not known.has(guard) { break }
+    // A guard that isn't known to allow its test is in this batch, and may yet rule it out.
+    if test.guard is some(guard) and known.get(guard) != (not test.guard_must_fail) { break }
     batch.push(test.name)
 
     // Stopping before the next step saves applying the ratio rule, where there's no table.
@@ -332,14 +338,7 @@ fn keep_results(edit known: Map<Text, Bool>, batch: [Text], results: [Bool]) {
 // One evaluation, for a caller who runs the tests in a loop of their own. A copy carries on by
 // itself, so copies can explore both results of a test.
 pub type Run { strategy: read Strategy, position: Position, history: ProofOnly<List<Outcome>> }
-  claim state_at(@position, @strategy.steps) is some(state)
-    and state.follows(@history, @strategy.formula, @strategy.catalog.tests)
-  claim every outcome in @history {
-    guard_has_allowed(outcome.name, @history, @strategy.catalog.tests)
-  }
-  claim if @strategy.is_known_best {
-    @position is :planned(link) and @strategy.steps.is_short(link)
-  }
+  claim can_be_at(@position, @history, @strategy)
 
 pub type Next = check(Str) | answer(Bool)
 
@@ -372,7 +371,7 @@ pub fn Run.next(self) -> Next {
     :planned(:settled(answer)) => :answer(answer)
     :planned(:step(place)) =>
       :check(@strategy.catalog.tests[@strategy.steps.step_at(place).test].name)
-    :unplanned(_, test) => :check(@strategy.catalog.tests[test].name)
+    :unplanned(test, _) => :check(@strategy.catalog.tests[test].name)
   }
 }
 
@@ -381,7 +380,7 @@ fn Run.next_test(self) -> read Test? {
   match @position {
     :planned(:settled(_)) => none
     :planned(:step(place)) => @strategy.catalog.tests[@strategy.steps.step_at(place).test]
-    :unplanned(_, test) => @strategy.catalog.tests[test]
+    :unplanned(test, _) => @strategy.catalog.tests[test]
   }
 }
 
@@ -390,34 +389,83 @@ pub fn Run.record(edit self, passed: Bool) {
   require @next() is :check(_)
   claim (old self).next() is :check(name) and @history == old @history + [Outcome { name, passed }]
   claim identical(@strategy, old @strategy)
+  claim @comes_from(old self)
   claim @size_left() < (old self).size_left()
   claim terminates
   claim never panics except ["deep recursion"]
 
-  spec next = @next()
-  @history =
-    proof_only(if next is :check(name) { @history + [Outcome { name, passed }] } else { @history })
-  @position = match @position {
+  spec outcomes = @position.outcomes(passed, @strategy)
+  position = @position.after(passed, @strategy)
+  prove can_be_at(position, @history + outcomes, @strategy)
+  prove (@history + outcomes)[@history.size..] == outcomes
+  @history = proof_only(@history + outcomes)
+  @position = position
+}
+
+fn Position.after(self, passed: Bool, strategy: Strategy) -> Position {
+  proved require state_at(self, strategy.steps) is some(:open(residual))
+    and residual.is_sound(strategy.catalog.tests)
+  claim size_at(result, strategy) < size_at(self, strategy)
+  claim if @unplanned_state() is some(state) {
+    result.unplanned_state() is some(left) and every test: Size {
+      if left.names(test, strategy.catalog.tests) { state.names(test, strategy.catalog.tests) }
+    }
+  }
+
+  claim every history: ProofOnly<List<Outcome>> {
+    if can_be_at(self, history, strategy) {
+      can_be_at(result, history + @outcomes(passed, strategy), strategy)
+    }
+  }
+
+  match self {
     :planned(:settled(_)) => panic("a run that has its answer has no test to record")
     :planned(:step(place)) => {
-      step = @strategy.steps.step_at(place)
+      step = strategy.steps.step_at(place)
       :planned(if passed { step.if_passed } else { step.if_failed })
     }
-    :unplanned(remainder, test) =>
-      by_ratio_rule(remainder.after(test, passed, @strategy.catalog), @strategy.catalog)
+    :unplanned(test, remainder) =>
+      by_ratio_rule(remainder.after(test, passed, strategy.catalog), strategy.catalog)
   }
+}
+
+// What this result adds to a run's history.
+spec fn Position.outcomes(self, passed: Bool, strategy: Strategy) -> [Outcome] {
+  if @test_name(strategy) is some(name) { [Outcome { name, passed }] } else { [] }
+}
+
+// The name of the test that runs here. It's none at an answer.
+spec fn Position.test_name(self, strategy: Strategy) -> Text? {
+  test = match self {
+    :planned(link) => (try strategy.steps.step_from(link)).test
+    :unplanned(test, _) => test
+  }
+
+  (try strategy.catalog.tests.get(test)).name
 }
 
 // What's left to find out at a position. It's none for a position that makes no sense.
 spec fn state_at(position: Position, steps: Table) -> State? {
   match position {
     :planned(link) => steps.state_at(link)
-    :unplanned(remainder, test) => if remainder.may_run(test) {
+    :unplanned(test, remainder) => if remainder.may_run(test) {
       Sequel.open(remainder).state()
     } else {
       none
     }
   }
+}
+
+// Whether a run that has had these results can rightly be at this position.
+spec fn can_be_at(position: Position, history: [Outcome], strategy: Strategy) -> Bool {
+  opaque
+
+  state_at(position, strategy.steps) is some(state)
+    and state.follows(history, strategy.formula, strategy.catalog.tests)
+    and (every outcome in history {
+      guard_has_allowed(outcome.name, history, strategy.catalog.tests)
+    })
+    and if strategy.is_known_best { position is :planned(link) and strategy.steps.is_short(link) }
 }
 
 // Whether a batch has given this result for the test.
@@ -446,7 +494,11 @@ spec fn may_be_asked_for(name: Str, known: Map<Text, Bool>, tests: [Test]) -> Bo
   }
 }
 
-spec fn Run.size_left(self) -> Int { state_at(@position, @strategy.steps)?.exact_size() else 0 }
+spec fn size_at(position: Position, strategy: Strategy) -> Int {
+  state_at(position, strategy.steps)?.exact_size() else 0
+}
+
+spec fn Run.size_left(self) -> Int { size_at(@position, @strategy) }
 
 internal spec fn Run.tests(self) -> [Test] { @strategy.catalog.tests }
 
@@ -472,10 +524,12 @@ internal spec fn Run.costs_left(self) -> Costs? {
 }
 
 // What's left to find out. It's none at a table's step.
-internal spec fn Run.unplanned_state(self) -> State? {
-  match @position {
+internal spec fn Run.unplanned_state(self) -> State? { @position.unplanned_state() }
+
+spec fn Position.unplanned_state(self) -> State? {
+  match self {
     :planned(:step(_)) => none
     :planned(:settled(answer)) => State.settled(answer)
-    :unplanned(remainder, _) => Sequel.open(remainder).state()
+    :unplanned(_, remainder) => Sequel.open(remainder).state()
   }
 }
