@@ -12,21 +12,41 @@ stet add "$package" local/checkorder > /dev/null
 cat > site/src/app.stet <<'END'
 import local/checkorder { Formula, Limits, Test }
 
-// Joins one more test at each level.
-fn joined(depth: Int) -> Formula {
-  var formula = Formula.test("0")
-  for level in 1..=depth { formula = :any_of([formula, :test("{level}")]) }
-  formula
+// Each letter of `kinds` is a kind of level, and they go by turns. Returns the formula, and its
+// answer if the tests at the "and" levels pass, which leaves it open for as long as can be.
+fn nested(kinds: Str, depth: Int, test_count: Int) -> (Formula, Bool) {
+  var formula = Formula.test("0"), answer = passes("0", kinds)
+  for level in 1..=depth {
+    name = "{level % test_count}"
+    (test, passed) = (Formula.test(name), passes(name, kinds))
+    (formula, answer) = match kinds[level % kinds.size] {
+      'a' => (Formula.all_of([formula, test]), answer and passed)
+      'o' => (Formula.any_of([formula, test]), answer or passed)
+      'O' => (Formula.any_of([test, formula]), answer or passed)
+      else => (Formula.not(formula), not answer)
+    }
+  }
+
+  (formula, answer)
 }
 
+fn passes(name: Str, kinds: Str) -> Bool {
+  name.to_int() is some(level) and kinds[level % kinds.size] == 'a'
+}
+
+fn number(word: Str) -> Int { word.to_int() else panic("not a number") }
+
 fn report(request: Str) -> Text {
-  depth = request.to_int() else return "unknown request"
-  tests = List.filled_by(depth + 1, at => Test { name: "{at}", cost: 1.0, chance: 0.5 })
-  strategy = checkorder.plan(joined(depth), tests, Limits {}) catch e {
+  [kinds, depth, test_count, table_size] = request.words().list() else return "unknown request"
+  tests = List.filled_by(number(test_count), at => Test { name: "{at}", cost: 1.0, chance: 0.5 })
+  (formula, answer) = nested(kinds, number(depth), tests.size)
+  strategy = checkorder.plan(formula, tests, Limits { table_size: number(table_size) }) catch e {
     return if e is :too_deep { "too deep" } else { "{e}" }
   }
 
-  "costs {strategy.expected_cost}"
+  singly = strategy.evaluate(name => passes(name, kinds))
+  in_batches = strategy.evaluate_in_batches(100, names => names.map(name => passes(name, kinds)))
+  if singly == answer and in_batches == answer { "costs {strategy.expected_cost}" } else { "wrong" }
 }
 
 var request = ""
@@ -53,12 +73,19 @@ fn outcome_of(request: Str) -> Text {
 
 test "a thousand joined tests are planned" with test_tabs {
   set_time_limit(120s)
-  expect outcome_of("999") == "costs 2"
+  expect outcome_of("o 999 1000 1000000") == "costs 2"
 }
 
 test "a formula that's too deep for a page is refused" with test_tabs {
   set_time_limit(120s)
-  expect outcome_of(each("2999", "10001")) == "too deep"
+  (kinds, depth) = (each("o", "aon"), each(1_001, 2_999, 10_001))
+  expect outcome_of("{kinds} {depth} {depth + 1} 1000000") == "too deep"
+}
+
+test "the deepest formulas are planned and evaluated, with or without repeats and a table" with test_tabs {
+  set_time_limit(120s)
+  kinds = each("O", "ao", "aon")
+  expect outcome_of("{kinds} 1000 {each(5, 1_001)} {each(0, 1_000_000)}").starts_with("costs ")
 }
 END
 
