@@ -26,7 +26,8 @@ None.
 - The same input always gives the same strategy and costs, even where they're sampled.
 - Steps that are skipped because the answer is already certain still count toward `table_size`.
 - A strategy with no table uses only the ratio rule, even if the search had finished.
-- A limit of 0 or less turns off the search, or the table.
+- A size limit of 0 or less turns off the search, or the table.
+- A nesting limit above 10,000 counts as 10,000. A lone test is nested 0 deep, so a limit below 0 refuses every formula.
 - A guard's result from an earlier batch lets its test into a batch, even if the strategy hasn't reached that guard yet.
 - A batch that can't be run fails the evaluation, even if the test at fault wouldn't have been needed.
 - The number of results is checked for every batch, even where the first result would settle the answer.

@@ -138,11 +138,13 @@ A result is used only when the strategy reaches its test, so **a batch may hold 
 
 **Ties.** The search takes the next test with the lowest expected cost. A cost that's above the lowest by at most one part in a trillion (1e-12) ties with it, so that neither rounding nor the unit decides. A tie goes to the lowest worst cost, with the same margin, and then to the test that's first in what's left of the formula.
 
-**Refusals.** `plan` fails with a `PlanError` if a name is unknown or is given to two tests, a cost is negative or not finite, a chance is outside 0 to 1, guards form a cycle, the costs' total is over half of the largest float, or the formula is nested more than 10,000 deep. Each not is one level.
+**Refusals.** `plan` fails with a `PlanError` if a name is unknown or is given to two tests, a cost is negative or not finite, a chance is outside 0 to 1, guards form a cycle, the costs' total is over half of the largest float, or the formula is nested more than 10,000 deep, or more than a lower `Limits.nesting`. Each not is one level.
+
+**In a web page,** the stack has no room for 10,000 levels, so plan with `checkorder.plan(formula, tests, Limits { nesting: 1_000 })`. A deeper formula is then refused with `:too_deep`, which the page can catch. Without that limit, one that's a few thousand deep panics.
 
 ## Large formulas
 
-Planning goes as far as its two `Limits` allow. Both are 1,000,000 by default.
+Planning goes as far as its two `Limits` on size allow. Both are 1,000,000 by default.
 
 1. **Search.** It tries every next test in every partly evaluated formula, and finds the lowest expected cost. `search_size` is usually enough for about 14 tests, or fewer if they're often repeated.
 2. **The ratio rule.** Where the search hasn't reached, it runs the test that pays least for its chance of settling the formula. The costs that are reported are still exact.
@@ -228,7 +230,7 @@ Random formulas with repeats, nots and both kinds of guard are compared with a p
 - The default search is enough for 14 tests, and costs are exact whenever the table fits.
 - An `:at_most` cost is no more than that of the formula's tests and guards.
 - Which `PlanError` a refusal gives, and how ties are broken.
-- The stack has room for a formula that's nested 10,000 deep.
+- The stack has room for a formula that's nested 10,000 deep, or 1,000 deep in a web page. The page is tried in the simulated browser (test/web_page.sh), and not in a real one.
 - Checking 200,000 tests' guards, or choosing among 150,000 tests, takes seconds at most.
 - Eight large plans each take at most 130 MB and a minute (test/full_size.py). The other figures for time and memory, and the error of a large formula's sample, were measured by hand.
 

@@ -22,8 +22,8 @@ pub type Formula = formulas.Formula
 pub type PlanError = formulas.PlanError
 pub type Cost = costs.Cost
 
-// How much memory planning may use. A formula's size is how many times it names a test, guards
-// included. Reaching a limit never makes a plan fail.
+// How much memory and stack planning may use. A formula's size is how many times it names a test,
+// guards included. Reaching a limit on size never makes a plan fail.
 pub data Limits {
   // For the search: the sizes of the partly evaluated formulas, added up. Past this, the ratio rule
   // takes over. The default is usually enough for about 14 tests.
@@ -31,6 +31,9 @@ pub data Limits {
   // For writing the strategy out: its steps, plus the sizes of the formulas that wait for a step.
   // Past this, each run applies the ratio rule as it goes, and the costs aren't exact.
   table_size: Int = 1_000_000,
+  // A formula that's nested deeper than this is refused. It can only be lowered, and a web page has
+  // to lower it to 1,000.
+  nesting: Int = max_nesting,
 }
 
 // Says which test to run next, given the results so far. Its costs, and `is_known_best`, are about
@@ -72,7 +75,7 @@ type Position = planned(Link) | unplanned(Size, Remainder)
 pub fn plan(formula: Formula, tests: [Test], limits: Limits = Limits {}) -> Strategy
     fails PlanError {
   // All valid input is accepted, whatever its size and the limits, and the rest is refused.
-  claim succeeds == (are_valid(tests) and formula.is_valid(tests, max_nesting))
+  claim succeeds == (are_valid(tests) and formula.is_valid(tests, min(limits.nesting, max_nesting)))
   claim if succeeds {
     result.formula == formula and identical(result.catalog.tests, tests)
   }
@@ -81,7 +84,7 @@ pub fn plan(formula: Formula, tests: [Test], limits: Limits = Limits {}) -> Stra
   claim never panics except [residuals.add_sizes, "deep recursion", "deep values"]
 
   catalog = Catalog(tests)
-  start = match residuals.start(formula, catalog) {
+  start = match residuals.start(formula, catalog, min(limits.nesting, max_nesting)) {
     :settled(answer) =>
       return with_table(Table.empty(tests), :settled(answer), formula, catalog, true)
     :open(residual) => residual

@@ -268,6 +268,14 @@ test "a table limit of 0 or less leaves no table, and so no claim to be the best
   expect strategy.expected_cost is :about(_) and strategy.worst_cost == :at_most(worst)
 }
 
+test "the nesting limit can be lowered, but not raised" {
+  (nesting, deepest) = each((0, 0), (1_000, 1_000), (Int.max_value(), 10_000))
+  var formula = Formula.test("has link")
+  for _ in 0..deepest { formula = :not(formula) }
+  expect plan(formula, spam_tests, Limits { nesting }) succeeds
+  expect plan(:not(formula), spam_tests, Limits { nesting }) fails :too_deep
+}
+
 test "the largest limits are as good as none" {
   limits = Limits { search_size: Int.max_value(), table_size: Int.max_value() }
   strategy = plan(spam, spam_tests, limits)

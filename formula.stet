@@ -43,7 +43,8 @@ PlanError is Shown {
       :bad_chance(name) => "the chance of \"{name}\" has to be from 0 to 1"
       :guard_cycle(name) => "the guards of \"{name}\" go round in a circle"
       :costs_overflow => "the tests' costs are too large to add up"
-      :too_deep => "the formula is nested more than {max_nesting} deep"
+      :too_deep =>
+        "the formula is nested more than {max_nesting} deep, or more than its limits allow"
     }
   }
 }

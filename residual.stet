@@ -18,10 +18,11 @@ pub type Residual =
 
 pub type State = settled(Bool) | open(Residual)
 
-// The state before any test has run.
-pub fn start(formula: Formula, catalog: Catalog, depth: Int = 0) -> State fails PlanError {
-  proved require are_valid(catalog.tests) and depth >= 0
-  claim succeeds == formula.is_valid(catalog.tests, max_nesting - depth)
+// The state before any test has run. The formula may be nested `levels` deep.
+pub fn start(formula: Formula, catalog: Catalog, levels: Int = max_nesting) -> State
+    fails PlanError {
+  proved require are_valid(catalog.tests)
+  claim succeeds == formula.is_valid(catalog.tests, levels)
   claim if succeeds { result.is_fresh(catalog.tests) }
   claim every passing: Set<Text> {
     if succeeds and is_possible(passing, catalog.tests) {
@@ -29,21 +30,21 @@ pub fn start(formula: Formula, catalog: Catalog, depth: Int = 0) -> State fails 
     }
   }
 
-  if depth > max_nesting { fail :too_deep }
+  if levels < 0 { fail :too_deep }
 
   match formula {
     :test(name) => :open(:chain(catalog.chain_to(name)))
-    :all_of(parts) => start_group(parts.size, parts, catalog, depth)
-    :any_of(parts) => start_group(1, parts, catalog, depth)
-    :at_least(count, parts) => start_group(max(count, 0), parts, catalog, depth)
-    :not(part) => start(part, catalog, depth + 1).negated()
+    :all_of(parts) => start_group(parts.size, parts, catalog, levels)
+    :any_of(parts) => start_group(1, parts, catalog, levels)
+    :at_least(count, parts) => start_group(max(count, 0), parts, catalog, levels)
+    :not(part) => start(part, catalog, levels - 1).negated()
   }
 }
 
-fn start_group(count: Int, parts: [Formula], catalog: Catalog, depth: Int) -> State
+fn start_group(count: Int, parts: [Formula], catalog: Catalog, levels: Int) -> State
     fails PlanError {
-  proved require are_valid(catalog.tests) and count >= 0 and 0 <= depth <= max_nesting
-  claim succeeds == every part in parts { part.is_valid(catalog.tests, max_nesting - depth - 1) }
+  proved require are_valid(catalog.tests) and count >= 0 and levels >= 0
+  claim succeeds == every part in parts { part.is_valid(catalog.tests, levels - 1) }
   claim if succeeds { result.is_fresh(catalog.tests) }
   claim every passing: Set<Text> {
     if succeeds and is_possible(passing, catalog.tests) {
@@ -61,7 +62,7 @@ fn start_group(count: Int, parts: [Formula], catalog: Catalog, depth: Int) -> St
       }
     }
 
-    group.add(start(part, catalog, depth + 1))
+    group.add(start(part, catalog, levels - 1))
   }
 
   group.into_state()

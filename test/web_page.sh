@@ -40,7 +40,8 @@ fn report(request: Str) -> Text {
   [kinds, depth, test_count, table_size] = request.words().list() else return "unknown request"
   tests = List.filled_by(number(test_count), at => Test { name: "{at}", cost: 1.0, chance: 0.5 })
   (formula, answer) = nested(kinds, number(depth), tests.size)
-  strategy = checkorder.plan(formula, tests, Limits { table_size: number(table_size) }) catch e {
+  limits = Limits { nesting: 1_000, table_size: number(table_size) }
+  strategy = checkorder.plan(formula, tests, limits) catch e {
     return if e is :too_deep { "too deep" } else { "{e}" }
   }
 
