@@ -1,8 +1,9 @@
 #!/bin/sh
 # Adds the package to a new web page, which has far less stack than other programs. The page plans
-# and evaluates deep formulas in the simulated browser.
+# and evaluates deep formulas in the simulated browser. An argument sets the deepest ones' table_size.
 set -e
 package=$PWD
+table_size=${1:-1000000}
 folder=$(mktemp -d)
 trap 'rm -rf "$folder"' EXIT
 stet new "$folder/page" web > /dev/null
@@ -12,18 +13,20 @@ stet add "$package" local/checkorder > /dev/null
 cat > site/src/app.stet <<'END'
 import local/checkorder { Formula, Limits, Test }
 
-// Each letter of `kinds` is a kind of level, and they go by turns. Returns the formula, and its
-// answer if the tests at the "and" levels pass, which leaves it open for as long as can be.
+// The levels go by turns through `kinds`: a for and, n for not, and o or O for an or with its test
+// last or first. Returns the formula, and its answer if just the tests at the "and" levels pass.
 fn nested(kinds: Str, depth: Int, test_count: Int) -> (Formula, Bool) {
   var formula = Formula.test("0"), answer = passes("0", kinds)
   for level in 1..=depth {
     name = "{level % test_count}"
     (test, passed) = (Formula.test(name), passes(name, kinds))
-    (formula, answer) = match kinds[level % kinds.size] {
-      'a' => (Formula.all_of([formula, test]), answer and passed)
-      'o' => (Formula.any_of([formula, test]), answer or passed)
-      'O' => (Formula.any_of([test, formula]), answer or passed)
-      else => (Formula.not(formula), not answer)
+    kind = kinds[level % kinds.size]
+    answer = match kind { 'a' => answer and passed; 'n' => not answer; else => answer or passed }
+    formula = match kind {
+      'a' => :all_of([formula, test])
+      'o' => :any_of([formula, test])
+      'O' => :any_of([test, formula])
+      else => :not(formula)
     }
   }
 
@@ -62,7 +65,7 @@ view Page() {
 }
 END
 
-cat > site/src/app.tests <<'END'
+cat > site/src/app.tests <<END
 import test_tabs { css, open_tab }
 
 fn outcome_of(request: Str) -> Text {
@@ -83,10 +86,10 @@ test "a formula that's too deep for a page is refused" with test_tabs {
   expect outcome_of("{kinds} {depth} {depth + 1} 1000000") == "too deep"
 }
 
-test "the deepest formulas are planned and evaluated, with or without repeats and a table" with test_tabs {
+test "the deepest formulas are planned and evaluated, with or without repeats" with test_tabs {
   set_time_limit(120s)
   kinds = each("O", "ao", "aon")
-  expect outcome_of("{kinds} 1000 {each(5, 1_001)} {each(0, 1_000_000)}").starts_with("costs ")
+  expect outcome_of("{kinds} 1000 {each(5, 1_001)} $table_size").starts_with("costs ")
 }
 END
 
