@@ -44,8 +44,6 @@ pub inline fn Catalog.each_waiting(self, chain: Chain, visit: fn(Size)) {
   if chain.waiting == 0 { return }
   var steps = chain.waiting - 1
   while steps > 0 {
-    invariant steps < chain.waiting
-
     proof has_earlier_guards(chain.last, steps, chain.waiting, @tests)
     stretch = @guards.last_stretch(chain.last, steps)
     for test in reverse stretch { visit(test) }
@@ -94,7 +92,6 @@ fn Catalog.check_guards(self) fails PlanError {
   var is_checked = List.filled(@tests.size, false)
   for position, test in @tests {
     invariant is_checked.size == @tests.size and checked_guards_end(is_checked, @tests)
-    invariant every earlier in @tests[..position] { guards_end(earlier.name, @tests, @tests.size) }
 
     // Each test in `waiting` is guarded by the one after it, and the last by `next`.
     var next = position, waiting = List<Size>()

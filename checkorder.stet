@@ -399,7 +399,6 @@ pub fn Run.record(edit self, passed: Bool) {
 
   spec outcomes = @position.outcomes(passed, @strategy)
   position = @position.after(passed, @strategy)
-  prove can_be_at(position, @history + outcomes, @strategy)
   prove (@history + outcomes)[@history.size..] == outcomes
   @history = proof_only(@history + outcomes)
   @position = position

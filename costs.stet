@@ -2,7 +2,6 @@
 import ./catalog { Catalog }
 import ./decisions { Link, Place, Table, height }
 import ./formula { Test, are_valid }
-import ./guards { nth_guard }
 import ./residual { Residual }
 
 // A cost, and how well it's known.
@@ -96,14 +95,6 @@ fn add_tests(residual: Residual, catalog: Catalog, edit needed: [Bool]) {
         invariant rest.is_sound(catalog.tests)
           and rest.last == chain.last
           and rest.waiting <= chain.waiting
-        invariant every test, is_needed in needed {
-          is_needed
-            == ((old needed)[test]
-              or test == chain.next
-              or any steps in rest.waiting..chain.waiting {
-                nth_guard(chain.last, steps, catalog.tests) == test
-              })
-        }
 
         rest = catalog.rest_of(rest)
         needed[rest.next] = true

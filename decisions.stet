@@ -67,11 +67,6 @@ pub fn tabulate(
 
     invariant backlog.total_size == size_of(backlog.layers)
     invariant backlog.layers.size <= layers.size and are_sound(backlog.meanings, catalog.tests)
-    invariant every place: Place {
-      if backlog.meanings.has(place) and place.layer >= backlog.layers.size {
-        has_place(layers, place)
-      }
-    }
 
     var steps = List<Step>()
     layer = backlog.layers.size
@@ -83,7 +78,6 @@ pub fn tabulate(
       }
 
       invariant is_right_layer(layer, steps, backlog.meanings, catalog.tests)
-      invariant are_sound(backlog.meanings, catalog.tests)
       invariant backlog.total_size == size_of(backlog.layers) + layer * entries.size
       invariant every place: Place {
         if backlog.meanings.has(place) and place.layer >= layer {

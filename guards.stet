@@ -26,13 +26,8 @@ pub fn Guards.new(guards: [Size?], tests: [Test]) -> Guards {
   var paths = List<List<Size>>(), spots = List<Spot?>.filled(guards.size, none)
   prove every test in 0..guards.size { order.has(test) }
   for done, first in order {
-    invariant spots.size == guards.size and every path in paths { is_path(path, tests) }
-    invariant every test in order[..done] { spots[test] is not none or guards[test] is none }
-    invariant are_right(spots, paths, tests)
-
     var path = List<Size>(), test = first
     while spots[test] is none and guards[test] is some(guard) {
-      invariant spots.size == guards.size and test < guards.size
       invariant every other in order[..done] { spots[other] is not none or guards[other] is none }
       invariant if path.is_empty() { test == first } else { spots[first] is not none }
       invariant is_path(path, tests) and (path.last() else test) == test
@@ -91,11 +86,7 @@ pub inline fn Guards.last_stretch(self, test: Size, steps: Size) -> [Size] {
     proof has_earlier_guards(test, steps - left + 1, steps, @tests)
     spot = @spots[reached] else panic("a guarded test has a spot")
     stretch = @paths[spot.path][spot.index..]
-    prove every at, guard in stretch {
-      guard == nth_guard(test, steps - left + 1 + at, @tests)
-    } by {
-      follows_path(stretch, test, steps - left + 1, at, @tests)
-    }
+    prove every at, guard in stretch { guard == nth_guard(test, steps - left + 1 + at, @tests) }
 
     if left <= stretch.size { return stretch[..left] }
     reached = stretch[stretch.size - 1]
@@ -128,12 +119,6 @@ pub proof fn has_earlier_guards(test: Int, fewer: Int, steps: Int, tests: [Test]
   claim if fewer <= steps and nth_guard(test, steps, tests) >= 0 {
     nth_guard(test, fewer, tests) >= 0
   }
-}
-
-proof fn follows_path(path: [Size], test: Int, steps: Int, at: Int, tests: [Test]) {
-  require is_path(path, tests), 0 <= at < path.size, steps >= 0
-  require path[0] == nth_guard(test, steps, tests)
-  claim path[at] == nth_guard(test, steps + at, tests)
 }
 
 spec fn are_right(spots: [Spot?], paths: [List<Size>], tests: [Test]) -> Bool {

@@ -67,8 +67,7 @@ fn different_parts(group: [Residual]) -> List<Part>? {
   claim if result is some(parts) { are_different(parts) and stand_for(parts, group) }
 
   var parts = List<Part>(), seen = BitSet()
-  for at, part in group {
-    invariant are_different(parts) and stand_for(parts, group[..at])
+  for part in group {
     invariant every kept in parts { seen.has(kept.test) }
 
     :chain(chain) | :not_chain(chain) = part else return none
@@ -180,14 +179,7 @@ fn Order.sorted_by(self, ratios: [F64]) -> Order {
 
   parts = @parts.sorted_by(part => ratios[part])
   var ranks = List<Size>.filled(parts.size, 0)
-  proof permutation_distinct(parts, @parts, part => part)
-  prove every part in 0..parts.size { @parts[@ranks[part]] == part and parts.has(part) }
-  for rank, part in parts {
-    invariant ranks.size == parts.size
-      and every earlier in 0..rank { ranks[parts[earlier]] == earlier }
-
-    ranks[part] = rank
-  }
+  for rank, part in parts { ranks[part] = rank }
 
   Order { parts, ranks }
 }

@@ -87,7 +87,6 @@ fn run_cost(take left: Remainder, catalog: Catalog, edit rng: Rng, edit work: F6
 
   var cost = 0.0
   loop {
-    invariant left.is_sound(catalog.tests)
     decreases left.exact_size()
 
     work += F64(left.size())

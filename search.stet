@@ -46,7 +46,6 @@ fn Search.solve(edit self, residual: Residual, catalog: Catalog) -> Choice? {
   ready = residual.ready_tests()
   choices.reserve(ready.size)
   for test in ready {
-    invariant not choices.is_empty() or _rest.size() == ready.size
     invariant every choice in choices { residual.is_ready(choice.test) }
 
     // allow(deep-input): each level spends some of the budget.
@@ -87,7 +86,6 @@ fn keep_lowest(edit choices: List<Choice>, amount_of: pure fn(Costs) -> F64) {
 
   best = choices.min_by(choice => amount_of(choice.prospect.costs)) else return
   lowest = amount_of(best.prospect.costs)
-  prove not is_clearly_above(lowest, lowest)
   choices.retain(choice => not is_clearly_above(amount_of(choice.prospect.costs), lowest))
 }
 

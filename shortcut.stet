@@ -23,7 +23,6 @@ fn Run.skip_known(edit self, known: Map<Text, Bool>, edit shortcuts: List<Shortc
   claim are_right(shortcuts, @strategy) and @comes_from(old self)
   claim @size_left() < (old self).size_left()
 
-  proof goes_on_to_itself(@snapshot(), @strategy)
   var entrances = List<Snapshot>()
   for steps in 0..known.size {
     invariant @comes_from(old self) and identical(shortcuts, old shortcuts)
@@ -77,10 +76,8 @@ fn Shortcut.extend(edit self, known: Map<Text, Bool>, strategy: Strategy) {
   proved require @is_right(strategy)
   claim @is_right(strategy) and identical(@entrances, old @entrances)
 
-  proof goes_on_to_itself(@end, strategy)
   var run = Run { strategy, position: @end.position, history: @end.history }
   while run.known_result(known) is some(passed) {
-    invariant identical(run.strategy, strategy) and @end.goes_on_to(run.snapshot(), strategy)
     decreases run.size_left()
 
     run.record(passed)
@@ -95,8 +92,6 @@ fn Run.jump(edit self, from: Snapshot, to: Snapshot) {
   claim @comes_from(old self) and identical(@position, to.position)
 
   spec between = to.history[from.history.size..]
-  prove can_be_at(to.position, @history + between, @strategy)
-  prove (@history + between)[@history.size..] == between
   @history = proof_only(@history + between)
   @position = to.position
 }
@@ -132,39 +127,9 @@ spec fn leads(from: Position, outcomes: [Outcome], to: Position, strategy: Strat
   }
 }
 
-proof fn goes_on_to_itself(snapshot: Snapshot, strategy: Strategy) {
-  claim snapshot.goes_on_to(snapshot, strategy)
-
-  prove every history: ProofOnly<List<Outcome>> {
-    history + snapshot.history[snapshot.history.size..] == history
-  }
-}
-
 proof fn goes_on_further(first: Snapshot, second: Snapshot, third: Snapshot, strategy: Strategy) {
   about first.goes_on_to(second, strategy), second.goes_on_to(third, strategy)
   claim if first.goes_on_to(second, strategy) and second.goes_on_to(third, strategy) {
     first.goes_on_to(third, strategy)
-  }
-
-  if first.goes_on_to(second, strategy) and second.goes_on_to(third, strategy) {
-    (early, late) = (second.history[first.history.size..], third.history[second.history.size..])
-    prove third.history[first.history.size..] == early + late
-    prove every history: ProofOnly<List<Outcome>> {
-      if can_be_at(first.position, history, strategy) {
-        can_be_at(third.position, history + (early + late), strategy)
-      }
-    } by {
-      prove if can_be_at(first.position, history, strategy) {
-        can_be_at(second.position, history + early, strategy)
-      }
-
-      prove if can_be_at(first.position, history, strategy) {
-        can_be_at(third.position, (history + early) + late, strategy)
-      }
-
-      prove history + (early + late) == (history + early) + late
-    }
-
-    prove leads(first.position, early + late, third.position, strategy)
   }
 }
