@@ -150,6 +150,8 @@ Planning goes as far as its two `Limits` on size allow. Both are 1,000,000 by de
 2. **The ratio rule.** Where the search hasn't reached, it runs the test that pays least for its chance of settling the formula. The costs that are reported are still exact.
 3. **No table.** A strategy is normally written out as a table, which makes a run very quick. If that would exceed `table_size`, as it can with many repeated tests or with hundreds of nested ones, each run applies the ratio rule as it goes. The expected cost is then `:about` the mean of some simulated runs. The worst cost is `:at_most` the cost of all the formula's tests and guards.
 
+**When one at-least has exact costs.** Take the number of its tests that have to pass, or the number of failures that would settle it if that's smaller, and multiply by the number of tests. With the default `table_size`, the costs are exact up to about 250,000, or 500,000 if the tests are all alike. So they are for "at least 50 of 10,000", and "25,000 of 50,000" gets an estimate. So can a smaller one in which many unlike tests tie on cost over chance of failing. A larger `table_size` takes exact costs further, for more memory.
+
 ### How good the ratio rule is
 
 It's the best order for a single and, or or at-least of different, unguarded tests, whether or not they or the group are negated, unless a cost divided by a chance is too large for a float. **On other formulas nothing limits how much more than the best it can cost.** It allows for a repeated test or guard being paid for once, but not for the parts that share it passing or failing together, or ruling each other out.
@@ -175,18 +177,25 @@ Runs are simulated in batches, from 1,000 of them for a small formula down to on
 
 ### Time and memory
 
-A small formula is planned at once, and one of thousands of different tests usually in a second or two. "At least 500 of 1,000" takes about ten, as does one that's nested 10,000 deep, or a tangle that names tests 10,000 times. With the default limits these take up to some 130 MB. Nots and guards that have to fail add nothing to a formula's size, and little to its time.
-
-The limits don't cover time, or the copies of the formula itself. Each step that's planned takes time in proportion to the formula that's left, and up to ten times as much if that has repeats. **With no table, each evaluation pays that again for every test that it runs.**
+A small formula is planned at once, and one of thousands of different tests usually in a few seconds at most. One that's nested 10,000 deep takes six. With the default limits these take up to some 150 MB. Nots and guards that have to fail add nothing to a formula's size, and little to its time.
 
 | Formula | Planning | One evaluation |
 |-|-|-|
-| An or of 50,000 tests | 30 s | Microseconds, from its table |
-| A tangle that names tests 10,000 times | 5 s | 40 ms |
-| A tangle that names them a million times | 6 minutes and 450 MB | 13 s |
-| All of 5,000 tests that are each guarded by the one before | 15 s and 340 MB | 20 s, if they all pass |
+| An or of 50,000 tests, or at least 50 of 10,000 | 0.1 s | Up to 1 ms, from its table |
+| At least 25,000 of 50,000 | 0.1 s | 2 ms |
+| A first-match list of 10,000 tests, each guarded by the one before failing | 1 s | 0.25 s, if they all run |
+| All of 5,000 tests that are each guarded by the one before | 0.2 s | 60 ms, if they all pass |
+| Any of 1,000 rules of ten tests, and at least 2,500 of 5,000 more | 9 s | 0.3 to 0.6 s |
+| A tangle that names tests 10,000 times | 4 s | 40 ms |
+| A tangle that names 5,000 tests a million times in all | 80 s and 450 MB | 3 s, for 17 tests |
 
-Batches look ahead, which takes steps too. With a table that's little: 10 ms for all of an or of 50,000 tests. With no table, an evaluation in batches usually takes two to four times as long as one test at a time. **It's far slower if many guesses are wrong while many kept results lie ahead,** since each batch steps through those again. With no table, 1,000 wrong guesses ahead of 1,000 kept results took 15 s, against under 0.1 s.
+The limits don't cover time, or the copies of the formula itself. Each step that's planned takes time in proportion to the formula that's left, and up to ten times as much if that has repeats. **With no table, each evaluation pays that again for every test that it runs.** Two kinds of formula are spared most of that, but **ones that are nearly the same can still take minutes:**
+- **One at-least of different, unguarded tests,** with or without nots. That holds behind other tests too, if every run that gets that far is left with the same group. But "at least 50 of 10,000" with one test written twice takes 85 s to plan. A group that has nested parts, or that runs while other parts wait, is as slow or slower.
+- **A chain of guards that never leaves a choice of test.** A step then takes no time for the guards that are still to come. But a first-match list of 2,000, or else one costly test with no guard, takes 15 s to plan and as long to evaluate. That grows with the cube of its length.
+
+Batches look ahead, which takes steps too. With a table that's little: 4 ms for all of an or of 50,000 tests. With no table, a long evaluation in batches usually takes two to four times as long as one test at a time. It takes more in these cases:
+- **The answer comes early,** since the first batch still looks ahead for its whole size. Take the and of 20 tests and at least 10,000 of 20,000 more, where the first test fails. That takes 0.1 ms singly, and 16 ms at size 100 or more. If the at-least is of 10,000 pairs, it takes 0.4 ms singly, 60 ms at size 100, and 3 s at the largest size.
+- **Many guesses are wrong.** If every one of the 1,000 rules above fails, its 1,000 batches of up to 100 take 3 s in all. A batch jumps over the kept results that an earlier one went through, if it's left with the same formula. Otherwise it steps through them again. For those jumps, an evaluation may keep a few dozen copies of what's left of the formula.
 
 ## What's proved
 
@@ -229,9 +238,12 @@ Random formulas with repeats, nots and both kinds of guard are compared with a p
 - A sampled cost is the same each time, and near the real one for 20 tests or a chain of guards.
 - The default search is enough for 14 tests, and costs are exact whenever the table fits.
 - An `:at_most` cost is no more than that of the formula's tests and guards.
-- Which `PlanError` a refusal gives, and how ties are broken.
+- Which `PlanError` a refusal gives.
+- How ties are broken. That's compared with exact arithmetic, and across units of cost (tests/ties.tests).
+- A large at-least runs its tests in the ratio rule's order (ranking.tests).
 - The stack has room for a formula that's nested 10,000 deep, or 1,000 deep in a web page. The page is tried in the simulated browser (test/web_page.sh), and not in a real one.
 - Checking 200,000 tests' guards, or choosing among 150,000 tests, takes seconds at most.
+- Long chains of guards, large at-leasts and batches with many wrong guesses take seconds at most (the scripts in test/).
 - Eight large plans each take at most 130 MB and a minute (test/full_size.py). The other figures for time and memory, and the error of a large formula's sample, were measured by hand.
 
 Calling `record` on a run that has its answer is caught at run time, by a panic. So is returning the wrong number of results for a batch.
