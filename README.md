@@ -84,7 +84,7 @@ blocked: true
 
 A test that's both plain and under a not is still one test. It's run and paid for once, and its chance is its chance of passing.
 
-The answer can be certain while the formula still names tests, as in "a or not a", or "old list and new list". A strategy that `is_known_best` allows for that, and then runs nothing more, not even a free test. A result that you gave no chance still counts as possible. **A strategy that isn't known to be best may miss such a certainty,** and pay for tests that can't change its answer.
+The answer can be certain while the formula still names tests, as in "a or not a", or "old list and new list". A strategy that `is_known_best` allows for that, and then runs nothing more, not even a free test. A result that you gave no chance still counts as possible, so its test is run if the answer depends on it, and the worst cost includes it. **A strategy that isn't known to be best may miss such a certainty,** and pay for tests that can't change its answer.
 
 ## Several tests in one round trip
 
@@ -136,9 +136,9 @@ A result is used only when the strategy reaches its test, so **a batch may hold 
 
 **Guards.** A guarded test runs only after its guard has run and given the result that it needs, and its chance is its chance from then. If the guard gives the other result, or can't run itself, the test can't run. It then counts as failed, so its not is true. But it hasn't run and failed, so no test behind it runs, of either kind. A guard needn't be in the formula, may serve tests of both kinds, and may have a guard of its own.
 
-**Ties.** The search takes the next test with the lowest expected cost. A cost that's above the lowest by at most one part in a trillion (1e-12) ties with it, so that neither rounding nor the unit decides. A tie goes to the lowest worst cost, with the same margin, and then to the test that's first in what's left of the formula.
+**Ties.** The search takes the next test with the lowest expected cost. A cost that's above the lowest by at most one part in a trillion (1e-12) ties with it, so that neither rounding nor the unit decides. A tie goes to the lowest worst cost, with the same margin, and then to the test that's first in what's left of the formula. The ratio rule has no such margin, so there rounding can decide.
 
-**Refusals.** `plan` fails with a `PlanError` if a name is unknown or is given to two tests, a cost is negative or not finite, a chance is outside 0 to 1, guards form a cycle, the costs' total is over half of the largest float, or the formula is nested more than 10,000 deep, or more than a lower `Limits.nesting`. Each not is one level.
+**Refusals.** `plan` fails with a `PlanError` if a name is unknown or is given to two tests, a cost is negative or not finite, a chance is outside 0 to 1, guards form a cycle, the costs' total is over half of the largest float, or the formula is nested more than 10,000 deep, or more than a lower `Limits.nesting`. Each not is one level, even where two of them cancel out.
 
 **In a web page,** the stack has no room for 10,000 levels, so plan with `checkorder.plan(formula, tests, Limits { nesting: 1_000 })`. A deeper formula is then refused with `:too_deep`, which the page can catch. Without that limit, one that's a few thousand deep panics.
 
@@ -148,7 +148,7 @@ Planning goes as far as its two `Limits` on size allow. Both are 1,000,000 by de
 
 1. **Search.** It tries every next test in every partly evaluated formula, and finds the lowest expected cost. `search_size` is usually enough for about 14 tests, or fewer if they're often repeated.
 2. **The ratio rule.** Where the search hasn't reached, it runs the test that pays least for its chance of settling the formula. The costs that are reported are still exact.
-3. **No table.** A strategy is normally written out as a table, which makes a run very quick. If that would exceed `table_size`, as it can with many repeated tests or with hundreds of nested ones, each run applies the ratio rule as it goes. The expected cost is then `:about` the mean of some simulated runs. The worst cost is `:at_most` the cost of all the formula's tests and guards.
+3. **No table.** A strategy is normally written out as a table, which makes a run very quick. If that would exceed `table_size`, as it can with many repeated tests or with hundreds of nested ones, each run applies the ratio rule as it goes, even if the search had finished. The expected cost is then `:about` the mean of some simulated runs. The worst cost is `:at_most` the cost of all the formula's tests and guards.
 
 **When one at-least has exact costs.** Take the number of its tests that have to pass, or the number of failures that would settle it if that's smaller, and multiply by the number of tests. With the default `table_size`, the costs are exact up to about 250,000, or 500,000 if the tests are all alike. So they are for "at least 50 of 10,000", and "25,000 of 50,000" gets an estimate. So can a smaller one in which many unlike tests tie on cost over chance of failing. A larger `table_size` takes exact costs further, for more memory.
 
@@ -235,7 +235,8 @@ Random formulas with repeats, nots and both kinds of guard are compared with a p
 - The ratio rule is the best on a single group, and costs what its table above says.
 - The not of a formula runs the same tests in the same order, at the same costs.
 - A test that the formula neither names nor needs as a guard is never run.
-- A sampled cost is the same each time, and near the real one for 20 tests or a chain of guards.
+- The same input gives the same strategy and costs, even where they're sampled.
+- A sampled cost is near the real one for 20 tests or a chain of guards.
 - The default search is enough for 14 tests, and costs are exact whenever the table fits.
 - An `:at_most` cost is no more than that of the formula's tests and guards.
 - Which `PlanError` a refusal gives.
