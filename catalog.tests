@@ -1,6 +1,5 @@
 import random
-
-fn coin(name: Str, guard: Text? = none) -> Test { Test { name, cost: 1.0, chance: 0.5, guard } }
+import ./tests/helpers { coin }
 
 test "a chain starts at the outermost guard, wherever that was declared" {
   catalog = Catalog([coin("body", "header"), coin("open"), coin("header", "open")])

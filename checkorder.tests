@@ -2,6 +2,7 @@ import random
 import sim
 import tasks
 import ./model { Problem, World }
+import ./tests/helpers { alike, coin, is_exactly, named, trace_run }
 
 const spam_tests: List<Test> = [
   Test { name: "has link", cost: 1.0, chance: 0.25 },
@@ -14,17 +15,6 @@ const spam = Formula.any_of([
   :all_of([:test("reads as spam"), :test("new sender")]),
   :all_of([:test("link is listed"), :test("new sender")]),
 ])
-
-// The names of the tests that run, in order, and the answer.
-fn trace_run(strategy: Strategy, passing: Set<Text>) -> (List<Text>, Bool) {
-  var ran = List<Text>()
-  answer = strategy.evaluate(name => {
-    ran.push(name)
-    passing.has(name)
-  })
-
-  (ran, answer)
-}
 
 // Checks one run against the spec's three rules, and that it keeps to the formula's own tests.
 // Returns what it cost.
@@ -110,8 +100,6 @@ fn measure(strategy: Strategy, problem: Problem) -> (F64, F64) {
   (expected, worst)
 }
 
-fn is_exactly(cost: Cost, amount: F64) -> Bool { cost is :exact(known) and is_close(known, amount) }
-
 test "every run keeps the rules, and the costs are those of all the runs" (seed: Int) {
   plain = model.random_problem(seed, 7)
   problem = each(plain, plain.with_failures(seed))
@@ -151,8 +139,8 @@ test "a formula that needs no tests costs nothing" {
 }
 
 test "runs that are left with the same formula share their steps" {
-  tests = List.filled_by(40, at => Test { name: "t{at}", cost: 1.0, chance: 0.5 })
-  strategy = plan(:at_least(20, tests.map(test => Formula.test(test.name))), tests)
+  tests = alike(40)
+  strategy = plan(:at_least(20, named(tests)), tests)
 
   // Before it's settled, up to 19 tests can have passed and up to 20 can have failed.
   expect strategy.steps.layers.sum(layer => layer.size) == 20 * 21
@@ -230,18 +218,16 @@ test "a search that's cut short does no worse than the ratio rule" (seed: Int, b
 test "the ratio rule is the best order for one group of unguarded tests" (seed: Int) {
   tests = model.random_problem(seed, 7).tests.map(test => Test { ..test, guard: none })
   for count in 1..=tests.size {
-    formula = Formula.at_least(count, tests.map(test => Formula.test(test.name)))
+    formula = Formula.at_least(count, named(tests))
     guessed = plan(formula, tests, Limits { search_size: 0 })
     expect is_exactly(guessed.expected_cost, plan(formula, tests).expected_cost.amount())
   }
 }
 
-fn coins(names: [Text]) -> List<Test> { names.map(name => Test { name, cost: 1.0, chance: 0.5 }) }
-
 test "a full tie goes to the test that's first in the formula, however the tests are listed" {
   order: List<Text> = each(["a", "b", "c"], ["b", "c", "a"], ["c", "a", "b"], ["c", "b", "a"])
   parts = order.map(name => Formula.test(name))
-  tests = coins(["a", "b", "c"])
+  tests = [coin("a"), coin("b"), coin("c")]
   expect trace_run(plan(:any_of(parts), tests), Set()).0 == order
   expect trace_run(plan(:all_of(parts), tests), Set.of(order)).0 == order
   expect trace_run(plan(:at_least(2, parts), tests), Set.of(order[..1])).0 == order
@@ -249,7 +235,7 @@ test "a full tie goes to the test that's first in the formula, however the tests
 
 test "a part that's settled no longer counts in a tie" {
   formula = Formula.any_of([:all_of([:test("free"), :test("b")]), :test("a"), :test("b")])
-  tests = coins(["a", "b"]) + [Test { name: "free", cost: 0.0, chance: 0.5 }]
+  tests = [coin("a"), coin("b"), Test { ..coin("free"), cost: 0.0 }]
   expect trace_run(plan(formula, tests), Set()).0 == ["free", "a", "b"]
   expect trace_run(plan(formula, tests), Set.of(["free"])).0 == ["free", "b", "a"]
 }
@@ -407,7 +393,7 @@ test "the ratio rule is still the best order for one group, whichever of it is n
 ) {
   tests = model.random_problem(seed, 7).tests.map(test => Test { ..test, guard: none })
   for count in 1..=tests.size {
-    group = Formula.at_least(count, tests.map(test => Formula.test(test.name)))
+    group = Formula.at_least(count, named(tests))
     formula = Problem { formula: group, tests }.with_failures(seed).formula
     guessed = plan(formula, tests, Limits { search_size: 0 })
     expect is_exactly(guessed.expected_cost, plan(formula, tests).expected_cost.amount())

@@ -2,6 +2,7 @@ import random
 import ./formula { Formula }
 import ./model { Problem }
 import ./residual as residuals
+import ./tests/helpers { alike, named }
 
 // One group with nots, ties, free tests and certain ones.
 fn random_group(seed: Int) -> (Residual, Catalog) {
@@ -14,7 +15,7 @@ fn random_group(seed: Int) -> (Residual, Catalog) {
   })
 
   count = rng.between(-10, tests.size + 10).clamp(1, tests.size)
-  group = Formula.at_least(count, tests.map(test => Formula.test(test.name)))
+  group = Formula.at_least(count, named(tests))
   formula = Problem { formula: group, tests }.with_failures(seed).formula
   catalog = Catalog(tests)
   :open(residual) = residuals.start(formula, catalog) else panic("the formula is open")
@@ -48,10 +49,10 @@ test "on every branch it runs the ratio rule's test, and has one cursor for each
 }
 
 test "a group with a repeat, a guard or a nested part isn't ranked" {
-  var tests = List.filled_by(fewest_parts + 3, at => Test { name: "{at}", cost: 1.0, chance: 0.5 })
+  var tests = alike(fewest_parts + 3)
   tests[1].guard = "0"
   odd_part: Formula = each(:not(:test("3")), :test("1"), :all_of([:test("0"), :test("2")]))
-  parts = tests[3..].map(test => Formula.test(test.name)) + [odd_part]
+  parts = named(tests[3..]) + [odd_part]
   catalog = Catalog(tests)
   :open(residual) = residuals.start(:at_least(2, parts), catalog) else panic("the formula is open")
   expect Ranking.of(residual, catalog) is none

@@ -1,6 +1,7 @@
 import random
 import ./formula { Formula, Test }
 import ./residual as residuals
+import ./tests/helpers { named }
 
 const tests: List<Test> = [
   Test { name: "likely", cost: 2.0, chance: 0.9 },
@@ -95,7 +96,7 @@ test "choosing a test takes about as long as reading the formula, whatever its g
   var rng = random.new(each(0..3))
   many =
     List.filled_by(150_000, at => Test { name: "{at}", cost: rng.float(), chance: rng.float() })
-  var parts = many.map(test => Formula.test(test.name))
+  var parts = named(many)
   if each(false, true) {
     for at in 0..parts.size by 3 { parts[at] = :test("{rng.below(100)}") }
   }

@@ -1,13 +1,10 @@
 import random
 import ./formula { Test }
 import ./model
+import ./tests/helpers { coin }
 
 // Tests 0, 1 and 2 are a, b and c, and c is guarded by a.
-const abc: List<Test> = [
-  Test { name: "a", cost: 1.0, chance: 0.5 },
-  Test { name: "b", cost: 1.0, chance: 0.5 },
-  Test { name: "c", cost: 1.0, chance: 0.5, guard: "a" },
-]
+const abc: List<Test> = [coin("a"), coin("b"), coin("c", "a")]
 
 fn start_abc(formula: Formula) -> State { start(formula, Catalog(abc)) }
 

@@ -2,12 +2,7 @@
 import ./checkorder { Limits }
 import ./formula { Formula }
 import ./residual as residuals
-
-fn alike(count: Size, chance: F64) -> List<Test> {
-  List.filled_by(count, at => Test { name: "{at}", cost: 1.0, chance })
-}
-
-fn named(tests: [Test]) -> List<Formula> { tests.map(test => Formula.test(test.name)) }
+import ./tests/helpers { alike, named }
 
 // How far each of `count` batches is from the ratio rule's exact cost, as a fraction of that.
 fn batch_errors(formula: Formula, tests: [Test], count: Size) -> List<F64> {
@@ -33,12 +28,12 @@ test "one batch is within 1% on a chain of guards, alone or as part of a formula
 }
 
 test "a batch's runs don't drift in number, as they part and meet again" {
-  tests = alike(200, 0.5)
+  tests = alike(200)
   expect batch_errors(:at_least(100, named(tests)), tests, 10).all(error => error.abs() <= 0.05)
 }
 
 test "batches that spread out are right on average, and as close as ten separate runs" {
-  tests = alike(120, 0.5)
+  tests = alike(120)
   formula = Formula.at_least(3, tests.chunks(3).map(clause => Formula.all_of(named(clause))))
   errors = batch_errors(formula, tests, 200)
 

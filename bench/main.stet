@@ -1,12 +1,7 @@
 // Plans one large formula with the default limits, and prints its costs. test/full_size.py runs it.
 import checkorder { Formula, Strategy, Test }
 import random
-
-fn alike(count: Size, chance: F64) -> List<Test> {
-  List.filled_by(count, at => Test { name: "{at}", cost: 1.0, chance })
-}
-
-fn named(tests: [Test]) -> List<Formula> { tests.map(test => Formula.test(test.name)) }
+import ../tests/helpers { alike, named }
 
 fn negated(tests: [Test]) -> List<Formula> { named(tests).map(part => Formula.not(part)) }
 
@@ -27,18 +22,18 @@ fn plan_failing_guard_chain() -> Strategy {
 }
 
 fn plan_wide_nots() -> Strategy {
-  tests = alike(10_000, 0.5)
+  tests = alike(10_000)
   checkorder.plan(:any_of(negated(tests)), tests)
 }
 
 fn plan_group(needed: Int, count: Size) -> Strategy {
-  tests = alike(count, 0.5)
+  tests = alike(count)
   checkorder.plan(:at_least(needed, named(tests)), tests)
 }
 
 // The slow test waits until the majority has passed, so the majority stays nested until then.
 fn plan_nested_majority() -> Strategy {
-  votes = alike(5_000, 0.5)
+  votes = alike(5_000)
   slow = Test { name: "slow", cost: 100.0, chance: 0.999 }
   checkorder.plan(:all_of([:at_least(2_500, named(votes)), :test("slow")]), votes + [slow])
 }
@@ -53,7 +48,7 @@ fn plan_tangle(not_count: Int) -> Strategy {
     }))
   })
 
-  checkorder.plan(:any_of(clauses), alike(50, 0.5))
+  checkorder.plan(:any_of(clauses), alike(50))
 }
 
 fn main() -> u8 {

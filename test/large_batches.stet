@@ -1,14 +1,7 @@
 // Evaluates large formulas in batches, with and without a table, and checks the trips that it
 // takes.
 import checkorder { Formula, Limits, Strategy, Test }
-
-fn likely_tests(count: Size) -> List<Test> {
-  List.filled_by(count, at => Test { name: "{at}", cost: 1.0, chance: 0.75 })
-}
-
-fn plan_all_of(tests: [Test], limits: Limits) -> Strategy {
-  checkorder.plan(:all_of(tests.map(test => Formula.test(test.name))), tests, limits)
-}
+import ../tests/helpers { alike, plan_all_of }
 
 // Every test passes, so each has to be asked for once.
 fn check_trips(strategy: Strategy, test_count: Int, size: Int, expected_trips: Int) {
@@ -27,13 +20,13 @@ fn check_trips(strategy: Strategy, test_count: Int, size: Int, expected_trips: I
 
 fn main() {
   for limits in [Limits {}, Limits { search_size: 0, table_size: 0 }] {
-    wide = plan_all_of(likely_tests(10_000), limits)
+    wide = plan_all_of(alike(10_000, 0.75), limits)
     check_trips(wide, 10_000, 100, 100)
     check_trips(wide, 10_000, Int.max_value(), 1)
   }
 
   // Each test is guarded by the one before, so none can share a trip.
-  var chain = likely_tests(1_000)
+  var chain = alike(1_000, 0.75)
   for at in 1..chain.size { chain[at].guard = "{at - 1}" }
   check_trips(plan_all_of(chain, Limits { table_size: 0 }), 1_000, Int.max_value(), 1_000)
 }

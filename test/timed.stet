@@ -2,6 +2,7 @@
 // machine doesn't fail them.
 import checkorder { Formula, Strategy, Test }
 import tasks
+import ../tests/helpers { trace_run }
 
 pub fn check(is_right: Bool, what: Str) {
   if is_right { return }
@@ -15,15 +16,6 @@ pub fn plan_in_time(formula: Formula, tests: [Test]) -> Strategy {
   tasks.isolated(limits: cpu(20s), () => checkorder.plan(formula, tests))
 }
 
-// The names of the tests that run, in order, and the answer.
 pub fn evaluate_in_time(strategy: Strategy, passing: Set<Text>) -> (List<Text>, Bool) {
-  tasks.isolated(limits: cpu(1s), () => {
-    var ran = List<Text>()
-    answer = strategy.evaluate(name => {
-      ran.push(name)
-      passing.has(name)
-    })
-
-    (ran, answer)
-  })
+  tasks.isolated(limits: cpu(1s), () => trace_run(strategy, passing))
 }

@@ -3,14 +3,9 @@ import checkorder { Formula, Limits, Strategy, Test }
 import random
 import tasks
 import ./timed { check, cpu }
+import ../tests/helpers { alike, named }
 
 const no_table = Limits { table_size: 0 }
-
-fn coins(kind: Str, count: Size, cost: F64) -> List<Test> {
-  List.filled_by(count, at => Test { name: "{kind} {at}", cost, chance: 0.5 })
-}
-
-fn named(tests: [Test]) -> List<Formula> { tests.map(test => Formula.test(test.name)) }
 
 // The answer, the number of batches, and the number of tests in them.
 fn batches_in_time(strategy: Strategy, size: Int, passing: Set<Text>) -> (Bool, Int, Int) {
@@ -28,7 +23,7 @@ fn batches_in_time(strategy: Strategy, size: Int, passing: Set<Text>) -> (Bool, 
 
 // Every rule fails at once, where its batch guessed that it would pass and went on to the votes.
 fn check_rules_and_votes() {
-  (own, votes) = (coins("rule", 10_000, 1.0), coins("vote", 5_000, 100.0))
+  (own, votes) = (alike(10_000, prefix: "rule "), alike(5_000, cost: 100.0, prefix: "vote "))
   rules = own.chunks(10).map(rule => Formula.all_of(named(rule)))
   passing = Set.of(votes.chunks(2).map(pair => pair[0].name))
   strategy = checkorder.plan(:all_of([:any_of(rules), :at_least(2_500, named(votes))]), own + votes)
@@ -49,8 +44,9 @@ fn check_rules_and_votes() {
 fn check_drawn_rules(seed: Int) {
   var rng = random.new(seed)
   length = rng.between(2, 6)
-  var own = coins("rule", 500 * length, 1.0), rules = List<Formula>()
-  (shared, votes) = (coins("shared", seed % 2, 10.0), coins("vote", 4_000, 1e6))
+  var own = alike(500 * length, prefix: "rule "), rules = List<Formula>()
+  (shared, votes) =
+    (alike(seed % 2, cost: 10.0, prefix: "shared "), alike(4_000, cost: 1e6, prefix: "vote "))
   for at in 0..own.size by length {
     if rng.chance(0.5) { own[at + 1].guard = own[at].name }
     rules.push(:all_of(named(own[at..at + length]) + named(shared)))

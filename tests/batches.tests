@@ -4,6 +4,7 @@ import random
 import sim
 import tasks
 import ../model { Problem, World }
+import ./helpers { alike, coin, named, plan_all_of, trace_run }
 
 // The batches that are asked for, written as "[a, b] [c]", and the answer.
 fn trace_batches(strategy: Strategy, size: Int, passing: [Text]) -> (Text, Bool) {
@@ -14,10 +15,6 @@ fn trace_batches(strategy: Strategy, size: Int, passing: [Text]) -> (Text, Bool)
   })
 
   (batches.join(" "), answer)
-}
-
-fn plan_all_of(tests: [Test], limits: Limits = Limits {}) -> Strategy {
-  checkorder.plan(:all_of(tests.map(test => Formula.test(test.name))), tests, limits)
 }
 
 fn likely(name: Str, cost: F64) -> Test { Test { name, cost, chance: 0.75 } }
@@ -100,8 +97,7 @@ test "an earlier result is followed in place of the likelier one, and takes no r
 }
 
 test "an answer that's certain from the start asks for no batch" {
-  tests: List<Test> = [Test { name: "a", cost: 1.0, chance: 0.5 }]
-  strategy = checkorder.plan(:any_of([:test("a"), :not(:test("a"))]), tests)
+  strategy = checkorder.plan(:any_of([:test("a"), :not(:test("a"))]), [coin("a")])
   expect trace_batches(strategy, 2, []) == ("", true)
 }
 
@@ -132,21 +128,17 @@ test "the wrong number of results is caught, even if the first would settle the 
 
 test "a thousand tests make ten batches of 100, with or without the search and the table" {
   set_time_limit(120s)
-  tests = List.filled_by(1_000, at => likely("{at}", 1.0))
+  tests = alike(1_000, 0.75)
   strategy = plan_all_of(tests, each(Limits {}, Limits { search_size: 0, table_size: 0 }))
-  var ran = List<Text>(), batches = List<List<Text>>()
-  expect strategy.evaluate(name => {
-    ran.push(name)
-    true
-  })
-
+  var batches = List<List<Text>>()
   expect strategy.evaluate_in_batches(100, names => {
     batches.push(names)
     names.map(_ => true)
   })
 
   expect batches.size == 10 and batches.all(batch => batch.size == 100)
-  expect batches.flat_map(batch => batch) == ran
+  expect trace_run(strategy, Set.of(tests.map(test => test.name)))
+    == (batches.flat_map(batch => batch), true)
 }
 
 test "a batch ends before a test whose guard is in it" {
@@ -296,7 +288,7 @@ test "batches are the plain model's where long stretches of results are already 
     guard: if at > 0 and rng.chance(0.1) { "{at - 1}" } else { none },
   })
 
-  parts = tests.map(test => Formula.test(test.name))
+  parts = named(tests)
   rules = parts[..40].chunks(2).map(rule => Formula.all_of(rule))
   formula = Formula.all_of([:at_least(rng.between(1, 3), rules), :at_least(20, copy parts[40..])])
   problem = Problem { formula, tests }

@@ -1,22 +1,10 @@
 // Conditions that depend on a test failing, planned as a user would.
 import checkorder { Formula, Limits, Strategy, Test }
-
-// The names of the tests that run, in order, and the answer.
-fn trace_run(strategy: Strategy, passing: [Text]) -> (List<Text>, Bool) {
-  var ran = List<Text>()
-  answer = strategy.evaluate(name => {
-    ran.push(name)
-    passing.has(name)
-  })
-
-  (ran, answer)
-}
+import ./helpers { alike, coin, trace_run }
 
 fn has_costs(strategy: Strategy, expected: F64, worst: F64) -> Bool {
   strategy.expected_cost == :exact(expected) and strategy.worst_cost == :exact(worst)
 }
-
-fn coin(name: Str) -> Test { Test { name, cost: 1.0, chance: 0.5 } }
 
 test "a test that's both plain and under a not is run and paid for once" {
   tests: List<Test> = [
@@ -32,10 +20,10 @@ test "a test that's both plain and under a not is run and paid for once" {
 
   strategy = checkorder.plan(formula, tests)
   expect strategy.is_known_best and has_costs(strategy, 30.0, 48.0)
-  expect trace_run(strategy, ["known", "forged"]) == (["known", "forged"], true)
-  expect trace_run(strategy, ["known", "listed"]) == (["known", "forged"], false)
-  expect trace_run(strategy, ["listed"]) == (["known", "listed"], true)
-  expect trace_run(strategy, ["forged"]) == (["known", "listed"], false)
+  expect trace_run(strategy, Set.of(["known", "forged"])) == (["known", "forged"], true)
+  expect trace_run(strategy, Set.of(["known", "listed"])) == (["known", "forged"], false)
+  expect trace_run(strategy, Set.of(["listed"])) == (["known", "listed"], true)
+  expect trace_run(strategy, Set.of(["forged"])) == (["known", "listed"], false)
 }
 
 test "the not of a test that can't run is true" {
@@ -46,9 +34,9 @@ test "the not of a test that can't run is true" {
 
   strategy = checkorder.plan(:not(:test("listed")), tests)
   expect strategy.is_known_best and has_costs(strategy, 11.0, 41.0)
-  expect trace_run(strategy, ["listed"]) == (["link"], true)
-  expect trace_run(strategy, ["link"]) == (["link", "listed"], true)
-  expect trace_run(strategy, ["link", "listed"]) == (["link", "listed"], false)
+  expect trace_run(strategy, Set.of(["listed"])) == (["link"], true)
+  expect trace_run(strategy, Set.of(["link"])) == (["link", "listed"], true)
+  expect trace_run(strategy, Set.of(["link", "listed"])) == (["link", "listed"], false)
 }
 
 test "a negated at-least with a negated part has its best order, with or without the search" {
@@ -62,14 +50,14 @@ test "a negated at-least with a negated part has its best order, with or without
   search_size = each(1_000_000, 0)
   strategy = checkorder.plan(formula, tests, Limits { search_size })
   expect strategy.is_known_best == (search_size > 0) and has_costs(strategy, 10.90625, 17.0)
-  expect trace_run(strategy, ["a"]) == (["a", "b"], false)
-  expect trace_run(strategy, ["a", "b"]) == (["a", "b", "c"], true)
-  expect trace_run(strategy, []) == (["a", "c"], true)
-  expect trace_run(strategy, ["c"]) == (["a", "c", "b"], false)
+  expect trace_run(strategy, Set.of(["a"])) == (["a", "b"], false)
+  expect trace_run(strategy, Set.of(["a", "b"])) == (["a", "b", "c"], true)
+  expect trace_run(strategy, Set()) == (["a", "c"], true)
+  expect trace_run(strategy, Set.of(["c"])) == (["a", "c", "b"], false)
 }
 
 test "the and of a thousand nots has exact costs, and is true just when every test fails" {
-  tests = List.filled_by(1_000, at => coin("{at}"))
+  tests = alike(1_000)
   strategy = checkorder.plan(:all_of(tests.map(test => Formula.not(:test(test.name)))), tests)
   expect has_costs(strategy, 2.0, 1_000.0)
   expect strategy.evaluate(_ => false)
@@ -81,7 +69,8 @@ test "each not is one level of nesting" {
   for _ in 0..10_000 { formula = :not(formula) }
   strategy = checkorder.plan(formula, [coin("a")])
   expect strategy.is_known_best and has_costs(strategy, 1.0, 1.0)
-  expect trace_run(strategy, ["a"]) == (["a"], true) and trace_run(strategy, []) == (["a"], false)
+  expect trace_run(strategy, Set.of(["a"])) == (["a"], true)
+    and trace_run(strategy, Set()) == (["a"], false)
   expect checkorder.plan(:not(formula), [coin("a")]) fails :too_deep
   expect checkorder.plan(:all_of([formula]), [coin("a")]) fails :too_deep
 }
@@ -95,8 +84,8 @@ test "a test whose two results lead to the same place isn't paid for" {
   formula = Formula.any_of([:all_of([a, b]), :all_of([:not(a), b])])
   strategy = checkorder.plan(formula, [coin("a"), Test { ..coin("b"), cost: 10.0 }])
   expect strategy.is_known_best and has_costs(strategy, 10.0, 10.0)
-  expect trace_run(strategy, ["b"]) == (["b"], true)
-  expect trace_run(strategy, ["a"]) == (["b"], false)
+  expect trace_run(strategy, Set.of(["b"])) == (["b"], true)
+  expect trace_run(strategy, Set.of(["a"])) == (["b"], false)
 }
 
 test "not even a free test runs if the answer is certain" {
@@ -111,7 +100,7 @@ test "a result that was given no chance keeps the answer from being certain" {
   tests: List<Test> = [Test { name: "a", cost: 0.0, chance: 1.0 }, Test { ..coin("b"), cost: 0.0 }]
   formula = Formula.all_of([:any_of([:test("b"), :not(:test("b"))]), :test("a")])
   strategy = checkorder.plan(formula, tests)
-  expect trace_run(strategy, ["a"]).1 and not trace_run(strategy, []).1
+  expect trace_run(strategy, Set.of(["a"])).1 and not trace_run(strategy, Set()).1
 }
 
 const list_tests: List<Test> = [
@@ -125,10 +114,10 @@ const lists: List<Formula> = [:test("old list"), :test("new list")]
 test "one guard chooses between a test that needs it to pass and one that needs it to fail" {
   strategy = checkorder.plan(:any_of(lists), list_tests)
   expect strategy.is_known_best and has_costs(strategy, 31.0, 61.0)
-  expect trace_run(strategy, ["v4", "old list"]) == (["v4", "old list"], true)
-  expect trace_run(strategy, ["v4", "new list"]) == (["v4", "old list"], false)
-  expect trace_run(strategy, ["new list"]) == (["v4", "new list"], true)
-  expect trace_run(strategy, ["old list"]) == (["v4", "new list"], false)
+  expect trace_run(strategy, Set.of(["v4", "old list"])) == (["v4", "old list"], true)
+  expect trace_run(strategy, Set.of(["v4", "new list"])) == (["v4", "old list"], false)
+  expect trace_run(strategy, Set.of(["new list"])) == (["v4", "new list"], true)
+  expect trace_run(strategy, Set.of(["old list"])) == (["v4", "new list"], false)
 }
 
 test "tests that need opposite results from one guard are known not to pass together" {
@@ -150,10 +139,10 @@ test "a guard that can't run hasn't failed, with or without the search and the t
   expect guessed.expected_cost is :about(mean) and (mean - 4.0).abs() <= 0.01
   expect guessed.worst_cost == :at_most(11.0) and not guessed.is_known_best
   for strategy in [best, guessed] {
-    expect trace_run(strategy, ["c"]) == (["a"], false)
-    expect trace_run(strategy, ["a", "b", "c"]) == (["a", "b"], false)
-    expect trace_run(strategy, ["a"]) == (["a", "b", "c"], false)
-    expect trace_run(strategy, ["a", "c"]) == (["a", "b", "c"], true)
+    expect trace_run(strategy, Set.of(["c"])) == (["a"], false)
+    expect trace_run(strategy, Set.of(["a", "b", "c"])) == (["a", "b"], false)
+    expect trace_run(strategy, Set.of(["a"])) == (["a", "b", "c"], false)
+    expect trace_run(strategy, Set.of(["a", "c"])) == (["a", "b", "c"], true)
   }
 }
 

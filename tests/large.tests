@@ -2,13 +2,10 @@
 import checkorder { Formula, Limits, Strategy, Test }
 import random
 import ../model
+import ./helpers { alike, named, trace_run }
 
 // Small enough that an unoptimized build soon reaches them.
 const limits = Limits { search_size: 20_000, table_size: 50_000 }
-
-fn coins(count: Size) -> List<Test> {
-  List.filled_by(count, at => Test { name: "{at}", cost: 1.0, chance: 0.5 })
-}
 
 // Runs the strategy, checks that no test runs twice, and returns the answer.
 fn answer_when(strategy: Strategy, passes: fn(Int) -> Bool) -> Bool {
@@ -20,29 +17,23 @@ fn answer_when(strategy: Strategy, passes: fn(Int) -> Bool) -> Bool {
 }
 
 test "an or of a thousand tests has exact costs" {
-  tests = coins(1_000)
-  strategy = checkorder.plan(:any_of(tests.map(test => Formula.test(test.name))), tests, limits)
+  tests = alike(1_000)
+  strategy = checkorder.plan(:any_of(named(tests)), tests, limits)
   expect strategy.expected_cost == :exact(2.0) and strategy.worst_cost == :exact(1_000.0)
   expect answer_when(strategy, at => at == 999) and not answer_when(strategy, _ => false)
 }
 
 test "a chain of a thousand guards runs in order" {
-  var tests = coins(1_000)
+  var tests = alike(1_000)
   for at in 1..1_000 { tests[at].guard = "{at - 1}" }
   strategy = checkorder.plan(:test("999"), tests)
   expect strategy.is_known_best and strategy.worst_cost == :exact(1_000.0)
-
-  var ran = List<Text>()
-  expect strategy.evaluate(name => {
-    ran.push(name)
-    true
-  })
-
-  expect ran == tests.map(test => test.name)
+  names = tests.map(test => test.name)
+  expect trace_run(strategy, Set.of(names)) == (names, true)
 }
 
 test "a long chain of guards that the formula doesn't need is soon checked" {
-  var tests = coins(200_000)
+  var tests = alike(200_000)
   for at in 1..tests.size { tests[at].guard = "{at - 1}" }
   expect checkorder.plan(:test("0"), tests).worst_cost == :exact(1.0)
 }
@@ -55,7 +46,7 @@ test "the deepest formula that's allowed can be planned and run" {
     formula = if level % 2 == 0 { :all_of(parts) } else { :any_of(parts) }
   }
 
-  strategy = checkorder.plan(formula, coins(3), each(Limits {}, Limits { table_size: 0 }))
+  strategy = checkorder.plan(formula, alike(3), each(Limits {}, Limits { table_size: 0 }))
   expect answer_when(strategy, at => at != 2) and not answer_when(strategy, at => at != 1)
 }
 
@@ -63,7 +54,7 @@ test "the deepest formula can be planned and run when every other level is a not
   set_time_limit(120s)
   var formula = Formula.test("0")
   for level in 1..=5_000 { formula = :not(:all_of([formula, :test("{level % 3}")])) }
-  strategy = checkorder.plan(formula, coins(3), each(Limits {}, Limits { table_size: 0 }))
+  strategy = checkorder.plan(formula, alike(3), each(Limits {}, Limits { table_size: 0 }))
   for results in 0..8 {
     passes = [0, 1, 2].map(at => (results >> at) % 2 == 1)
     var answer = passes[0]
@@ -80,7 +71,7 @@ test "a tangle of repeated tests that fits in no table is still answered" {
     Formula.all_of(clause.map(at => Formula.test("{at}")))
   }))
 
-  strategy = checkorder.plan(formula, coins(50), limits)
+  strategy = checkorder.plan(formula, alike(50), limits)
   expect strategy.expected_cost is :about(_) and strategy.worst_cost == :at_most(50.0)
   for _ in 0..100 {
     results = List.filled_by(50, _ => rng.chance(0.5))
@@ -89,11 +80,9 @@ test "a tangle of repeated tests that fits in no table is still answered" {
   }
 }
 
-fn named(tests: [Test]) -> List<Formula> { tests.map(test => Formula.test(test.name)) }
-
 test "the default search is enough for any one group of 14 tests" {
   set_time_limit(120s)
-  tests = coins(14)
+  tests = alike(14)
   expect checkorder.plan(:at_least(each(1..=14), named(tests)), tests).is_known_best
 }
 
@@ -108,7 +97,7 @@ test "the default search is enough for nested groups of 14 tests" {
 
 test "the default search gives up on a majority of 15 tests" {
   set_time_limit(120s)
-  tests = coins(15)
+  tests = alike(15)
   strategy = checkorder.plan(:at_least(8, named(tests)), tests)
   expect not strategy.is_known_best and strategy.worst_cost == :exact(15.0)
 }

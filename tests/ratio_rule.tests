@@ -2,6 +2,7 @@
 import checkorder { Formula, Limits, Test }
 import random { Rng }
 import ../model { Problem }
+import ./helpers { alike, named }
 
 // The ratio rule's expected cost, over the lowest.
 fn excess(problem: Problem) -> F64 {
@@ -47,8 +48,8 @@ test "it's usually near the best with nots and guards that have to fail, too" {
 // Any of `count` rules, each of which needs a test like `own`, and `shared`. Returns the expected
 // costs of that as it stands, and with `shared` taken out in front.
 fn shared_test_costs(count: Size, own: Test, shared: Test) -> (Text, Text) {
-  owns = List.filled_by(count, at => Test { ..own, name: "{own.name} {at}" })
-  parts = owns.map(test => Formula.test(test.name))
+  owns = alike(count, own.chance, own.cost)
+  parts = named(owns)
   repeated = Formula.any_of(parts.map(part => Formula.all_of([part, :test(shared.name)])))
   factored = Formula.all_of([:any_of(parts), :test(shared.name)])
   tests = owns + [shared]
@@ -98,7 +99,7 @@ fn cost_of_repeating(sharing: Sharing, seed: Int) -> F64 {
   })
 
   if rng.chance(0.3) { others[0].guard = "its guard" }
-  (parts, shared) = (owns.map(test => Formula.test(test.name)), Formula.test("shared"))
+  (parts, shared) = (named(owns), Formula.test("shared"))
   ands = parts.map(part => Formula.all_of([part, shared]))
   ors = parts.map(part => Formula.any_of([part, shared]))
   (repeated, once): (Formula, Formula) = match sharing {

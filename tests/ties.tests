@@ -2,6 +2,7 @@
 import checkorder { Cost, Formula, Strategy, Test }
 import random
 import ../model { Problem }
+import ./helpers { coin, is_exactly, trace_run }
 
 const choice =
   Formula.any_of([:all_of([:test("a"), :test("b")]), :all_of([:not(:test("a")), :test("c")])])
@@ -17,23 +18,23 @@ fn plan_choice(a: F64, b: F64, c: F64) -> Strategy {
   checkorder.plan(choice, tests)
 }
 
-fn is_exactly(cost: Cost, amount: F64) -> Bool {
-  cost is :exact(known) and (known - amount).abs() <= 1e-14 * amount
-}
+// Far less than the margin for ties, so that the wrong choice would show.
+const rounding = 1e-14
 
 test "a tie goes to the lower worst cost, however it rounds" {
   (a, b, c) = each((2.0, 1.0, 2.0), (20.0, 10.0, 20.0), (0.2, 0.1, 0.2))
   strategy = plan_choice(a, b, c)
   expect strategy.start().next() == :check("a") and strategy.is_known_best
-  expect is_exactly(strategy.expected_cost, 3.8 * b) and is_exactly(strategy.worst_cost, 4.0 * b)
+  expect is_exactly(strategy.expected_cost, 3.8 * b, rounding)
+  expect is_exactly(strategy.worst_cost, 4.0 * b, rounding)
 }
 
 test "a small saving is no tie, in any unit" {
   (c, unit) = (each(1.999, 2.0 - 1e-10), each(1.0, 1e-200, 1e200))
   strategy = plan_choice(2.0 * unit, unit, c * unit)
   expect strategy.start().next() == :check("c")
-  expect is_exactly(strategy.expected_cost, (c + 1.8) * unit)
-  expect is_exactly(strategy.worst_cost, (c + 3.0) * unit)
+  expect is_exactly(strategy.expected_cost, (c + 1.8) * unit, rounding)
+  expect is_exactly(strategy.worst_cost, (c + 3.0) * unit, rounding)
 }
 
 // Costs of 1 or 2 and chances in whole tenths, which often tie, and seldom add up exactly as
@@ -44,7 +45,7 @@ fn round_problem(seed: Int) -> Problem {
 
   // In few drawn formulas does the order change the worst cost, as it does in this one.
   if rng.chance(0.5) {
-    tests = ["a", "b", "c"].map(name => Test { name, cost: 1.0, chance: 0.5 })
+    tests = ["a", "b", "c"].map(name => coin(name))
     problem = Problem { formula: choice, tests }
   }
 
@@ -62,7 +63,8 @@ test "the expected and worst costs are those that exact arithmetic would choose"
     problem = round_problem(seed)
     strategy = checkorder.plan(problem.formula, problem.tests)
     (expected, worst) = problem.best_costs_without_rounding()
-    expect is_exactly(strategy.expected_cost, expected) and strategy.worst_cost == :exact(worst)
+    expect is_exactly(strategy.expected_cost, expected, rounding)
+    expect strategy.worst_cost == :exact(worst)
   }
 }
 
@@ -70,15 +72,7 @@ test "the expected and worst costs are those that exact arithmetic would choose"
 fn runs_in_unit(problem: Problem, unit: F64) -> List<List<Text>> {
   tests = problem.tests.map(test => Test { ..test, cost: test.cost * unit })
   strategy = checkorder.plan(problem.formula, tests)
-  problem.worlds().map(world => {
-    var ran = List<Text>()
-    _ = strategy.evaluate(name => {
-      ran.push(name)
-      world.passing.has(name)
-    })
-
-    ran
-  })
+  problem.worlds().map(world => trace_run(strategy, world.passing).0)
 }
 
 test "a best strategy is the same in any unit of cost" {
