@@ -1,10 +1,61 @@
-// A large formula may only get one batch, so these tests look at batches one at a time.
 import ./checkorder { Limits }
 import ./formula { Formula }
+import ./model { Problem }
 import ./residual as residuals
+import ./tests/checks { is_close, measure, measure_paths, spam, spam_tests }
 import ./tests/helpers { alike, named }
 
-// How far each of `count` batches is from the ratio rule's exact cost, as a fraction of that.
+test "costs that aren't exact say so" {
+  strategy = checkorder.plan(spam, spam_tests, Limits { table_size: 3 })
+  expect strategy.expected_cost is :about(_)
+  expect "{strategy.expected_cost}".starts_with("about ")
+  expect "{strategy.worst_cost}" == "at most 145"
+}
+
+test "a strategy with no table keeps the rules too, and its costs are near the real ones" {
+  seed = each(0..12)
+  plain = model.random_problem(seed, 7)
+  problem = each(plain, plain.with_failures(seed))
+  strategy = checkorder.plan(problem.formula, problem.tests, Limits { table_size: 0 })
+  (expected, worst) = measure(strategy, problem)
+
+  // The standard error of 10,000 samples is at most 0.005 of their range, so this is four of them.
+  expect (strategy.expected_cost.amount() - expected).abs() <= 0.02 * worst
+
+  // The worst cost can be many times the expected one, so that alone would say little.
+  expect (strategy.expected_cost.amount() - expected).abs() <= 0.002 * expected
+  expect worst <= strategy.worst_cost.amount() or is_close(worst, strategy.worst_cost.amount())
+}
+
+test "a sampled cost is within 2% of the real one, where the runs spread out" {
+  set_time_limit(120s)
+  problem = model.dense_problem(each(0..20), 20, 5)
+  strategy =
+    checkorder.plan(problem.formula, problem.tests, Limits { search_size: 0, table_size: 0 })
+  (expected, worst) = measure_paths(strategy.start(), problem)
+  expect strategy.expected_cost is :about(mean) and (mean - expected).abs() <= 0.02 * expected
+  expect strategy.worst_cost is :at_most(bound) and (worst <= bound or is_close(worst, bound))
+}
+
+test "a costly test counts in a sampled cost, though one run in 800 reaches it" {
+  tests: List<Test> = [
+    Test { name: "rare", cost: 1.0, chance: 0.00125 },
+    Test { name: "costly", cost: 1e6, chance: 0.5, guard: "rare" },
+  ]
+
+  strategy = checkorder.plan(:test("costly"), tests, Limits { table_size: 0 })
+  expect strategy.expected_cost is :about(mean) and (mean / 1_251.0 - 1.0).abs() <= 0.01
+}
+
+test "the same input gives the same sampled cost" {
+  Problem { formula, tests } = model.dense_problem(each(0..3), 20, 5)
+  limits = Limits { search_size: 0, table_size: 0 }
+  first = checkorder.plan(formula, tests, limits).expected_cost
+  expect first is :about(_) and checkorder.plan(formula, tests, limits).expected_cost == first
+}
+
+// How far each of `count` batches is from the ratio rule's exact cost, as a fraction of that. A
+// large formula may only get one, so each has to be close.
 fn batch_errors(formula: Formula, tests: [Test], count: Size) -> List<F64> {
   :exact(real) = checkorder.plan(formula, tests, Limits { search_size: 0 }).expected_cost
     else panic("the table fits")

@@ -2,7 +2,28 @@
 import checkorder { Formula, Limits, Test }
 import random { Rng }
 import ../model { Problem }
-import ./helpers { alike, named }
+import ./helpers { alike, is_exactly, named }
+
+test "the ratio rule is the best order for one group of unguarded tests" (seed: Int) {
+  tests = model.random_problem(seed, 7).tests.map(test => Test { ..test, guard: none })
+  for count in 1..=tests.size {
+    formula = Formula.at_least(count, named(tests))
+    guessed = checkorder.plan(formula, tests, Limits { search_size: 0 })
+    expect is_exactly(guessed.expected_cost, checkorder.plan(formula, tests).expected_cost.amount())
+  }
+}
+
+test "the ratio rule is still the best order for one group, whichever of it is negated" (
+  seed: Int,
+) {
+  tests = model.random_problem(seed, 7).tests.map(test => Test { ..test, guard: none })
+  for count in 1..=tests.size {
+    group = Formula.at_least(count, named(tests))
+    formula = Problem { formula: group, tests }.with_failures(seed).formula
+    guessed = checkorder.plan(formula, tests, Limits { search_size: 0 })
+    expect is_exactly(guessed.expected_cost, checkorder.plan(formula, tests).expected_cost.amount())
+  }
+}
 
 // The ratio rule's expected cost, over the lowest.
 fn excess(problem: Problem) -> F64 {

@@ -1,8 +1,40 @@
-// Next tests whose expected costs are the same, but for rounding.
-import checkorder { Cost, Formula, Strategy, Test }
+// Next tests whose expected costs are the same, or differ only by rounding.
+import checkorder { Formula, Strategy, Test }
 import random
 import ../model { Problem }
 import ./helpers { coin, is_exactly, trace_run }
+
+test "of two tests with the same expected cost, the one with the lower worst cost is first" {
+  tests = ["a", "b", "c", "d"].map(name => Test { name, cost: 1.0, chance: 1.0 })
+  strategy = checkorder.plan(
+    :any_of([
+      :all_of([:test("a"), :test("b")]),
+      :all_of([:test("b"), :test("c")]),
+      :all_of([:test("c"), :test("d")]),
+    ]),
+    tests,
+  )
+
+  // Starting with a would also cost 2 on average, but if it failed, all four might have to run.
+  expect strategy.start().next() == :check("b")
+  expect strategy.expected_cost == :exact(2.0) and strategy.worst_cost == :exact(3.0)
+}
+
+test "a full tie goes to the test that's first in the formula, however the tests are listed" {
+  order: List<Text> = each(["a", "b", "c"], ["b", "c", "a"], ["c", "a", "b"], ["c", "b", "a"])
+  parts = order.map(name => Formula.test(name))
+  tests = [coin("a"), coin("b"), coin("c")]
+  expect trace_run(checkorder.plan(:any_of(parts), tests), Set()).0 == order
+  expect trace_run(checkorder.plan(:all_of(parts), tests), Set.of(order)).0 == order
+  expect trace_run(checkorder.plan(:at_least(2, parts), tests), Set.of(order[..1])).0 == order
+}
+
+test "a part that's settled no longer counts in a tie" {
+  formula = Formula.any_of([:all_of([:test("free"), :test("b")]), :test("a"), :test("b")])
+  tests = [coin("a"), coin("b"), Test { ..coin("free"), cost: 0.0 }]
+  expect trace_run(checkorder.plan(formula, tests), Set()).0 == ["free", "a", "b"]
+  expect trace_run(checkorder.plan(formula, tests), Set.of(["free"])).0 == ["free", "b", "a"]
+}
 
 const choice =
   Formula.any_of([:all_of([:test("a"), :test("b")]), :all_of([:not(:test("a")), :test("c")])])

@@ -1,10 +1,8 @@
-// Conditions that depend on a test failing, planned as a user would.
-import checkorder { Formula, Limits, Strategy, Test }
+// Formulas with nots, and the answers that those make certain.
+import checkorder { Formula, Limits, Test }
+import ../model
+import ./checks { has_costs }
 import ./helpers { alike, coin, trace_run }
-
-fn has_costs(strategy: Strategy, expected: F64, worst: F64) -> Bool {
-  strategy.expected_cost == :exact(expected) and strategy.worst_cost == :exact(worst)
-}
 
 test "a test that's both plain and under a not is run and paid for once" {
   tests: List<Test> = [
@@ -103,52 +101,15 @@ test "a result that was given no chance keeps the answer from being certain" {
   expect trace_run(strategy, Set.of(["a"])).1 and not trace_run(strategy, Set()).1
 }
 
-const list_tests: List<Test> = [
-  Test { name: "v4", cost: 1.0, chance: 0.75 },
-  Test { name: "old list", cost: 20.0, chance: 0.25, guard: "v4" },
-  Test { name: "new list", cost: 60.0, chance: 0.5, guard: "v4", guard_must_fail: true },
-]
-
-const lists: List<Formula> = [:test("old list"), :test("new list")]
-
-test "one guard chooses between a test that needs it to pass and one that needs it to fail" {
-  strategy = checkorder.plan(:any_of(lists), list_tests)
-  expect strategy.is_known_best and has_costs(strategy, 31.0, 61.0)
-  expect trace_run(strategy, Set.of(["v4", "old list"])) == (["v4", "old list"], true)
-  expect trace_run(strategy, Set.of(["v4", "new list"])) == (["v4", "old list"], false)
-  expect trace_run(strategy, Set.of(["new list"])) == (["v4", "new list"], true)
-  expect trace_run(strategy, Set.of(["old list"])) == (["v4", "new list"], false)
-}
-
-test "tests that need opposite results from one guard are known not to pass together" {
-  strategy = checkorder.plan(:all_of(lists), list_tests)
-  expect strategy.is_known_best and has_costs(strategy, 0.0, 0.0)
-  expect strategy.start().next() == :answer(false)
-}
-
-test "a guard that can't run hasn't failed, with or without the search and the table" {
-  tests: List<Test> = [
-    coin("a"),
-    Test { name: "b", cost: 2.0, chance: 0.5, guard: "a" },
-    Test { name: "c", cost: 8.0, chance: 0.5, guard: "b", guard_must_fail: true },
-  ]
-
-  best = checkorder.plan(:test("c"), tests)
-  expect best.is_known_best and has_costs(best, 4.0, 11.0)
-  guessed = checkorder.plan(:test("c"), tests, Limits { search_size: 0, table_size: 0 })
-  expect guessed.expected_cost is :about(mean) and (mean - 4.0).abs() <= 0.01
-  expect guessed.worst_cost == :at_most(11.0) and not guessed.is_known_best
-  for strategy in [best, guessed] {
-    expect trace_run(strategy, Set.of(["c"])) == (["a"], false)
-    expect trace_run(strategy, Set.of(["a", "b", "c"])) == (["a", "b"], false)
-    expect trace_run(strategy, Set.of(["a"])) == (["a", "b", "c"], false)
-    expect trace_run(strategy, Set.of(["a", "c"])) == (["a", "b", "c"], true)
+test "a not leaves a formula's tests, their order and its costs as they were" (seed: Int) {
+  problem = model.dense_problem(seed, 6, 3).with_failures(seed)
+  limits = Limits { search_size: each(0, 1_000_000) }
+  strategy = checkorder.plan(problem.formula, problem.tests, limits)
+  opposite = checkorder.plan(:not(problem.formula), problem.tests, limits)
+  expect opposite.expected_cost == strategy.expected_cost
+  expect opposite.worst_cost == strategy.worst_cost
+  for world in problem.worlds() {
+    (ran, answer) = trace_run(strategy, world.passing)
+    expect trace_run(opposite, world.passing) == (ran, not answer)
   }
-}
-
-test "unknown guards and circles of guards are refused, whatever their kinds" {
-  x = Test { ..coin("x"), guard: "y", guard_must_fail: true }
-  y = Test { ..coin("y"), guard: "x", guard_must_fail: each(false, true) }
-  expect checkorder.plan(:test("x"), [x, y]) fails :guard_cycle("x")
-  expect checkorder.plan(:test("x"), [x]) fails :unknown_test("y")
 }
