@@ -2,13 +2,20 @@
 import sim
 import tasks
 import ./model
-import ./tests/checks { measure, measure_paths, spam, spam_tests }
-import ./tests/helpers { alike, is_exactly, named, trace_run }
+import ./tests/checks { has_costs, measure, measure_paths, spam, spam_tests }
+import ./tests/helpers { alike, coin, is_exactly, named, rising, trace_run }
 
 test "the next test depends on the results so far" {
   strategy = plan(spam, spam_tests)
   expect trace_run(strategy, Set.of(["new sender", "has link", "link is listed"])).1
   expect not trace_run(strategy, Set()).0.has("reads as spam")
+}
+
+test "names that differ in case, or are empty, are different tests" {
+  tests = [Test { ..coin("a"), cost: 4.0 }, Test { ..coin("A"), cost: 2.0 }, coin("")]
+  strategy = plan(:any_of(named(tests)), tests)
+  expect has_costs(strategy, 3.0, 7.0)
+  expect trace_run(strategy, Set.of(["a"])) == (["", "A", "a"], true)
 }
 
 data LookupDown {}
@@ -25,6 +32,32 @@ test "a copy of a run carries on by itself" {
   passed.record(true)
   failed.record(false)
   expect passed.next() == :answer(true) and failed.next() == :answer(false)
+}
+
+// Gives every test the same result. Returns the names that were asked for, and the answer.
+fn finish(edit run: Run, passed: Bool) -> (List<Text>, Bool) {
+  var asked = List<Text>()
+  loop {
+    match run.next() {
+      :answer(answer) => return (asked, answer)
+      :check(name) => asked.push(name)
+    }
+
+    run.record(passed)
+  }
+}
+
+test "a copy that's made partway through a large at-least carries on by itself" {
+  tests = rising(120)
+  strategy = plan(:at_least(3, named(tests)), tests, each(Limits {}, Limits { table_size: 0 }))
+  var first = strategy.start()
+  expect first.next() == :check("1")
+  first.record(true)
+
+  var second = copy first
+  expect finish(edit first, true) == (["2", "3"], true)
+  (asked, answer) = finish(edit second, false)
+  expect asked.size == 118 and not answer
 }
 
 test "a run that has its answer refuses another result" {

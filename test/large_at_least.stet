@@ -2,7 +2,7 @@
 import checkorder { Cost, Formula, Strategy, Test }
 import random
 import ./timed { check, evaluate_in_time, plan_in_time }
-import ../tests/helpers { alike, is_exactly, named }
+import ../tests/helpers { alike, is_exactly, named, rising }
 
 fn plan_group(needed: Int, tests: [Test]) -> Strategy {
   plan_in_time(:at_least(needed, named(tests)), tests)
@@ -53,9 +53,7 @@ fn main() {
 
   check_group(50, alike(10_000), 100.0, 10_000.0)
   check_group(100, alike(5_000), 200.0, 5_000.0)
-
-  rising = List.filled_by(20_000, at => Test { name: "{at + 1}", cost: F64(at + 1), chance: 0.5 })
-  check_group(3, rising, 24.0, 200_010_000.0)
+  check_group(3, rising(20_000), 24.0, 200_010_000.0)
 
   // A majority of 50,000 coins takes 49,822 tosses on average.
   majority = plan_group(25_000, alike(50_000))

@@ -4,18 +4,8 @@ import random
 import sim
 import tasks
 import ../model { Problem, World }
-import ./helpers { alike, coin, named, plan_all_of, trace_run }
-
-// The batches that are asked for, written as "[a, b] [c]", and the answer.
-fn trace_batches(strategy: Strategy, size: Int, passing: [Text]) -> (Text, Bool) {
-  var batches = List<Text>()
-  answer = strategy.evaluate_in_batches(size, names => {
-    batches.push("[{names.join(", ")}]")
-    names.map(name => passing.has(name))
-  })
-
-  (batches.join(" "), answer)
-}
+import ./checks { trace_batches }
+import ./helpers { alike, coin, is_exactly, named, plan_all_of, rising, trace_run }
 
 fn likely(name: Str, cost: F64) -> Test { Test { name, cost, chance: 0.75 } }
 
@@ -139,6 +129,19 @@ test "a thousand tests make ten batches of 100, with or without the search and t
   expect batches.size == 10 and batches.all(batch => batch.size == 100)
   expect trace_run(strategy, Set.of(tests.map(test => test.name)))
     == (batches.flat_map(batch => batch), true)
+}
+
+test "a large at-least has the same batches with or without a table" {
+  (tests, table_size) = (rising(120), each(1_000_000, 0))
+  strategy = checkorder.plan(:at_least(3, named(tests)), tests, Limits { table_size })
+  expect trace_batches(strategy, 2, ["1", "4", "7"]) == ("[1, 2] [3, 4] [5] [6] [7]", true)
+  if table_size > 0 {
+    expect is_exactly(strategy.expected_cost, 24.0, 1e-12)
+    expect strategy.worst_cost == :exact(7_260.0)
+  } else {
+    expect strategy.expected_cost is :about(mean) and (mean / 24.0 - 1.0).abs() <= 0.01
+    expect strategy.worst_cost == :at_most(7_260.0)
+  }
 }
 
 test "a batch ends before a test whose guard is in it" {

@@ -73,3 +73,14 @@ pub fn measure_paths(
 
   (expected, worst)
 }
+
+// The batches that are asked for, written as "[a, b] [c]", and the answer.
+pub fn trace_batches(strategy: Strategy, size: Int, passing: [Text]) -> (Text, Bool) {
+  var batches = List<Text>()
+  answer = strategy.evaluate_in_batches(size, names => {
+    batches.push("[{names.join(", ")}]")
+    names.map(name => passing.has(name))
+  })
+
+  (batches.join(" "), answer)
+}

@@ -9,6 +9,11 @@ pub fn alike(count: Size, chance: F64 = 0.5, cost: F64 = 1.0, prefix: Str = "") 
   List.filled_by(count, at => Test { name: "{prefix}{at}", cost, chance })
 }
 
+// Tests that are numbered from 1, each of which costs its number.
+pub fn rising(count: Size) -> List<Test> {
+  List.filled_by(count, at => Test { ..coin("{at + 1}"), cost: F64(at + 1) })
+}
+
 // A part for each of the tests.
 pub fn named(tests: [Test]) -> List<Formula> { tests.map(test => Formula.test(test.name)) }
 

@@ -2,6 +2,7 @@
 import checkorder { Formula, Limits, Strategy, Test }
 import random
 import ../model
+import ./checks { trace_batches }
 import ./helpers { alike, named, trace_run }
 
 // Small enough that an unoptimized build soon reaches them.
@@ -38,7 +39,7 @@ test "a long chain of guards that the formula doesn't need is soon checked" {
   expect checkorder.plan(:test("0"), tests).worst_cost == :exact(1.0)
 }
 
-test "the deepest formula that's allowed can be planned and run" {
+test "the deepest formula that's allowed can be planned and run, singly or in batches" {
   set_time_limit(120s)
   var formula = Formula.test("0")
   for level in 1..=10_000 {
@@ -48,6 +49,9 @@ test "the deepest formula that's allowed can be planned and run" {
 
   strategy = checkorder.plan(formula, alike(3), each(Limits {}, Limits { table_size: 0 }))
   expect answer_when(strategy, at => at != 2) and not answer_when(strategy, at => at != 1)
+  expect trace_batches(strategy, 3, ["0", "1"]) == ("[1, 2] [0]", true)
+  expect trace_batches(strategy, 3, ["1"]) == ("[1, 2] [0]", false)
+  expect trace_batches(strategy, 3, []) == ("[1, 2]", false)
 }
 
 test "the deepest formula can be planned and run when every other level is a not" {

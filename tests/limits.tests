@@ -1,8 +1,8 @@
 // What a plan does at, near and beyond each of its limits.
 import checkorder { Formula, Limits }
 import ../model { Problem }
-import ./checks { is_close, measure, measure_paths, spam, spam_tests }
-import ./helpers { is_exactly }
+import ./checks { has_costs, is_close, measure, measure_paths, spam, spam_tests }
+import ./helpers { coin, is_exactly, trace_run }
 
 test "a search limit of 0 or less leaves the ratio rule, with exact costs" {
   strategy = checkorder.plan(spam, spam_tests, Limits { search_size: each(0, -1, Int.min_value()) })
@@ -16,6 +16,14 @@ test "a table limit of 0 or less leaves no table, and so no claim to be the best
   (_, worst) = measure(strategy, Problem { formula: spam, tests: spam_tests })
   expect not strategy.is_known_best
   expect strategy.expected_cost is :about(_) and strategy.worst_cost == :at_most(worst)
+}
+
+test "a formula that's settled from the start needs no search and no table to be the best" {
+  (count, answer) = each((0, true), (2, false))
+  limits = Limits { search_size: 0, table_size: 0 }
+  strategy = checkorder.plan(:at_least(count, [:test("a")]), [coin("a")], limits)
+  expect trace_run(strategy, Set()) == ([], answer)
+  expect has_costs(strategy, 0.0, 0.0) and strategy.is_known_best
 }
 
 test "the largest limits are as good as none" {
