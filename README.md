@@ -168,10 +168,10 @@ So in a large formula, write a shared test once where you can, as in `shared and
 
 ### How good a sampled cost is
 
-Runs are simulated in batches, from 1,000 of them for a small formula down to one for a huge one. A batch follows 10,000 runs for as long as they're left with at most three different formulas, and one in 1,000 of them after that.
+Runs are simulated in cohorts, from 1,000 of them for a small formula down to one for a huge one. A cohort follows 10,000 runs for as long as they're left with at most three different formulas, and one in 1,000 of them after that.
 
 - With formulas of 20 tests, the tests find it within 2% of the real cost.
-- Where the runs stay together, as in a long chain of guards, they find even one batch within 1%.
+- Where the runs stay together, as in a long chain of guards, they find even one cohort within 1%.
 - **A formula that names tests a few thousand times may get only ten or twenty separate runs, even with no repeats.** If much of its cost is in a test that only some runs reach, the figure can be several times too high, or miss that test altogether. "At least 1,045 of 2,000 coin tosses, and then a test that costs a million" is reported as about 102,000, and really costs 25,000.
 - Even the largest sample can miss a costly test that's very rarely reached.
 

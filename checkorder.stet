@@ -50,7 +50,7 @@ pub type Strategy {
   first: Position,
   formula: ProofOnly<Formula>,
 }
-  claim are_valid(@catalog.tests) and @steps.is_sound(@catalog.tests)
+  claim are_valid(@catalog.tests) and @steps.is_for(@catalog.tests)
   claim state_at(@first, @steps) is some(state) and state.follows([], @formula, @catalog.tests)
   claim match @first {
     :planned(link) => identical(
@@ -107,7 +107,7 @@ fn with_table(
   take catalog: Catalog,
   is_known_best: Bool,
 ) -> Strategy {
-  proved require are_valid(catalog.tests) and steps.is_sound(catalog.tests)
+  proved require are_valid(catalog.tests) and steps.is_for(catalog.tests)
   proved require steps.state_at(start) is some(state) and state.follows([], formula, catalog.tests)
 
   first = steps.skip_needless_steps(start)
@@ -219,7 +219,7 @@ pub fn Strategy.evaluate_in_batches<E>(
   }
 
   // No test is asked for twice, in one batch or in two.
-  claim before run_batch(names, _) { are_different(names) }
+  claim before run_batch(names, _) { has_no_repeats(names) }
   claim before run_batch(names, _) {
     every run_batch(earlier, _) returned _ {
       every name in names { not earlier.has(name) }
@@ -249,7 +249,7 @@ pub fn Strategy.evaluate_in_batches<E>(
 
   var run = @start(), known = Map<Text, Bool>(), shortcuts = List<Shortcut>()
   loop {
-    invariant identical(run.strategy, self) and are_right(shortcuts, self)
+    invariant identical(run.strategy, self) and are_safe_to_take(shortcuts, self)
     invariant are_known(run.history, known)
     invariant every name, passed in known { was_given(name, passed) }
     invariant every run_batch(names, _) returned results {
@@ -287,20 +287,20 @@ fn Run.next_batch(
   known: Map<Text, Bool>,
   edit shortcuts: List<Shortcut>,
 ) -> List<Text> {
-  proved require are_right(shortcuts, @strategy)
+  proved require are_safe_to_take(shortcuts, @strategy)
   proved require size >= 1 and are_known(@history, known)
   proved require @next() is :check(name) and not known.has(name)
   claim @next() is :check(name) and result.size >= 1 and result[0] == name
-  claim are_right(shortcuts, @strategy)
-  claim result.size <= size and are_different(result)
+  claim are_safe_to_take(shortcuts, @strategy)
+  claim result.size <= size and has_no_repeats(result)
   claim every name in result { may_be_asked_for(name, known, @strategy.catalog.tests) }
   claim terminates
   claim never panics except ["deep recursion", "deep values"]
 
   var ahead = copy self, batch = List<Text>()
   while ahead.next_test() is some(test) {
-    invariant identical(ahead.strategy, @strategy) and are_right(shortcuts, @strategy)
-    invariant batch.size < size and are_different(batch)
+    invariant identical(ahead.strategy, @strategy) and are_safe_to_take(shortcuts, @strategy)
+    invariant batch.size < size and has_no_repeats(batch)
     invariant if batch.is_empty() { identical(ahead, self) } else { @next() == :check(batch[0]) }
     invariant every name in batch { has_run(name, ahead.history) }
     invariant every name in batch { may_be_asked_for(name, known, @strategy.catalog.tests) }
@@ -324,7 +324,7 @@ fn Run.next_batch(
 }
 
 fn keep_results(edit known: Map<Text, Bool>, batch: [Text], results: [Bool]) {
-  proved require are_different(batch)
+  proved require has_no_repeats(batch)
   claim results.size == batch.size
   claim every at, name in batch { known.get(name) == results[at] }
   claim every other: Text {
@@ -477,7 +477,7 @@ spec fn was_given(name: Str, passed: Bool) -> Bool {
   }
 }
 
-spec fn are_different(names: [Text]) -> Bool {
+spec fn has_no_repeats(names: [Text]) -> Bool {
   every j in 0..names.size {
     every i in 0..j { names[i] != names[j] }
   }

@@ -38,7 +38,7 @@ pub fn starting_with(test: Test, if_passed: Costs, if_failed: Costs) -> Costs {
 }
 
 pub fn of_table(steps: Table, first: Link, tests: [Test]) -> Costs {
-  proved require steps.is_sound(tests) and steps.state_at(first) is not none
+  proved require steps.is_for(tests) and steps.state_at(first) is not none
   claim are_costs_from(first, result, steps, tests)
 
   var lower = List<List<Costs>>()

@@ -42,7 +42,7 @@ pub fn tabulate(
   choose: fn(Residual, Catalog) -> Size,
 ) -> (Table, Link)? {
   proved require start.is_sound(catalog.tests)
-  claim if result is some((steps, _)) { steps.is_sound(catalog.tests) }
+  claim if result is some((steps, _)) { steps.is_for(catalog.tests) }
   claim if result is some((steps, first)) { steps.state_at(first) == State.open(start) }
 
   // The empty layers take more memory than the formula does, so this has to come before them.
@@ -326,7 +326,7 @@ spec fn Table.has_short_links_at(self, place: Place) -> Bool {
   }
 }
 
-pub spec fn Table.is_sound(self, tests: [Test]) -> Bool { identical(@tests, tests) }
+pub spec fn Table.is_for(self, tests: [Test]) -> Bool { identical(@tests, tests) }
 
 spec fn meaning(entry: Entry, ranking: Ranking?) -> Residual? {
   match entry {

@@ -31,7 +31,7 @@ pub fn Guards.new(guards: [Size?], tests: [Test]) -> Guards {
       invariant every other in order[..done] { spots[other] is not none or guards[other] is none }
       invariant if path.is_empty() { test == first } else { spots[first] is not none }
       invariant is_path(path, tests) and (path.last() else test) == test
-      invariant are_right(spots, paths + [path], tests)
+      invariant point_to_guards(spots, paths + [path], tests)
       decreases spots.count(spot => spot is none)
 
       spots[test] = Spot { path: paths.size, index: path.size }
@@ -121,7 +121,7 @@ pub proof fn has_earlier_guards(test: Int, fewer: Int, steps: Int, tests: [Test]
   }
 }
 
-spec fn are_right(spots: [Spot?], paths: [List<Size>], tests: [Test]) -> Bool {
+spec fn point_to_guards(spots: [Spot?], paths: [List<Size>], tests: [Test]) -> Bool {
   every test, spot in spots {
     spot is none or guard_at(spot, paths) == guard_of(test, tests)
   }

@@ -24,7 +24,7 @@ pub type Ranking {
 }
   claim @by_confirm.parts.size == @parts.size and @by_refute.parts.size == @parts.size
   claim @all_needed.parts.size == @parts.size
-  claim are_different(@parts)
+  claim have_different_tests(@parts)
 
 data Part { test: Size, is_negated: Bool }
 
@@ -32,7 +32,16 @@ data Part { test: Size, is_negated: Bool }
 // are left with the same formula have the same cursor.
 pub data Cursor { part: Size, needed: Size, marks: Marks }
 
-// How far a run has got through each order.
+// How far a run has got through each order. A part has been reached if it's before the marks of
+// both `by_confirm` and `by_refute`, or before that of `all_needed`.
+//
+// Take at least 2 of a (3, 0.25), b (1, 0.75) and c (1, 0.5), each given as (cost, chance). The
+// cheapest to refute is c, and a ties with b. Each | below is a mark.
+//
+//                    by_confirm   by_refute   all_needed   next
+//   at the start     b c | a      c | b a     | c a b      c, the first of b and c in `by_refute`
+//   if c passes      b c | a      c b | a     | c a b      b, the only candidate that's left
+//   if c fails       b c a |      c | b a     c a | b      a, since a and b are now both needed
 pub data Marks { confirm: Size, refute: Size = 0, all_needed: Size = 0 }
 
 pub type Progress = settled(Bool) | open(Cursor)
@@ -64,7 +73,7 @@ pub fn Ranking.of(residual: Residual, catalog: Catalog) -> (Ranking, Cursor)? {
 }
 
 fn different_parts(group: [Residual]) -> List<Part>? {
-  claim if result is some(parts) { are_different(parts) and stand_for(parts, group) }
+  claim if result is some(parts) { have_different_tests(parts) and stand_for(parts, group) }
 
   var parts = List<Part>(), seen = BitSet()
   for part in group {
@@ -292,7 +301,7 @@ spec fn Part.residual(self) -> Residual {
   if @is_negated { :not_chain(chain) } else { :chain(chain) }
 }
 
-spec fn are_different(parts: [Part]) -> Bool {
+spec fn have_different_tests(parts: [Part]) -> Bool {
   every j in 0..parts.size {
     every i in 0..j { parts[i].test != parts[j].test }
   }

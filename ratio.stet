@@ -21,6 +21,9 @@ pub data Outlook {
   refute_ratio: F64,
 }
 
+// What comes of going through a group's parts in order, until its answer is known.
+data Forecast { cost: F64, pass_chance: F64, fail_chance: F64 }
+
 pub fn next_test(residual: Residual, catalog: Catalog) -> Size {
   proved require residual.is_sound(catalog.tests)
   claim residual.is_ready(result)
@@ -161,7 +164,8 @@ fn group_outlook(count: Int, take parts: List<Outlook>) -> Outlook {
   first_test = first_test_among(count, parts)
   fails_sooner = 2 * count > parts.size + 1
   parts.sort_by(part => if fails_sooner { part.refute_ratio } else { part.confirm_ratio })
-  (cost, pass_chance, fail_chance) = if min(count, parts.size - count + 1) <= most_tallies {
+  tallies = min(count, parts.size - count + 1)
+  Forecast { cost, pass_chance, fail_chance } = if tallies <= most_tallies {
     evaluate_in_order(count, parts)
   } else {
     estimate_in_order(count, parts)
@@ -174,9 +178,8 @@ fn group_outlook(count: Int, take parts: List<Outlook>) -> Outlook {
   Outlook { first_test, cost, pass_chance, confirm_ratio, refute_ratio }
 }
 
-// The expected cost of going through the parts until the answer is known, the chance that at least
-// `count` pass, and the chance that fewer do.
-fn evaluate_in_order(count: Int, parts: [Outlook]) -> (F64, F64, F64) {
+// The exact forecast for a group that needs `count` of its parts to pass.
+fn evaluate_in_order(count: Int, parts: [Outlook]) -> Forecast {
   proved require 1 <= count <= parts.size
 
   // `chances[n]` is the chance that n parts have passed so far. It stops changing once n settles
@@ -192,11 +195,11 @@ fn evaluate_in_order(count: Int, parts: [Outlook]) -> (F64, F64, F64) {
     }
   }
 
-  (cost, chances[count], chances[..count].sum())
+  Forecast { cost, pass_chance: chances[count], fail_chance: chances[..count].sum() }
 }
 
-// The same three numbers, supposing that the tally of passes follows a bell curve.
-fn estimate_in_order(count: Int, parts: [Outlook]) -> (F64, F64, F64) {
+// The same, supposing that the tally of passes follows a bell curve.
+fn estimate_in_order(count: Int, parts: [Outlook]) -> Forecast {
   proved require 1 <= count <= parts.size
 
   var tally = Tally {}, cost = 0.0
@@ -208,7 +211,7 @@ fn estimate_in_order(count: Int, parts: [Outlook]) -> (F64, F64, F64) {
   }
 
   fail_chance = tally.chance_below(count)
-  (cost, 1.0 - fail_chance, fail_chance)
+  Forecast { cost, pass_chance: 1.0 - fail_chance, fail_chance }
 }
 
 // How many of a group's parts have passed so far.

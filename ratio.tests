@@ -65,9 +65,12 @@ test "a group's cost counts only the parts that it reaches" {
     refute_ratio: 2.0,
   }
 
-  expect evaluate_in_order(1, [coin, coin, coin]) == (1.75, 0.875, 0.125)
-  expect evaluate_in_order(2, [coin, coin, coin]) == (2.5, 0.5, 0.5)
-  expect evaluate_in_order(3, [coin, coin, coin]) == (1.75, 0.125, 0.875)
+  expect evaluate_in_order(1, [coin, coin, coin])
+    == Forecast { cost: 1.75, pass_chance: 0.875, fail_chance: 0.125 }
+  expect evaluate_in_order(2, [coin, coin, coin])
+    == Forecast { cost: 2.5, pass_chance: 0.5, fail_chance: 0.5 }
+  expect evaluate_in_order(3, [coin, coin, coin])
+    == Forecast { cost: 1.75, pass_chance: 0.125, fail_chance: 0.875 }
 }
 
 test "a wide group's estimate is near its real cost and chances" (seed: Int) {
@@ -84,10 +87,11 @@ test "a wide group's estimate is near its real cost and chances" (seed: Int) {
   })
 
   count = rng.between(most_tallies + 1, parts.size - most_tallies)
-  (cost, pass_chance, fail_chance) = evaluate_in_order(count, parts)
+  exact = evaluate_in_order(count, parts)
   estimate = estimate_in_order(count, parts)
-  expect (estimate.0 / cost - 1.0).abs() <= 0.001
-  expect (estimate.1 - pass_chance).abs() <= 0.005 and (estimate.2 - fail_chance).abs() <= 0.005
+  expect (estimate.cost / exact.cost - 1.0).abs() <= 0.001
+  expect (estimate.pass_chance - exact.pass_chance).abs() <= 0.005
+  expect (estimate.fail_chance - exact.fail_chance).abs() <= 0.005
 }
 
 test "choosing a test takes about as long as reading the formula, whatever its groups need" {

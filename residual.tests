@@ -34,7 +34,7 @@ test "a guarded test is ready once its guard passes, and fails with it" {
   expect residual.after(0, false, Catalog(abc)) == :settled(false)
 }
 
-test "nesting is limited only by the stack" {
+test "a formula may be nested 10,000 deep, and no deeper" {
   var formula = Formula.test("b")
   for _ in 0..10_000 { formula = :all_of([formula]) }
   expect start_abc(formula) == only(1)

@@ -1,24 +1,24 @@
 // Estimates what the ratio rule costs, by simulating its runs.
 //
 // A step takes as long as its formula is large, so there may only be time for a few separate runs.
-// But runs that are left with the same formula can take their step together. So they go in batches,
-// and a batch gets a close estimate for as long as its runs stay together.
+// But runs that are left with the same formula can take their step together. So they go in cohorts,
+// and a cohort gets a close estimate for as long as its runs stay together.
 import random { Rng }
 import ./catalog { Catalog }
 import ./formula { Test }
 import ./remainder { Remainder }
 import ./residual { Residual }
 
-// A batch follows all of its runs while they're left with at most `few_formulas` different
+// A cohort follows all of its runs while they're left with at most `few_formulas` different
 // formulas. Once they spread out further, it follows one in every `runs_per_sample`, each by
 // itself.
-const batch_size = 10_000.0
+const cohort_size = 10_000.0
 const runs_per_sample = 1_000.0
 const few_formulas = 3
 
-// Sampling ends after `most_batches`, or sooner if the formulas that it has gone through add up to
+// Sampling ends after `most_cohorts`, or sooner if the formulas that it has gone through add up to
 // `most_work` in size, which takes a few seconds.
-const most_batches = 1_000
+const most_cohorts = 1_000
 const most_work = 20_000_000.0
 
 // The same input always gives the same number.
@@ -26,8 +26,8 @@ pub fn mean_cost(start: Residual, catalog: Catalog) -> F64 {
   proved require start.is_sound(catalog.tests)
 
   var rng = random.new(0), mean = 0.0, work = 0.0
-  for batches in 1..=most_batches {
-    mean += (batch_cost(start, catalog, edit rng, edit work) - mean) / F64(batches)
+  for cohorts in 1..=most_cohorts {
+    mean += (cohort_cost(start, catalog, edit rng, edit work) - mean) / F64(cohorts)
     if work >= most_work { break }
   }
 
@@ -37,11 +37,11 @@ pub fn mean_cost(start: Residual, catalog: Catalog) -> F64 {
 // The runs that are left with one formula.
 type Crowd { remainder: Remainder, runs: F64 }
 
-// The mean cost of one batch's runs. Every rounding is fair, so on average it's the real cost.
-fn batch_cost(start: Residual, catalog: Catalog, edit rng: Rng, edit work: F64) -> F64 {
+// The mean cost of one cohort's runs. Every rounding is fair, so on average it's the real cost.
+fn cohort_cost(start: Residual, catalog: Catalog, edit rng: Rng, edit work: F64) -> F64 {
   proved require start.is_sound(catalog.tests)
 
-  var crowds: List<Crowd> = [Crowd { remainder: :formula(start), runs: batch_size }], cost = 0.0
+  var crowds: List<Crowd> = [Crowd { remainder: :formula(start), runs: cohort_size }], cost = 0.0
   spec var largest = start.exact_size()
   while 1 <= crowds.size <= few_formulas {
     invariant are_within(largest, crowds, catalog.tests)
@@ -54,7 +54,7 @@ fn batch_cost(start: Residual, catalog: Catalog, edit rng: Rng, edit work: F64) 
     for crowd in take crowds {
       work += F64(crowd.remainder.size())
       test = crowd.remainder.next_test(catalog)
-      cost += crowd.runs / batch_size * catalog.tests[test].cost
+      cost += crowd.runs / cohort_size * catalog.tests[test].cost
       passes = (crowd.runs * catalog.tests[test].chance + rng.float()).floor()
       for (passed, runs) in [(true, passes), (false, crowd.runs - passes)] {
         if runs > 0.0 and take crowd.remainder.after(test, passed, catalog) is :open(remainder) {
@@ -74,7 +74,8 @@ fn batch_cost(start: Residual, catalog: Catalog, edit rng: Rng, edit work: F64) 
     samples = due.floor()
     due -= samples
     for _ in 0..samples.to_int_clamped(0, Int.max_value()) {
-      cost += runs_per_sample / batch_size * run_cost(crowd.remainder, catalog, edit rng, edit work)
+      cost += runs_per_sample / cohort_size
+        * run_cost(crowd.remainder, catalog, edit rng, edit work)
     }
   }
 

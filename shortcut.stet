@@ -19,8 +19,8 @@ fn Run.snapshot(self) -> Snapshot { Snapshot { position: @position, history: @hi
 
 // Moves on for as long as the next test's result is known.
 fn Run.skip_known(edit self, known: Map<Text, Bool>, edit shortcuts: List<Shortcut>) {
-  proved require are_right(shortcuts, @strategy) and @known_result(known) is not none
-  claim are_right(shortcuts, @strategy) and @comes_from(old self)
+  proved require are_safe_to_take(shortcuts, @strategy) and @known_result(known) is not none
+  claim are_safe_to_take(shortcuts, @strategy) and @comes_from(old self)
   claim @size_left() < (old self).size_left()
 
   var entrances = List<Snapshot>()
@@ -73,8 +73,8 @@ fn entrance_at(position: Position, shortcuts: [Shortcut]) -> (Size, Size)? {
 
 // Moves the end past the results that have come in since.
 fn Shortcut.extend(edit self, known: Map<Text, Bool>, strategy: Strategy) {
-  proved require @is_right(strategy)
-  claim @is_right(strategy) and identical(@entrances, old @entrances)
+  proved require @is_safe_to_take(strategy)
+  claim @is_safe_to_take(strategy) and identical(@entrances, old @entrances)
 
   var run = Run { strategy, position: @end.position, history: @end.history }
   while run.known_result(known) is some(passed) {
@@ -100,11 +100,11 @@ fn Run.known_result(self, known: Map<Text, Bool>) -> Bool? { known.get((try @nex
 
 // What follows defines the terms that the claims use.
 
-spec fn are_right(shortcuts: [Shortcut], strategy: Strategy) -> Bool {
-  every shortcut in shortcuts { shortcut.is_right(strategy) }
+spec fn are_safe_to_take(shortcuts: [Shortcut], strategy: Strategy) -> Bool {
+  every shortcut in shortcuts { shortcut.is_safe_to_take(strategy) }
 }
 
-spec fn Shortcut.is_right(self, strategy: Strategy) -> Bool {
+spec fn Shortcut.is_safe_to_take(self, strategy: Strategy) -> Bool {
   can_be_at(@end.position, @end.history, strategy)
     and every entrance in @entrances { entrance.goes_on_to(@end, strategy) }
 }
