@@ -12,8 +12,8 @@ import ./formula as formulas {
   Outcome, agrees_with, are_valid, guard_has_allowed, has_run, is_possible, max_nesting,
 }
 import ./ratio
-import ./remainder { Remainder, Sequel }
-import ./residual as residuals { Residual, State }
+import ./remainder { Remainder, in_full }
+import ./residual as residuals { Residual, State, follows, state_is_sound, state_names, state_size }
 import ./sampling
 import ./search { Search }
 
@@ -51,7 +51,7 @@ pub type Strategy {
   formula: ProofOnly<Formula>,
 }
   claim are_valid(@catalog.tests) and @steps.is_for(@catalog.tests)
-  claim state_at(@first, @steps) is some(state) and state.follows([], @formula, @catalog.tests)
+  claim state_at(@first, @steps) is some(state) and follows(state, [], @formula, @catalog.tests)
   claim match @first {
     :planned(link) => identical(
       @expected_cost,
@@ -108,7 +108,7 @@ fn with_table(
   is_known_best: Bool,
 ) -> Strategy {
   proved require are_valid(catalog.tests) and steps.is_for(catalog.tests)
-  proved require steps.state_at(start) is some(state) and state.follows([], formula, catalog.tests)
+  proved require steps.state_at(start) is some(state) and follows(state, [], formula, catalog.tests)
 
   first = steps.skip_needless_steps(start)
   exact = costs.of_table(steps, first, catalog.tests)
@@ -124,7 +124,7 @@ fn with_table(
 }
 
 fn without_table(start: Residual, formula: Formula, take catalog: Catalog) -> Strategy {
-  proved require are_valid(catalog.tests) and State.open(start).follows([], formula, catalog.tests)
+  proved require are_valid(catalog.tests) and follows(:open(start), [], formula, catalog.tests)
 
   Strategy {
     expected_cost: :about(sampling.mean_cost(start, catalog)),
@@ -137,10 +137,10 @@ fn without_table(start: Residual, formula: Formula, take catalog: Catalog) -> St
   }
 }
 
-fn by_ratio_rule(take sequel: Sequel, catalog: Catalog) -> Position {
-  proved require sequel.state() is some(state) and state.is_sound(catalog.tests)
+fn by_ratio_rule(take state: State<Remainder>, catalog: Catalog) -> Position {
+  proved require in_full(state) is some(full) and state_is_sound(full, catalog.tests)
 
-  match take sequel {
+  match take state {
     :settled(answer) => :planned(:settled(answer))
     :open(remainder) => {
       var left = remainder
@@ -410,7 +410,9 @@ fn Position.after(self, passed: Bool, strategy: Strategy) -> Position {
   claim size_at(result, strategy) < size_at(self, strategy)
   claim if @unplanned_state() is some(state) {
     result.unplanned_state() is some(left) and every test: Size {
-      if left.names(test, strategy.catalog.tests) { state.names(test, strategy.catalog.tests) }
+      if state_names(left, test, strategy.catalog.tests) {
+        state_names(state, test, strategy.catalog.tests)
+      }
     }
   }
 
@@ -447,11 +449,11 @@ spec fn Position.test_name(self, strategy: Strategy) -> Text? {
 }
 
 // What's left to find out at a position. It's none for a position that makes no sense.
-spec fn state_at(position: Position, steps: Table) -> State? {
+spec fn state_at(position: Position, steps: Table) -> State<Residual>? {
   match position {
     :planned(link) => steps.state_at(link)
     :unplanned(test, remainder) => if remainder.may_run(test) {
-      Sequel.open(remainder).state()
+      in_full(:open(remainder))
     } else {
       none
     }
@@ -463,7 +465,7 @@ spec fn can_be_at(position: Position, history: [Outcome], strategy: Strategy) ->
   opaque
 
   state_at(position, strategy.steps) is some(state)
-    and state.follows(history, strategy.formula, strategy.catalog.tests)
+    and follows(state, history, strategy.formula, strategy.catalog.tests)
     and (every outcome in history {
       guard_has_allowed(outcome.name, history, strategy.catalog.tests)
     })
@@ -497,7 +499,7 @@ spec fn may_be_asked_for(name: Str, known: Map<Text, Bool>, tests: [Test]) -> Bo
 }
 
 spec fn size_at(position: Position, strategy: Strategy) -> Int {
-  state_at(position, strategy.steps)?.exact_size() else 0
+  if state_at(position, strategy.steps) is some(state) { state_size(state) } else { 0 }
 }
 
 spec fn Run.size_left(self) -> Int { size_at(@position, @strategy) }
@@ -526,12 +528,12 @@ internal spec fn Run.costs_left(self) -> Costs? {
 }
 
 // What's left to find out. It's none at a table's step.
-internal spec fn Run.unplanned_state(self) -> State? { @position.unplanned_state() }
+internal spec fn Run.unplanned_state(self) -> State<Residual>? { @position.unplanned_state() }
 
-spec fn Position.unplanned_state(self) -> State? {
+spec fn Position.unplanned_state(self) -> State<Residual>? {
   match self {
     :planned(:step(_)) => none
     :planned(:settled(answer)) => State.settled(answer)
-    :unplanned(_, remainder) => Sequel.open(remainder).state()
+    :unplanned(_, remainder) => in_full(:open(remainder))
   }
 }

@@ -2,8 +2,8 @@
 // be left with. Runs that are left with the same formula share its step.
 import ./catalog { Catalog }
 import ./formula { Test }
-import ./ranking { Cursor, Progress, Ranking }
-import ./residual { Residual, State, add_sizes }
+import ./ranking { Cursor, Ranking }
+import ./residual { Residual, State, add_sizes, state_holds, state_size }
 
 // A step's layer is the size of its formula, so every step leads to lower layers.
 pub data Place { layer: Size, index: Size }
@@ -186,15 +186,15 @@ fn Backlog.ranked_step(edit self, cursor: Cursor, tests: [Test]) -> Step {
 
 fn Backlog.ranked(self) -> read Ranking { @ranking else panic("a cursor comes from a ranking") }
 
-inline fn Backlog.link_to(edit self, take state: State) -> Link {
+inline fn Backlog.link_to(edit self, take state: State<Residual>) -> Link {
   match take state {
     :settled(answer) => :settled(answer)
     :open(residual) => :step(@place_for(residual.size(), :formula(residual)))
   }
 }
 
-inline fn Backlog.link_to_ranked(edit self, progress: Progress) -> Link {
-  match progress {
+inline fn Backlog.link_to_ranked(edit self, state: State<Cursor>) -> Link {
+  match state {
     :settled(answer) => :settled(answer)
     :open(cursor) => :step(@place_for(@ranked().size_at(cursor), :ranked(cursor)))
   }
@@ -284,7 +284,7 @@ pub fn Table.step_at(self, place: Place) -> Step {
 
 // What follows defines the terms that the claims use.
 
-pub spec fn Table.state_at(self, link: Link) -> State? { state_of(link, @meanings) }
+pub spec fn Table.state_at(self, link: Link) -> State<Residual>? { state_of(link, @meanings) }
 
 // The step that a link leads to. It's none at an answer, and for a link that makes no sense.
 pub spec fn Table.step_from(self, link: Link) -> Step? {
@@ -306,7 +306,7 @@ pub spec fn Table.can_stand_for(self, short: Link, link: Link) -> Bool {
   short == link
     or (short is :settled(answer)
       and @state_at(link) is some(state)
-      and every passing: Set<Text> { state.holds(passing, @tests) == answer })
+      and every passing: Set<Text> { state_holds(state, passing, @tests) == answer })
 }
 
 // It doesn't lead to a step whose two results give the same answer.
@@ -384,7 +384,7 @@ spec fn has_place(layers: [List<Step>], place: Place) -> Bool {
   place.layer < layers.size and place.index < layers[place.layer].size
 }
 
-spec fn state_of(link: Link, meanings: Meanings) -> State? {
+spec fn state_of(link: Link, meanings: Meanings) -> State<Residual>? {
   match link {
     :settled(answer) => State.settled(answer)
     :step(place) => State.open(try meanings.get(place))
@@ -405,8 +405,8 @@ spec fn is_step_for(residual: Residual, step: Step, meanings: Meanings, tests: [
   residual.is_ready(step.test)
     and state_of(step.if_passed, meanings) is some(if_passed)
     and state_of(step.if_failed, meanings) is some(if_failed)
-    and if_passed.exact_size() < residual.exact_size()
-    and if_failed.exact_size() < residual.exact_size()
+    and state_size(if_passed) < residual.exact_size()
+    and state_size(if_failed) < residual.exact_size()
     and residual.leads_to(if_passed, step.test, true, tests)
     and residual.leads_to(if_failed, step.test, false, tests)
 }

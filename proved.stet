@@ -2,6 +2,7 @@
 import ./checkorder { Formula, Limits, Run, Strategy, Test }
 import ./costs { cost_of }
 import ./formula as formulas { agrees_with, has_run, is_possible }
+import ./residual { state_names }
 
 // An evaluation ends, and without a panic, if the caller's closure does. On `evaluate` itself these
 // claims would also be asked of every caller's closure.
@@ -103,11 +104,11 @@ pub fn no_run_passes_a_bound(
   while run.next() is :check(name) {
     invariant identical(run.tests(), tests)
     invariant run.unplanned_state() is some(state) and every at: Size {
-      if state.names(at, tests) { first.names(at, tests) }
+      if state_names(state, at, tests) { state_names(first, at, tests) }
     }
 
     invariant every at, test in tests {
-      if ran.has(test.name) { first.names(at, tests) }
+      if ran.has(test.name) { state_names(first, at, tests) }
     }
 
     ran.push(name)

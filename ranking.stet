@@ -44,8 +44,6 @@ pub data Cursor { part: Size, needed: Size, marks: Marks }
 //   if c fails       b c a |      c | b a     c a | b      a, since a and b are now both needed
 pub data Marks { confirm: Size, refute: Size = 0, all_needed: Size = 0 }
 
-pub type Progress = settled(Bool) | open(Cursor)
-
 // The ranking and its start. It's none for a formula that's small, or isn't such a group.
 pub fn Ranking.of(residual: Residual, catalog: Catalog) -> (Ranking, Cursor)? {
   proved require residual.is_sound(catalog.tests)
@@ -107,16 +105,16 @@ pub fn Ranking.size_at(self, cursor: Cursor) -> Size {
 }
 
 // What's left once the cursor's test has passed or failed.
-pub fn Ranking.after(self, cursor: Cursor, passed: Bool, tests: [Test]) -> Progress {
+pub fn Ranking.after(self, cursor: Cursor, passed: Bool, tests: [Test]) -> State<Cursor> {
   proved require @residual_at(cursor) is some(residual) and residual.is_sound(tests)
   claim @is_left_after(cursor, passed, result, tests)
 
-  progress = @advance(cursor, passed)
-  proof step_is_right(self, cursor, passed, progress, tests)
-  progress
+  moved = @advance(cursor, passed)
+  proof step_is_right(self, cursor, passed, moved, tests)
+  moved
 }
 
-fn Ranking.advance(self, cursor: Cursor, passed: Bool) -> Progress {
+fn Ranking.advance(self, cursor: Cursor, passed: Bool) -> State<Cursor> {
   proved require @fits(cursor)
   claim @is_step(cursor, passed, result)
 
@@ -215,8 +213,8 @@ pub spec fn Ranking.residual_at(self, cursor: Cursor) -> Residual? {
   }
 }
 
-pub spec fn Ranking.state_at(self, progress: Progress) -> State? {
-  match progress {
+pub spec fn Ranking.state_at(self, moved: State<Cursor>) -> State<Residual>? {
+  match moved {
     :settled(answer) => State.settled(answer)
     :open(cursor) => State.open(try @residual_at(cursor))
   }
@@ -226,16 +224,16 @@ pub spec fn Ranking.is_next(self, test: Int, cursor: Cursor) -> Bool {
   @parts.get(cursor.part) is some(part) and part.test == test
 }
 
-// Whether `progress` can stand for the cursor's formula, once its test has had this result.
+// Whether `moved` can stand for the cursor's formula, once its test has had this result.
 spec fn Ranking.is_left_after(
   self,
   cursor: Cursor,
   passed: Bool,
-  progress: Progress,
+  moved: State<Cursor>,
   tests: [Test],
 ) -> Bool {
   @residual_at(cursor) is some(residual)
-    and @state_at(progress) is some(state)
+    and @state_at(moved) is some(state)
     and @parts.get(cursor.part) is some(part)
     and if residual.is_sound(tests) { residual.shrinks_to(state, part.test, passed, tests) }
 }
@@ -282,11 +280,11 @@ spec fn Ranking.is_one_further(self, cursor: Cursor, marks: Marks) -> Bool {
     }
 }
 
-// Whether `progress` counts this result, and goes on to some part that hasn't run.
-spec fn Ranking.is_step(self, cursor: Cursor, passed: Bool, progress: Progress) -> Bool {
+// Whether `moved` counts this result, and goes on to some part that hasn't run.
+spec fn Ranking.is_step(self, cursor: Cursor, passed: Bool, moved: State<Cursor>) -> Bool {
   part = @parts.get(cursor.part) else return false
   holds = passed != part.is_negated
-  match progress {
+  match moved {
     :settled(answer) => answer == (holds != @is_negated)
       and if holds { cursor.needed == 1 } else { cursor.marks.confirm == @parts.size }
     :open(next) => @is_one_further(next, cursor.marks)
@@ -358,14 +356,14 @@ proof fn step_is_right(
   ranking: Ranking,
   cursor: Cursor,
   passed: Bool,
-  progress: Progress,
+  moved: State<Cursor>,
   tests: [Test],
 ) {
-  require ranking.fits(cursor), ranking.is_step(cursor, passed, progress)
-  claim ranking.is_left_after(cursor, passed, progress, tests)
+  require ranking.fits(cursor), ranking.is_step(cursor, passed, moved)
+  claim ranking.is_left_after(cursor, passed, moved, tests)
 
   one_part_fewer(ranking, cursor, ranking.parts.size)
-  if progress is :open(next) {
+  if moved is :open(next) {
     leaves_those_ahead(ranking, cursor.marks, next, ranking.parts.size)
   }
 }

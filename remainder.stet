@@ -7,8 +7,6 @@ import ./residual { Residual, State }
 
 pub type Remainder = formula(Residual) | ranked(Cursor, Frozen<Ranking>)
 
-pub type Sequel = settled(Bool) | open(Remainder)
-
 // Changes to the ranked form, where there is one, which makes later steps quick.
 pub fn Remainder.rank(edit self, catalog: Catalog) {
   proved require @is_sound(catalog.tests)
@@ -34,10 +32,10 @@ pub fn Remainder.next_test(self, catalog: Catalog) -> Size {
 }
 
 // What's left once its next test has passed or failed.
-pub fn Remainder.after(self, test: Size, passed: Bool, catalog: Catalog) -> Sequel {
+pub fn Remainder.after(self, test: Size, passed: Bool, catalog: Catalog) -> State<Remainder> {
   proved require @is_sound(catalog.tests) and @may_run(test)
   claim @residual() is some(residual)
-    and result.state() is some(state)
+    and in_full(result) is some(state)
     and residual.shrinks_to(state, test, passed, catalog.tests)
 
   match self {
@@ -84,8 +82,8 @@ pub spec fn Remainder.may_run(self, test: Int) -> Bool {
     and if self is :ranked(cursor, ranking) { ranking.is_next(test, cursor) }
 }
 
-pub spec fn Sequel.state(self) -> State? {
-  match self {
+pub spec fn in_full(state: State<Remainder>) -> State<Residual>? {
+  match state {
     :settled(answer) => State.settled(answer)
     :open(remainder) => State.open(try remainder.residual())
   }

@@ -16,17 +16,18 @@ pub type Residual =
   | at_least(Size, List<Residual>)
   | fewer_than(Size, List<Residual>)
 
-pub type State = settled(Bool) | open(Residual)
+// A formula's answer, or else what's left to find out, in whatever form its holder keeps that.
+pub type State<Left: Owned> = settled(Bool) | open(Left)
 
 // The state before any test has run. The formula may be nested `levels` deep.
-pub fn start(formula: Formula, catalog: Catalog, levels: Int = max_nesting) -> State
+pub fn start(formula: Formula, catalog: Catalog, levels: Int = max_nesting) -> State<Residual>
     fails PlanError {
   proved require are_valid(catalog.tests)
   claim succeeds == formula.is_valid(catalog.tests, levels)
-  claim if succeeds { result.is_fresh(catalog.tests) }
+  claim if succeeds { is_fresh(result, catalog.tests) }
   claim every passing: Set<Text> {
     if succeeds and is_possible(passing, catalog.tests) {
-      result.holds(passing, catalog.tests) == formula.holds(passing)
+      state_holds(result, passing, catalog.tests) == formula.holds(passing)
     }
   }
 
@@ -37,24 +38,25 @@ pub fn start(formula: Formula, catalog: Catalog, levels: Int = max_nesting) -> S
     :all_of(parts) => start_group(parts.size, parts, catalog, levels)
     :any_of(parts) => start_group(1, parts, catalog, levels)
     :at_least(count, parts) => start_group(max(count, 0), parts, catalog, levels)
-    :not(part) => start(part, catalog, levels - 1).negated()
+    :not(part) => negated(start(part, catalog, levels - 1))
   }
 }
 
-fn start_group(count: Int, parts: [Formula], catalog: Catalog, levels: Int) -> State
+fn start_group(count: Int, parts: [Formula], catalog: Catalog, levels: Int) -> State<Residual>
     fails PlanError {
   proved require are_valid(catalog.tests) and count >= 0 and levels >= 0
   claim succeeds == every part in parts { part.is_valid(catalog.tests, levels - 1) }
-  claim if succeeds { result.is_fresh(catalog.tests) }
+  claim if succeeds { is_fresh(result, catalog.tests) }
   claim every passing: Set<Text> {
     if succeeds and is_possible(passing, catalog.tests) {
-      result.holds(passing, catalog.tests) == (parts.count(part => part.holds(passing)) >= count)
+      state_holds(result, passing, catalog.tests)
+        == (parts.count(part => part.holds(passing)) >= count)
     }
   }
 
   var group = Group { needed: count }
   for at, part in parts {
-    invariant every kept in group.parts { State.open(kept).is_fresh(catalog.tests) }
+    invariant every kept in group.parts { is_fresh(:open(kept), catalog.tests) }
     invariant every passing: Set<Text> {
       if is_possible(passing, catalog.tests) {
         group.surplus(passing, catalog.tests)
@@ -69,11 +71,11 @@ fn start_group(count: Int, parts: [Formula], catalog: Catalog, levels: Int) -> S
 }
 
 // The state once `test`, which has to be ready, has passed or failed.
-pub fn Residual.after(self, test: Size, passed: Bool, catalog: Catalog) -> State {
+pub fn Residual.after(self, test: Size, passed: Bool, catalog: Catalog) -> State<Residual> {
   proved require @is_sound(catalog.tests)
-  claim result.exact_size() <= @exact_size() - Int(@is_ready(test))
+  claim state_size(result) <= @exact_size() - Int(@is_ready(test))
   claim every other: Size {
-    if result.names(other, catalog.tests) { @names(other, catalog.tests) }
+    if state_names(result, other, catalog.tests) { @names(other, catalog.tests) }
   }
 
   claim @leads_to(result, test, passed, catalog.tests)
@@ -119,13 +121,13 @@ pub fn Residual.after(self, test: Size, passed: Bool, catalog: Catalog) -> State
     }
   }
 
-  if @is_negated() { state.negated() } else { state }
+  if @is_negated() { negated(state) } else { state }
 }
 
 pub fn Residual.is_negated(self) -> Bool { self is :not_chain(_) | :fewer_than(_, _) }
 
-fn State.negated(take self) -> State {
-  match take self {
+fn negated(take state: State<Residual>) -> State<Residual> {
+  match take state {
     :settled(answer) => :settled(not answer)
     :open(:chain(chain)) => :open(:not_chain(chain))
     :open(:not_chain(chain)) => :open(:chain(chain))
@@ -134,7 +136,7 @@ fn State.negated(take self) -> State {
   }
 }
 
-inline fn chain_after(chain: Chain, test: Size, passed: Bool, catalog: Catalog) -> State {
+inline fn chain_after(chain: Chain, test: Size, passed: Bool, catalog: Catalog) -> State<Residual> {
   proved require chain.is_sound(catalog.tests)
   claim Residual.chain(chain).leads_to(result, test, passed, catalog.tests)
 
@@ -148,12 +150,12 @@ inline fn chain_after(chain: Chain, test: Size, passed: Bool, catalog: Catalog) 
 // An `at_least` that's being put together from the states of its parts.
 type Group { needed: Int, parts: List<Residual> = [] }
 
-fn Group.add(edit self, take part: State) {
+fn Group.add(edit self, take part: State<Residual>) {
   proved require @needed > Int.min_value()
   claim @parts == if old part is :open(residual) { old @parts + [residual] } else { old @parts }
   claim every tests: List<Test>, passing: Set<Text> {
     @surplus(passing, tests)
-      == (old self).surplus(passing, tests) + Int((old part).holds(passing, tests))
+      == (old self).surplus(passing, tests) + Int(state_holds(old part, passing, tests))
   }
 
   match take part {
@@ -163,24 +165,24 @@ fn Group.add(edit self, take part: State) {
   }
 }
 
-fn Group.into_state(take self) -> State {
-  claim result.exact_size() <= (old @parts).sum(part => part.exact_size())
+fn Group.into_state(take self) -> State<Residual> {
+  claim state_size(result) <= (old @parts).sum(part => part.exact_size())
   claim every tests: List<Test>, passing: Set<Text> {
-    result.holds(passing, tests) == ((old self).surplus(passing, tests) >= 0)
+    state_holds(result, passing, tests) == ((old self).surplus(passing, tests) >= 0)
   }
 
   claim every tests: List<Test> {
-    if every part in old @parts { part.is_sound(tests) } { result.is_sound(tests) }
+    if every part in old @parts { part.is_sound(tests) } { state_is_sound(result, tests) }
   }
 
   claim every test: Size {
-    if result.is_ready(test) {
+    if state_is_ready(result, test) {
       any part in old @parts { part.is_ready(test) }
     }
   }
 
   claim every tests: List<Test>, test: Size {
-    if result.names(test, tests) {
+    if state_names(result, test, tests) {
       any part in old @parts { part.names(test, tests) }
     }
   }
@@ -287,30 +289,36 @@ pub spec fn Residual.is_sound(self, tests: [Test]) -> Bool {
 }
 
 // Whether `state` can stand for this formula, once `test` has had this result.
-pub spec fn Residual.leads_to(self, state: State, test: Int, passed: Bool, tests: [Test]) -> Bool {
-  state.is_sound(tests)
+pub spec fn Residual.leads_to(
+  self,
+  state: State<Residual>,
+  test: Int,
+  passed: Bool,
+  tests: [Test],
+) -> Bool {
+  state_is_sound(state, tests)
     and (every passing: Set<Text> {
       if passes(test, passing, tests) == passed {
-        state.holds(passing, tests) == @holds(passing, tests)
+        state_holds(state, passing, tests) == @holds(passing, tests)
       }
     })
     and every other: Size {
-      if state.is_ready(other) { @may_be_ready_after(other, test, passed, tests) }
+      if state_is_ready(state, other) { @may_be_ready_after(other, test, passed, tests) }
     }
 }
 
 // The same, where `state` is also smaller, and names no new test.
 pub spec fn Residual.shrinks_to(
   self,
-  state: State,
+  state: State<Residual>,
   test: Int,
   passed: Bool,
   tests: [Test],
 ) -> Bool {
   @leads_to(state, test, passed, tests)
-    and state.exact_size() < @exact_size()
+    and state_size(state) < @exact_size()
     and every other: Size {
-      if state.names(other, tests) { @names(other, tests) }
+      if state_names(state, other, tests) { @names(other, tests) }
     }
 }
 
@@ -326,46 +334,51 @@ pub spec fn Residual.may_be_ready_after(
     or (is_guarded_by(other, test, tests) and is_allowed_by(other, passed, tests))
 }
 
-pub spec fn State.holds(self, passing: Set<Text>, tests: [Test]) -> Bool {
-  match self {
+pub spec fn state_holds(state: State<Residual>, passing: Set<Text>, tests: [Test]) -> Bool {
+  match state {
     :settled(answer) => answer
     :open(residual) => residual.holds(passing, tests)
   }
 }
 
-pub spec fn State.exact_size(self) -> Int {
-  if self is :open(residual) { residual.exact_size() } else { 0 }
+pub spec fn state_size(state: State<Residual>) -> Int {
+  if state is :open(residual) { residual.exact_size() } else { 0 }
 }
 
-pub spec fn State.is_ready(self, test: Int) -> Bool {
-  self is :open(residual) and residual.is_ready(test)
+pub spec fn state_is_ready(state: State<Residual>, test: Int) -> Bool {
+  state is :open(residual) and residual.is_ready(test)
 }
 
-pub spec fn State.names(self, test: Int, tests: [Test]) -> Bool {
-  self is :open(residual) and residual.names(test, tests)
+pub spec fn state_names(state: State<Residual>, test: Int, tests: [Test]) -> Bool {
+  state is :open(residual) and residual.names(test, tests)
 }
 
-pub spec fn State.is_sound(self, tests: [Test]) -> Bool {
-  if self is :open(residual) { residual.is_sound(tests) }
+pub spec fn state_is_sound(state: State<Residual>, tests: [Test]) -> Bool {
+  if state is :open(residual) { residual.is_sound(tests) }
 }
 
-// Whether it's fit to start from: no guarded test is ready yet.
-pub spec fn State.is_fresh(self, tests: [Test]) -> Bool {
-  @is_sound(tests) and every test: Size {
-    if @is_ready(test) { is_unguarded(test, tests) }
+// Whether the state is fit to start from: no guarded test is ready yet.
+pub spec fn is_fresh(state: State<Residual>, tests: [Test]) -> Bool {
+  state_is_sound(state, tests) and every test: Size {
+    if state_is_ready(state, test) { is_unguarded(test, tests) }
   }
 }
 
-// Whether this is what's left of `formula` after the tests in `history`.
-pub spec fn State.follows(self, history: [Outcome], formula: Formula, tests: [Test]) -> Bool {
-  @is_sound(tests)
+// Whether the state is what's left of `formula` after the tests in `history`.
+pub spec fn follows(
+  state: State<Residual>,
+  history: [Outcome],
+  formula: Formula,
+  tests: [Test],
+) -> Bool {
+  state_is_sound(state, tests)
     and (every passing: Set<Text> {
       if is_possible(passing, tests) and agrees_with(passing, history) {
-        @holds(passing, tests) == formula.holds(passing)
+        state_holds(state, passing, tests) == formula.holds(passing)
       }
     })
     and every test: Size {
-      if @is_ready(test) {
+      if state_is_ready(state, test) {
         test < tests.size
           and not has_run(tests[test].name, history)
           and guard_has_allowed(tests[test].name, history, tests)

@@ -6,9 +6,9 @@ import ./tests/helpers { coin }
 // Tests 0, 1 and 2 are a, b and c, and c is guarded by a.
 const abc: List<Test> = [coin("a"), coin("b"), coin("c", "a")]
 
-fn start_abc(formula: Formula) -> State { start(formula, Catalog(abc)) }
+fn start_abc(formula: Formula) -> State<Residual> { start(formula, Catalog(abc)) }
 
-fn only(test: Size) -> State { :open(:chain(Chain { next: test, last: test })) }
+fn only(test: Size) -> State<Residual> { :open(:chain(Chain { next: test, last: test })) }
 
 test "a formula that needs no tests is settled from the start" {
   expect start_abc(:all_of([])) == :settled(true)

@@ -1,7 +1,7 @@
 // Finds the best next test for a formula, by trying each one and searching what it would leave.
 import ./catalog { Catalog }
 import ./costs { Costs }
-import ./residual { Residual, State }
+import ./residual { Residual, State, state_is_sound, state_size }
 
 // A cost ties with the lowest if it's above it by at most this fraction. That's thousands of times
 // the error of one rounding.
@@ -67,9 +67,9 @@ fn Search.solve(edit self, residual: Residual, catalog: Catalog) -> Choice? {
   chosen
 }
 
-fn Search.prospect_of(edit self, state: State, catalog: Catalog) -> Prospect? {
-  proved require state.is_sound(catalog.tests)
-  decreases (state.exact_size(), 1)
+fn Search.prospect_of(edit self, state: State<Residual>, catalog: Catalog) -> Prospect? {
+  proved require state_is_sound(state, catalog.tests)
+  decreases (state_size(state), 1)
 
   match state {
     :settled(answer) => Prospect { certain_answer: answer }
