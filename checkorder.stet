@@ -12,7 +12,7 @@ import ./formula as formulas {
   Outcome, agrees_with, are_valid, guard_has_allowed, has_run, is_possible, max_nesting,
 }
 import ./ratio
-import ./remainder { Remainder, in_full }
+import ./remainder { Remainder, SharedRanking, in_full }
 import ./residual as residuals { Residual, State, follows, state_is_sound, state_names, state_size }
 import ./sampling
 import ./search { Search }
@@ -60,8 +60,8 @@ pub type Strategy {
       and identical(@worst_cost, Cost.exact(worst_from(link, @steps, @catalog.tests)))
       and @steps.is_short(link)
       and @steps.has_short_links()
-    :unplanned(_, remainder) => @expected_cost is :about(_)
-      and remainder.residual() is some(start)
+    :unplanned(_, remainder, ranking) => @expected_cost is :about(_)
+      and remainder.residual(ranking) is some(start)
       and @worst_cost is :at_most(bound)
       and is_bound(bound, start, @catalog.tests)
       and not @is_known_best
@@ -69,7 +69,7 @@ pub type Strategy {
 
 // How far a run has got. Without a table, that's its next test and the formula that's left. The
 // test is first so that positions that differ are quick to compare.
-type Position = planned(Link) | unplanned(Size, Remainder)
+type Position = planned(Link) | unplanned(Size, Remainder, SharedRanking)
 
 // `tests` has to have each test that the formula names, and their guards. It may have others.
 pub fn plan(formula: Formula, tests: [Test], limits: Limits = Limits {}) -> Strategy
@@ -131,22 +131,25 @@ fn without_table(start: Residual, formula: Formula, take catalog: Catalog) -> St
     worst_cost: :at_most(costs.of_every_test(start, catalog)),
     is_known_best: false,
     steps: Table.empty(catalog.tests),
-    first: by_ratio_rule(:open(:formula(start)), catalog),
+    first: by_ratio_rule(:open(:formula(start)), none, catalog),
     catalog,
     formula: proof_only(formula),
   }
 }
 
-fn by_ratio_rule(take state: State<Remainder>, catalog: Catalog) -> Position {
-  proved require in_full(state) is some(full) and state_is_sound(full, catalog.tests)
+fn by_ratio_rule(
+  take state: State<Remainder>,
+  take ranking: SharedRanking,
+  catalog: Catalog,
+) -> Position {
+  proved require in_full(state, ranking) is some(full) and state_is_sound(full, catalog.tests)
 
   match take state {
     :settled(answer) => :planned(:settled(answer))
     :open(remainder) => {
-      var left = remainder
-      left.rank(catalog)
-      test = left.next_test(catalog)
-      :unplanned(test, left)
+      left = remainder.rank(:run, true, edit ranking, catalog) else remainder
+      test = left.next_test(ranking, catalog)
+      :unplanned(test, left, ranking)
     }
   }
 }
@@ -374,7 +377,7 @@ pub fn Run.next(self) -> Next {
     :planned(:settled(answer)) => :answer(answer)
     :planned(:step(place)) =>
       :check(@strategy.catalog.tests[@strategy.steps.step_at(place).test].name)
-    :unplanned(test, _) => :check(@strategy.catalog.tests[test].name)
+    :unplanned(test, _, _) => :check(@strategy.catalog.tests[test].name)
   }
 }
 
@@ -383,7 +386,7 @@ fn Run.next_test(self) -> read Test? {
   match @position {
     :planned(:settled(_)) => none
     :planned(:step(place)) => @strategy.catalog.tests[@strategy.steps.step_at(place).test]
-    :unplanned(test, _) => @strategy.catalog.tests[test]
+    :unplanned(test, _, _) => @strategy.catalog.tests[test]
   }
 }
 
@@ -428,8 +431,11 @@ fn Position.after(self, passed: Bool, strategy: Strategy) -> Position {
       step = strategy.steps.step_at(place)
       :planned(if passed { step.if_passed } else { step.if_failed })
     }
-    :unplanned(test, remainder) =>
-      by_ratio_rule(remainder.after(test, passed, strategy.catalog), strategy.catalog)
+    :unplanned(test, remainder, ranking) => by_ratio_rule(
+      remainder.after(test, passed, ranking, strategy.catalog),
+      ranking,
+      strategy.catalog,
+    )
   }
 }
 
@@ -442,7 +448,7 @@ spec fn Position.outcomes(self, passed: Bool, strategy: Strategy) -> [Outcome] {
 spec fn Position.test_name(self, strategy: Strategy) -> Text? {
   test = match self {
     :planned(link) => (try strategy.steps.step_from(link)).test
-    :unplanned(test, _) => test
+    :unplanned(test, _, _) => test
   }
 
   (try strategy.catalog.tests.get(test)).name
@@ -452,8 +458,8 @@ spec fn Position.test_name(self, strategy: Strategy) -> Text? {
 spec fn state_at(position: Position, steps: Table) -> State<Residual>? {
   match position {
     :planned(link) => steps.state_at(link)
-    :unplanned(test, remainder) => if remainder.may_run(test) {
-      in_full(:open(remainder))
+    :unplanned(test, remainder, ranking) => if remainder.may_run(test, ranking) {
+      in_full(:open(remainder), ranking)
     } else {
       none
     }
@@ -534,6 +540,6 @@ spec fn Position.unplanned_state(self) -> State<Residual>? {
   match self {
     :planned(:step(_)) => none
     :planned(:settled(answer)) => State.settled(answer)
-    :unplanned(_, remainder) => in_full(:open(remainder))
+    :unplanned(_, remainder, ranking) => in_full(:open(remainder), ranking)
   }
 }

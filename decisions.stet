@@ -2,7 +2,7 @@
 // be left with. Runs that are left with the same formula share its step.
 import ./catalog { Catalog }
 import ./formula { Test }
-import ./ranking { Cursor, Ranking }
+import ./remainder { Remainder, SharedRanking }
 import ./residual { Residual, State, add_sizes, state_holds, state_size }
 
 // A step's layer is the size of its formula, so every step leads to lower layers.
@@ -32,9 +32,8 @@ pub fn Table.empty(tests: [Test]) -> Table {
 }
 
 // Returns the table and the link to its start. `choose` picks one of a formula's ready tests,
-// until all runs are left with one large group, which is ranked instead.
-// Gives up if the steps so far and the sizes of the formulas that wait for one add up to more than
-// `limit`.
+// unless the formula has been ranked. Gives up if the steps so far and the sizes of the formulas
+// that wait for one add up to more than `limit`.
 pub fn tabulate(
   start: Residual,
   catalog: Catalog,
@@ -51,15 +50,15 @@ pub fn tabulate(
 
   layer_count = size + 1
   var backlog = Backlog {
-    layers: List.filled(layer_count, Set<Entry>()),
+    layers: List.filled(layer_count, Set<Remainder>()),
     meanings: proof_only(Meanings()),
   }
 
   var layers = List.filled(layer_count, List<Step>()), step_count: Size = 0
-  first = backlog.link_to(:open(start))
+  first = backlog.link_to(:open(:formula(start)))
 
   // Nothing leads back to a layer that's done, so its formulas needn't be kept.
-  while backlog.layers.pop() is some(entries) {
+  while backlog.layers.pop() is some(remainders) {
     invariant state_of(first, backlog.meanings) == State.open(start)
     invariant every layer, steps in layers {
       is_right_layer(layer, steps, backlog.meanings, catalog.tests)
@@ -70,7 +69,7 @@ pub fn tabulate(
 
     var steps = List<Step>()
     layer = backlog.layers.size
-    for index in 0..entries.size {
+    for index in 0..remainders.size {
       invariant backlog.layers.size == layer and steps.size == index
       invariant state_of(first, backlog.meanings) == State.open(start)
       invariant every done, done_steps in layers {
@@ -78,16 +77,20 @@ pub fn tabulate(
       }
 
       invariant is_right_layer(layer, steps, backlog.meanings, catalog.tests)
-      invariant backlog.total_size == size_of(backlog.layers) + layer * entries.size
+      invariant backlog.total_size == size_of(backlog.layers) + layer * remainders.size
       invariant every place: Place {
         if backlog.meanings.has(place) and place.layer >= layer {
-          if place.layer == layer { place.index < entries.size } else { has_place(layers, place) }
+          if place.layer == layer {
+            place.index < remainders.size
+          } else {
+            has_place(layers, place)
+          }
         }
       }
 
-      invariant every at in 0..entries.size {
+      invariant every at in 0..remainders.size {
         is_in_place(
-          entries.key_at(at),
+          remainders.key_at(at),
           Place { layer, index: at },
           backlog.meanings,
           backlog.ranking,
@@ -95,33 +98,34 @@ pub fn tabulate(
       }
 
       if step_count + backlog.total_size > limit { return none }
-      entry = entries.key_at(index)
+      remainder = remainders.key_at(index)
       is_alone = backlog.total_size == layer
-      steps.push(backlog.step_for(entry, is_alone, catalog, choose))
+      steps.push(match remainder.rank(:table, is_alone, edit backlog.ranking, catalog) {
+        some(ranked) => backlog.step_for(ranked, catalog, choose)
+        none => backlog.step_for(remainder, catalog, choose)
+      })
+
       step_count = add_sizes(step_count, 1)
     }
 
     layers[layer] = steps
-    backlog.total_size -= layer * entries.size
+    backlog.total_size -= layer * remainders.size
   }
 
   (Table { layers, meanings: backlog.meanings, tests: proof_only(catalog.tests) }, first)
 }
 
-// A formula, or a cursor in the backlog's ranking that stands for one.
-type Entry = formula(Residual) | ranked(Cursor)
-
 // The formulas that have no step yet, each in the place that its step will have.
 type Backlog {
-  layers: List<Set<Entry>>,
+  layers: List<Set<Remainder>>,
   total_size: Size = 0,
-  ranking: Ranking? = none,
+  ranking: SharedRanking = none,
   meanings: ProofOnly<Meanings>,
 }
   claim are_in_their_layers(@meanings)
-  claim every layer, entries in @layers {
-    every index in 0..entries.size {
-      is_in_place(entries.key_at(index), Place { layer, index }, @meanings, @ranking)
+  claim every layer, remainders in @layers {
+    every index in 0..remainders.size {
+      is_in_place(remainders.key_at(index), Place { layer, index }, @meanings, @ranking)
     }
   }
   claim every place: Place {
@@ -130,82 +134,44 @@ type Backlog {
     }
   }
 
-// Plans the step for an entry of the layer that was just removed. Only a formula that's alone is
-// ranked, since others couldn't share the steps that follow it.
+// Plans the step for a remainder of the layer that was just removed.
 fn Backlog.step_for(
   edit self,
-  entry: Entry,
-  is_alone: Bool,
+  remainder: Remainder,
   catalog: Catalog,
   choose: fn(Residual, Catalog) -> Size,
 ) -> Step {
-  proved require meaning(entry, @ranking) is some(residual)
-    and residual.is_sound(catalog.tests)
-    and residual.exact_size() == @layers.size
+  proved require remainder.is_sound(@ranking, catalog.tests)
+    and remainder.exact_size(@ranking) == @layers.size
   proved require are_sound(@meanings, catalog.tests)
-  claim meaning(entry, old @ranking) is some(residual)
+  claim remainder.residual(@ranking) is some(residual)
     and is_step_for(residual, result, @meanings, catalog.tests)
   claim are_sound(@meanings, catalog.tests) and @has_grown_from(old self)
-  claim (old @ranking) is none or identical(@ranking, old @ranking)
-
-  match entry {
-    :ranked(cursor) => @ranked_step(cursor, catalog.tests)
-    :formula(residual) => {
-      if is_alone
-          and @ranking is none
-          and take Ranking.of(residual, catalog) is some((ranking, start)) {
-        @ranking = ranking
-        return @ranked_step(start, catalog.tests)
-      }
-
-      test = choose(residual, catalog)
-      if_passed = @link_to(residual.after(test, true, catalog))
-      if_failed = @link_to(residual.after(test, false, catalog))
-      Step { test, if_passed, if_failed }
-    }
-  }
-}
-
-fn Backlog.ranked_step(edit self, cursor: Cursor, tests: [Test]) -> Step {
-  proved require meaning(:ranked(cursor), @ranking) is some(residual)
-    and residual.is_sound(tests)
-    and residual.exact_size() == @layers.size
-  proved require are_sound(@meanings, tests)
-  claim meaning(:ranked(cursor), @ranking) is some(residual)
-    and is_step_for(residual, result, @meanings, tests)
-  claim are_sound(@meanings, tests) and @has_grown_from(old self)
   claim identical(@ranking, old @ranking)
 
-  test = @ranked().test_at(cursor)
-  after_pass = @ranked().after(cursor, true, tests)
-  after_failure = @ranked().after(cursor, false, tests)
-  if_passed = @link_to_ranked(after_pass)
-  if_failed = @link_to_ranked(after_failure)
+  test = match remainder {
+    :formula(residual) => choose(residual, catalog)
+    :ranked(_) => remainder.next_test(@ranking, catalog)
+  }
+
+  if_passed = @link_to(remainder.after(test, true, @ranking, catalog))
+  if_failed = @link_to(remainder.after(test, false, @ranking, catalog))
   Step { test, if_passed, if_failed }
 }
 
-fn Backlog.ranked(self) -> read Ranking { @ranking else panic("a cursor comes from a ranking") }
-
-inline fn Backlog.link_to(edit self, take state: State<Residual>) -> Link {
+inline fn Backlog.link_to(edit self, take state: State<Remainder>) -> Link {
   match take state {
     :settled(answer) => :settled(answer)
-    :open(residual) => :step(@place_for(residual.size(), :formula(residual)))
+    :open(remainder) => :step(@place_for(remainder.size(@ranking), remainder))
   }
 }
 
-inline fn Backlog.link_to_ranked(edit self, state: State<Cursor>) -> Link {
-  match state {
-    :settled(answer) => :settled(answer)
-    :open(cursor) => :step(@place_for(@ranked().size_at(cursor), :ranked(cursor)))
-  }
-}
-
-fn Backlog.place_for(edit self, layer: Size, take entry: Entry) -> Place {
-  proved require meaning(entry, @ranking)?.exact_size() == layer and layer < @layers.size
-  claim @meanings.get(result) == meaning(old entry, @ranking)
+fn Backlog.place_for(edit self, layer: Size, take remainder: Remainder) -> Place {
+  proved require remainder.residual(@ranking)?.exact_size() == layer and layer < @layers.size
+  claim @meanings.get(result) == (old remainder).residual(@ranking)
   claim every tests: List<Test> {
     if are_sound(old @meanings, tests)
-        and meaning(old entry, @ranking) is some(residual)
+        and (old remainder).residual(@ranking) is some(residual)
         and residual.is_sound(tests) {
       are_sound(@meanings, tests)
     }
@@ -213,16 +179,16 @@ fn Backlog.place_for(edit self, layer: Size, take entry: Entry) -> Place {
 
   claim @has_grown_from(old self) and identical(@ranking, old @ranking)
 
-  if @layers[layer].position(entry) is some(index) { return Place { layer, index } }
+  if @layers[layer].position(remainder) is some(index) { return Place { layer, index } }
   place = Place { layer, index: @layers[layer].size }
   @meanings = proof_only(
-    if meaning(entry, @ranking) is some(residual) {
+    if remainder.residual(@ranking) is some(residual) {
       @meanings.with_entry(place, residual)
     } else {
       @meanings
     }
   )
-  @layers[layer].put(entry)
+  @layers[layer].put(remainder)
   proof one_more_formula(old @layers, @layers, layer)
   @total_size = add_sizes(@total_size, layer)
   place
@@ -328,15 +294,13 @@ spec fn Table.has_short_links_at(self, place: Place) -> Bool {
 
 pub spec fn Table.is_for(self, tests: [Test]) -> Bool { identical(@tests, tests) }
 
-spec fn meaning(entry: Entry, ranking: Ranking?) -> Residual? {
-  match entry {
-    :formula(residual) => residual
-    :ranked(cursor) => (try ranking).residual_at(cursor)
-  }
-}
-
-spec fn is_in_place(entry: Entry, place: Place, meanings: Meanings, ranking: Ranking?) -> Bool {
-  meanings.has(place) and meanings.get(place) == meaning(entry, ranking)
+spec fn is_in_place(
+  remainder: Remainder,
+  place: Place,
+  meanings: Meanings,
+  ranking: SharedRanking,
+) -> Bool {
+  meanings.has(place) and meanings.get(place) == remainder.residual(ranking)
 }
 
 // Whether formulas have only been added, and counted, in the layers that it had.
@@ -363,14 +327,14 @@ spec fn are_in_their_layers(meanings: Meanings) -> Bool {
 }
 
 // The sizes of a backlog's formulas, added up.
-spec fn size_of(layers: [Set<Entry>]) -> Int {
+spec fn size_of(layers: [Set<Remainder>]) -> Int {
   claim result >= 0
 
   top = layers.last() else return 0
   size_of(layers[..layers.size - 1]) + (layers.size - 1) * top.size
 }
 
-proof fn one_more_formula(before: [Set<Entry>], after: [Set<Entry>], layer: Int) {
+proof fn one_more_formula(before: [Set<Remainder>], after: [Set<Remainder>], layer: Int) {
   require before.size == after.size, layer >= 0
   require every at in 0..after.size { after[at].size == before[at].size + Int(at == layer) }
   claim size_of(after) == size_of(before) + if layer < after.size { layer } else { 0 }

@@ -9,9 +9,6 @@ import ./ratio
 import ./repeats { Repeats }
 import ./residual { Residual, State }
 
-// A smaller group is quick anyway, and is left for the search to improve on.
-const fewest_parts = 100
-
 pub type Ranking {
   parts: List<Part>,
   is_negated: Bool,
@@ -44,13 +41,12 @@ pub data Cursor { part: Size, needed: Size, marks: Marks }
 //   if c fails       b c a |      c | b a     c a | b      a, since a and b are now both needed
 pub data Marks { confirm: Size, refute: Size = 0, all_needed: Size = 0 }
 
-// The ranking and its start. It's none for a formula that's small, or isn't such a group.
+// The ranking and its start. It's none for a formula that isn't such a group.
 pub fn Ranking.of(residual: Residual, catalog: Catalog) -> (Ranking, Cursor)? {
   proved require residual.is_sound(catalog.tests)
   claim if result is some((ranking, start)) { ranking.residual_at(start) == residual }
 
   :at_least(count, group) | :fewer_than(count, group) = residual else return none
-  if group.size < fewest_parts { return none }
   parts = try different_parts(group)
 
   outlooks = ratio.outlooks_of(group, catalog, Repeats.ignored())

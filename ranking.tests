@@ -8,7 +8,7 @@ import ./tests/helpers { alike, named }
 fn random_group(seed: Int) -> (Residual, Catalog) {
   var rng = random.new(seed)
   round_chance = F64(rng.below(3)) / 2.0
-  tests = List.filled_by(fewest_parts + rng.below(10), at => Test {
+  tests = List.filled_by(100 + rng.below(10), at => Test {
     name: "{at}",
     cost: if rng.chance(round_chance) { F64(rng.below(4)) } else { rng.float() },
     chance: if rng.chance(round_chance) { F64(rng.below(5)) / 4.0 } else { rng.float() },
@@ -48,8 +48,29 @@ test "on every branch it runs the ratio rule's test, and has one cursor for each
   }
 }
 
+test "the marks move as in their worked example" {
+  tests: List<Test> = [
+    Test { name: "a", cost: 3.0, chance: 0.25 },
+    Test { name: "b", cost: 1.0, chance: 0.75 },
+    Test { name: "c", cost: 1.0, chance: 0.5 },
+  ]
+
+  (a, b, c): (Size, Size, Size) = (0, 1, 2)
+  catalog = Catalog(tests)
+  :open(group) = residuals.start(:at_least(2, named(tests)), catalog) else panic("it's open")
+  (ranking, start) = Ranking.of(group, catalog) else panic("the group can be ranked")
+  expect ranking.by_confirm.parts == [b, c, a] and ranking.by_refute.parts == [c, b, a]
+  expect ranking.all_needed.parts == [c, a, b]
+  expect start == Cursor { part: c, needed: 2, marks: Marks { confirm: 2, refute: 1 } }
+  expect ranking.after(start, true, tests)
+    == :open(Cursor { part: b, needed: 1, marks: Marks { confirm: 2, refute: 2 } })
+
+  expect ranking.after(start, false, tests)
+    == :open(Cursor { part: a, needed: 2, marks: Marks { confirm: 3, refute: 1, all_needed: 2 } })
+}
+
 test "a group with a repeat, a guard or a nested part isn't ranked" {
-  var tests = alike(fewest_parts + 3)
+  var tests = alike(103)
   tests[1].guard = "0"
   odd_part: Formula = each(:not(:test("3")), :test("1"), :all_of([:test("0"), :test("2")]))
   parts = named(tests[3..]) + [odd_part]

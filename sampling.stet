@@ -6,7 +6,7 @@
 import random { Rng }
 import ./catalog { Catalog }
 import ./formula { Test }
-import ./remainder { Remainder }
+import ./remainder { Remainder, SharedRanking }
 import ./residual { Residual }
 
 // A cohort follows all of its runs while they're left with at most `few_formulas` different
@@ -42,22 +42,26 @@ fn cohort_cost(start: Residual, catalog: Catalog, edit rng: Rng, edit work: F64)
   proved require start.is_sound(catalog.tests)
 
   var crowds: List<Crowd> = [Crowd { remainder: :formula(start), runs: cohort_size }], cost = 0.0
+  var ranking: SharedRanking = none
   spec var largest = start.exact_size()
   while 1 <= crowds.size <= few_formulas {
-    invariant are_within(largest, crowds, catalog.tests)
+    invariant are_within(largest, crowds, ranking, catalog.tests)
     decreases max(largest + 1, 0)
 
-    // Crowds that were ranked apart couldn't join up again.
-    if crowds.size == 1 { crowds[0].remainder.rank(catalog) }
+    if take crowds[0].remainder.rank(:run, crowds.size == 1, edit ranking, catalog)
+        is some(ranked) {
+      crowds[0].remainder = ranked
+    }
 
     var next_crowds = List<Crowd>()
     for crowd in take crowds {
-      work += F64(crowd.remainder.size())
-      test = crowd.remainder.next_test(catalog)
+      work += F64(crowd.remainder.size(ranking))
+      test = crowd.remainder.next_test(ranking, catalog)
       cost += crowd.runs / cohort_size * catalog.tests[test].cost
       passes = (crowd.runs * catalog.tests[test].chance + rng.float()).floor()
       for (passed, runs) in [(true, passes), (false, crowd.runs - passes)] {
-        if runs > 0.0 and take crowd.remainder.after(test, passed, catalog) is :open(remainder) {
+        if runs > 0.0
+            and take crowd.remainder.after(test, passed, ranking, catalog) is :open(remainder) {
           join(edit next_crowds, Crowd { remainder, runs })
         }
       }
@@ -75,7 +79,7 @@ fn cohort_cost(start: Residual, catalog: Catalog, edit rng: Rng, edit work: F64)
     due -= samples
     for _ in 0..samples.to_int_clamped(0, Int.max_value()) {
       cost += runs_per_sample / cohort_size
-        * run_cost(crowd.remainder, catalog, edit rng, edit work)
+        * run_cost(crowd.remainder, ranking, catalog, edit rng, edit work)
     }
   }
 
@@ -83,18 +87,24 @@ fn cohort_cost(start: Residual, catalog: Catalog, edit rng: Rng, edit work: F64)
 }
 
 // The cost of one random run.
-fn run_cost(take left: Remainder, catalog: Catalog, edit rng: Rng, edit work: F64) -> F64 {
-  proved require left.is_sound(catalog.tests)
+fn run_cost(
+  take left: Remainder,
+  take ranking: SharedRanking,
+  catalog: Catalog,
+  edit rng: Rng,
+  edit work: F64,
+) -> F64 {
+  proved require left.is_sound(ranking, catalog.tests)
 
   var cost = 0.0
   loop {
-    decreases left.exact_size()
+    decreases left.exact_size(ranking)
 
-    work += F64(left.size())
-    left.rank(catalog)
-    test = left.next_test(catalog)
+    work += F64(left.size(ranking))
+    if take left.rank(:run, true, edit ranking, catalog) is some(ranked) { left = ranked }
+    test = left.next_test(ranking, catalog)
     cost += catalog.tests[test].cost
-    match take left.after(test, rng.chance(catalog.tests[test].chance), catalog) {
+    match take left.after(test, rng.chance(catalog.tests[test].chance), ranking, catalog) {
       :settled(_) => return cost
       :open(smaller) => left = smaller
     }
@@ -109,8 +119,8 @@ fn join(edit crowds: List<Crowd>, take crowd: Crowd) {
 }
 
 // Whether their formulas are sound, and no larger than `size`.
-spec fn are_within(size: Int, crowds: [Crowd], tests: [Test]) -> Bool {
+spec fn are_within(size: Int, crowds: [Crowd], ranking: SharedRanking, tests: [Test]) -> Bool {
   every crowd in crowds {
-    crowd.remainder.is_sound(tests) and crowd.remainder.exact_size() <= size
+    crowd.remainder.is_sound(ranking, tests) and crowd.remainder.exact_size(ranking) <= size
   }
 }
