@@ -1,57 +1,21 @@
 // Checks a caller's tests, and numbers them. The rest of the package knows a test by its position.
+import ./chain { Chain, is_guarded_by, is_unguarded }
 import ./formula {
   PlanError, Test, are_valid, can_run, guards_end, have_different_names, is_possible, total_cost,
 }
-import ./guards { Guards, guard_of, has_earlier_guards, nth_guard }
+import ./guards { Guards }
 
-pub type Catalog { pub readonly tests: List<Test>, positions: Map<Text, Size>, guards: Guards }
+pub type Catalog {
+  pub readonly tests: List<Test>,
+  positions: Map<Text, Size>,
+  pub readonly guards: Guards,
+}
   claim @guards.is_for(@tests)
   claim have_different_names(@tests)
   claim every position, test in @tests { @positions.get(test.name) == position }
   claim every name, position in @positions {
     position < @tests.size and @tests[position].name == name
   }
-
-// The tests that decide whether one test counts as passed: itself, its guard, that one's guard and
-// so on. It has to pass, and each guard has to give the result that the test behind it needs.
-pub data Chain {
-  // The only one that may run now.
-  next: Size,
-  // The one that the formula names.
-  last: Size,
-  // How many wait behind `next`. Chains overlap, so listing them in each would take time and memory
-  // that grow with the square of their length.
-  waiting: Size = 0,
-}
-
-// The chain without its next test.
-pub inline fn Catalog.rest_of(self, chain: Chain) -> Chain {
-  proved require chain.is_sound(@tests) and chain.waiting >= 1
-  claim result.is_sound(@tests)
-    and result.last == chain.last
-    and result.waiting == chain.waiting - 1
-
-  waiting = chain.waiting - 1
-  if waiting == 0 { return Chain { next: chain.last, last: chain.last } }
-  stretch = @guards.last_stretch(chain.last, waiting)
-  Chain { next: stretch[stretch.size - 1], last: chain.last, waiting }
-}
-
-// Visits the tests that wait in the chain, in the order that they'd run.
-pub inline fn Catalog.each_waiting(self, chain: Chain, visit: fn(Size)) {
-  proved require chain.is_sound(@tests)
-
-  if chain.waiting == 0 { return }
-  var steps = chain.waiting - 1
-  while steps > 0 {
-    proof has_earlier_guards(chain.last, steps, chain.waiting, @tests)
-    stretch = @guards.last_stretch(chain.last, steps)
-    for test in reverse stretch { visit(test) }
-    steps -= stretch.size
-  }
-
-  visit(chain.last)
-}
 
 pub fn Catalog.new(tests: [Test]) -> Catalog fails PlanError {
   claim succeeds == are_valid(tests)
@@ -153,41 +117,6 @@ pub fn Catalog.chain_to(self, name: Str) -> Chain fails PlanError {
 
 fn Catalog.position_of(self, name: Str) -> Size fails PlanError {
   @positions.get(name) else fail :unknown_test(name)
-}
-
-pub spec fn passes(test: Int, passing: Set<Text>, tests: [Test]) -> Bool {
-  0 <= test < tests.size and passing.has(tests[test].name)
-}
-
-pub spec fn is_unguarded(test: Int, tests: [Test]) -> Bool {
-  0 <= test < tests.size and tests[test].guard is none
-}
-
-pub spec fn is_guarded_by(test: Int, guard: Int, tests: [Test]) -> Bool {
-  0 <= test < tests.size and 0 <= guard < tests.size and tests[test].guard == tests[guard].name
-}
-
-// Whether this result from its guard lets the test run.
-pub spec fn is_allowed_by(test: Int, guard_passed: Bool, tests: [Test]) -> Bool {
-  0 <= test < tests.size and guard_passed != tests[test].guard_must_fail
-}
-
-pub spec fn Chain.holds(self, passing: Set<Text>, tests: [Test]) -> Bool {
-  passes(@last, passing, tests)
-    and every steps in 0..@waiting { is_allowed(nth_guard(@last, steps, tests), passing, tests) }
-}
-
-spec fn is_allowed(test: Int, passing: Set<Text>, tests: [Test]) -> Bool {
-  is_allowed_by(test, passes(guard_of(test, tests), passing, tests), tests)
-}
-
-pub spec fn Chain.names(self, test: Int, tests: [Test]) -> Bool {
-  @next == test or any steps in 0..@waiting { nth_guard(@last, steps, tests) == test }
-}
-
-// Its tests exist, and following guards from the last leads to `next`.
-pub spec fn Chain.is_sound(self, tests: [Test]) -> Bool {
-  @next < tests.size and @last < tests.size and nth_guard(@last, @waiting, tests) == @next
 }
 
 // No checked test has more guards to follow than there are checked tests.

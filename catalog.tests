@@ -19,9 +19,9 @@ test "a chain has its test's guards in order, however the guards branch" (seed: 
   for test in tests {
     var chain = catalog.chain_to(test.name)
     expect tests[chain.next].guard is none
-    catalog.each_waiting(copy chain, guarded => {
+    catalog.guards.each_waiting(copy chain, guarded => {
       expect tests[guarded].guard == tests[chain.next].name
-      chain = catalog.rest_of(chain)
+      chain = catalog.guards.rest_of(chain)
       expect chain.next == guarded
     })
 

@@ -96,7 +96,7 @@ fn add_tests(residual: Residual, catalog: Catalog, edit needed: [Bool]) {
           and rest.last == chain.last
           and rest.waiting <= chain.waiting
 
-        rest = catalog.rest_of(rest)
+        rest = catalog.guards.rest_of(rest)
         needed[rest.next] = true
       }
     }

@@ -1,5 +1,5 @@
-// Finds a test's guard, that one's guard and so on, without going through those in between.
-import ./catalog { is_guarded_by }
+// Follows a test's guard, that one's guard and so on, without going through those in between.
+import ./chain { Chain, guard_of, has_earlier_guards, nth_guard }
 import ./formula { Test }
 import ./residual { add_sizes }
 
@@ -70,8 +70,37 @@ fn depths_of(guards: [Size?]) -> List<Size> {
   depths
 }
 
+// The chain without its next test.
+pub inline fn Guards.rest_of(self, chain: Chain) -> Chain {
+  proved require chain.is_sound(@tests) and chain.waiting >= 1
+  claim result.is_sound(@tests)
+    and result.last == chain.last
+    and result.waiting == chain.waiting - 1
+
+  waiting = chain.waiting - 1
+  if waiting == 0 { return Chain { next: chain.last, last: chain.last } }
+  stretch = @last_stretch(chain.last, waiting)
+  Chain { next: stretch[stretch.size - 1], last: chain.last, waiting }
+}
+
+// Visits the tests that wait in the chain, in the order that they'd run.
+pub inline fn Guards.each_waiting(self, chain: Chain, visit: fn(Size)) {
+  proved require chain.is_sound(@tests)
+
+  if chain.waiting == 0 { return }
+  var steps = chain.waiting - 1
+  while steps > 0 {
+    proof has_earlier_guards(chain.last, steps, chain.waiting, @tests)
+    stretch = @last_stretch(chain.last, steps)
+    for test in reverse stretch { visit(test) }
+    steps -= stretch.size
+  }
+
+  visit(chain.last)
+}
+
 // Follows `steps` guards from `test`, and returns the last few of them, which share a path.
-pub inline fn Guards.last_stretch(self, test: Size, steps: Size) -> [Size] {
+inline fn Guards.last_stretch(self, test: Size, steps: Size) -> [Size] {
   proved require steps >= 1 and nth_guard(test, steps, @tests) >= 0
   claim 1 <= result.size <= steps
   claim every at, guard in result {
@@ -98,27 +127,8 @@ pub inline fn Guards.last_stretch(self, test: Size, steps: Size) -> [Size] {
 
 pub spec fn Guards.is_for(self, tests: [Test]) -> Bool { identical(@tests, tests) }
 
-pub spec fn guard_of(test: Int, tests: [Test]) -> Int {
-  claim result == -1 or is_guarded_by(test, result, tests)
-
-  name = tests.get(test)?.guard else return -1
-  tests.find_where(other => other.name == name) else -1
-}
-
-pub spec fn nth_guard(test: Int, steps: Int, tests: [Test]) -> Int {
-  claim if steps >= 1 { -1 <= result < tests.size }
-
-  if steps <= 0 { test } else { guard_of(nth_guard(test, steps - 1, tests), tests) }
-}
-
 spec fn is_path(path: [Size], tests: [Test]) -> Bool {
   every at in 1..path.size { path[at] == guard_of(path[at - 1], tests) }
-}
-
-pub proof fn has_earlier_guards(test: Int, fewer: Int, steps: Int, tests: [Test]) {
-  claim if fewer <= steps and nth_guard(test, steps, tests) >= 0 {
-    nth_guard(test, fewer, tests) >= 0
-  }
 }
 
 spec fn point_to_guards(spots: [Spot?], paths: [List<Size>], tests: [Test]) -> Bool {

@@ -3,7 +3,8 @@
 // Their ratios never change, so they're sorted once. What's left of the group is then just how far
 // a run has got through each order, and a step needn't go through the formula.
 import bitset { BitSet }
-import ./catalog { Catalog, Chain }
+import ./catalog { Catalog }
+import ./chain { Chain }
 import ./formula { Test }
 import ./ratio
 import ./repeats { Repeats }

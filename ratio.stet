@@ -3,7 +3,8 @@
 // It's the best order for one "and", "or" or "at least" of different, unguarded tests. A nested
 // part is treated as one large test, and a repeated test's mentions as if they passed or failed
 // independently, so there it's only a good guess.
-import ./catalog { Catalog, Chain }
+import ./catalog { Catalog }
+import ./chain { Chain }
 import ./repeats { Repeats }
 import ./residual { Residual }
 
@@ -141,7 +142,7 @@ fn chain_outlook(chain: Chain, catalog: Catalog, repeats: Repeats) -> Outlook {
 
   var cost = repeats.split_cost(chain.next, catalog.tests), pass_chance = 1.0
   var refute_ratio = F64.infinity(), chance = catalog.tests[chain.next].chance
-  catalog.each_waiting(chain, test => {
+  catalog.guards.each_waiting(chain, test => {
     pass_chance *= if catalog.tests[test].guard_must_fail { 1.0 - chance } else { chance }
 
     // A guard that often rules out its test is worth running, however slow that test is.

@@ -24,7 +24,7 @@ fn Repeats.add_all(edit self, residual: Residual, catalog: Catalog, edit seen: B
   match residual {
     :chain(chain) | :not_chain(chain) => {
       @add(chain.next, edit seen)
-      catalog.each_waiting(chain, test => @add(test, edit seen))
+      catalog.guards.each_waiting(chain, test => @add(test, edit seen))
     }
     :at_least(_, parts) | :fewer_than(_, parts) => for part in parts {
       @add_all(part, catalog, edit seen)

@@ -1,5 +1,6 @@
 // Partly evaluated formulas: what's left to find out once some tests have run.
-import ./catalog { Catalog, Chain, is_allowed_by, is_guarded_by, is_unguarded, passes }
+import ./catalog { Catalog }
+import ./chain { Chain, is_allowed_by, is_guarded_by, is_unguarded, passes }
 import ./formula {
   Formula, Outcome, PlanError, Test, agrees_with, are_valid, guard_has_allowed, has_run,
   is_possible, max_nesting,
@@ -142,7 +143,7 @@ inline fn chain_after(chain: Chain, test: Size, passed: Bool, catalog: Catalog) 
 
   if chain.next != test { return :open(:chain(chain)) }
   if chain.waiting == 0 { return :settled(passed) }
-  rest = catalog.rest_of(chain)
+  rest = catalog.guards.rest_of(chain)
   if passed == catalog.tests[rest.next].guard_must_fail { return :settled(false) }
   :open(:chain(rest))
 }
