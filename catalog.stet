@@ -1,8 +1,6 @@
 // Checks a caller's tests, and numbers them. The rest of the package knows a test by its position.
-import ./chain { Chain, is_guarded_by, is_unguarded }
-import ./formula {
-  PlanError, Test, are_valid, can_run, guards_end, have_different_names, is_possible, total_cost,
-}
+import ./chain { Chain, guards_allow, is_unguarded }
+import ./formula { PlanError, Test, are_valid, have_different_names, is_possible, total_cost }
 import ./guards { Guards }
 
 pub type Catalog {
@@ -41,45 +39,9 @@ pub fn Catalog.new(tests: [Test]) -> Catalog fails PlanError {
   // No run costs more than the total. Doubling it leaves room for rounding.
   if not (2.0 * total).is_finite() { fail :costs_overflow }
 
-  guards = Guards(tests.map(test => positions.get(try test.guard)), tests)
-  catalog = Catalog { tests, positions, guards }
-
   // A bad guard is refused even on a test that the formula doesn't use.
-  catalog.check_guards()
-  catalog
-}
-
-// Follows each test's guards, but only as far as a test that's already been checked.
-fn Catalog.check_guards(self) fails PlanError {
-  claim succeeds == every test in @tests { guards_end(test.name, @tests, @tests.size) }
-
-  var is_checked = List.filled(@tests.size, false)
-  for position, test in @tests {
-    invariant is_checked.size == @tests.size and checked_guards_end(is_checked, @tests)
-
-    // Each test in `waiting` is guarded by the one after it, and the last by `next`.
-    var next = position, waiting = List<Size>()
-    while not is_checked[next] and @tests[next].guard is some(guard) {
-      invariant next < @tests.size and (waiting.first() else next) == position
-      invariant every at, guarded in waiting {
-        is_guarded_by(guarded, waiting.get(at + 1) else next, @tests)
-      }
-
-      invariant guards_end(test.name, @tests, @tests.size)
-        == guards_end(@tests[next].name, @tests, @tests.size - waiting.size)
-
-      if waiting.size >= @tests.size { fail :guard_cycle(test.name) }
-      waiting.push(next)
-      next = @position_of(guard)
-    }
-
-    is_checked[next] = true
-    for at, guarded in reverse waiting {
-      invariant is_checked[waiting.get(at) else next]
-
-      is_checked[guarded] = true
-    }
-  }
+  guards = Guards(tests.map(test => positions.get(try test.guard)), tests)
+  Catalog { tests, positions, guards }
 }
 
 pub fn Catalog.chain_to(self, name: Str) -> Chain fails PlanError {
@@ -95,35 +57,12 @@ pub fn Catalog.chain_to(self, name: Str) -> Chain fails PlanError {
     }
   }
 
-  last = @position_of(name)
-  var chain = Chain { next: last, last }
-  while @tests[chain.next].guard is some(guard) {
-    invariant guards_end(@tests[chain.next].name, @tests, @tests.size - chain.waiting)
-    invariant every passing: Set<Text> {
-      if is_possible(passing, @tests) and passing.has(name) {
-        chain.holds(passing, @tests)
-          and can_run(@tests[chain.next].name, passing, @tests, @tests.size - chain.waiting)
-      }
-    }
-
-    decreases @tests.size - chain.waiting
-
-    chain.waiting += 1
-    chain.next = @position_of(guard)
+  chain = @guards.chain_to(@positions.get(name) else fail :unknown_test(name))
+  prove every passing: Set<Text> {
+    if is_possible(passing, @tests) { chain.holds(passing, @tests) == passing.has(name) }
+  } by {
+    guards_allow(chain.last, chain.waiting, passing, @tests)
   }
 
   chain
-}
-
-fn Catalog.position_of(self, name: Str) -> Size fails PlanError {
-  @positions.get(name) else fail :unknown_test(name)
-}
-
-// No checked test has more guards to follow than there are checked tests.
-spec fn checked_guards_end(is_checked: [Bool], tests: [Test]) -> Bool {
-  every at, test in tests {
-    if is_checked.get(at) == true {
-      guards_end(test.name, tests, is_checked.count(is_it => is_it))
-    }
-  }
 }

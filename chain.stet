@@ -1,5 +1,5 @@
 // A test with its guards, as one part of a formula. guards.stet finds and follows them.
-import ./formula { Test }
+import ./formula { Test, can_run, is_possible }
 
 // The tests that decide whether one test counts as passed: itself, its guard, that one's guard and
 // so on. It has to pass, and each guard has to give the result that the test behind it needs.
@@ -63,8 +63,29 @@ pub spec fn Chain.is_sound(self, tests: [Test]) -> Bool {
   @next < tests.size and @last < tests.size and nth_guard(@last, @waiting, tests) == @next
 }
 
+// It's this test's, and starts at a test that has no guard.
+pub spec fn Chain.is_whole(self, test: Int, tests: [Test]) -> Bool {
+  @last == test and @is_sound(tests) and is_unguarded(@next, tests)
+}
+
+// If a test counts as passed, its guards have all given the results that were needed.
+pub proof fn guards_allow(test: Int, steps: Int, passing: Set<Text>, tests: [Test]) {
+  require is_possible(passing, tests), steps >= 0, nth_guard(test, steps, tests) >= 0
+  claim if passes(test, passing, tests) {
+    can_run(tests[nth_guard(test, steps, tests)].name, passing, tests, tests.size - steps)
+      and every fewer in 0..steps { is_allowed(nth_guard(test, fewer, tests), passing, tests) }
+  }
+
+  if steps > 0 { guards_allow(test, steps - 1, passing, tests) }
+}
+
 pub proof fn has_earlier_guards(test: Int, fewer: Int, steps: Int, tests: [Test]) {
   claim if fewer <= steps and nth_guard(test, steps, tests) >= 0 {
     nth_guard(test, fewer, tests) >= 0
   }
+}
+
+pub proof fn one_guard_further(test: Int, steps: Int, tests: [Test]) {
+  require steps >= 0
+  claim nth_guard(test, steps + 1, tests) == nth_guard(guard_of(test, tests), steps, tests)
 }

@@ -1,27 +1,34 @@
 // Follows a test's guard, that one's guard and so on, without going through those in between.
-import ./chain { Chain, guard_of, has_earlier_guards, nth_guard }
-import ./formula { Test }
-import ./residual { add_sizes }
+import ./chain { Chain, guard_of, has_earlier_guards, is_guarded_by, nth_guard, one_guard_further }
+import ./formula { PlanError, Test, guards_end, have_different_names }
 
-// The guards are laid out in paths, in which each is guarded by the one after it. A test's spot is
-// where its guard stands in one of them.
-pub type Guards { paths: List<List<Size>>, spots: List<Spot?>, tests: ProofOnly<List<Test>> }
-  claim @spots.size == @tests.size
+pub type Guards {
+  // Each test's chain, before any of it has run.
+  chains: List<Chain>,
+  // The guards, laid out in paths in which each is guarded by the one after it.
+  paths: List<List<Size>>,
+  // Where each test's guard stands in the paths.
+  spots: List<Spot?>,
+  tests: ProofOnly<List<Test>>,
+}
+  claim @chains.size == @tests.size and @spots.size == @tests.size
+  claim every test, chain in @chains { chain.is_whole(test, @tests) }
   claim every path in @paths { is_path(path, @tests) }
   claim every test, spot in @spots { guard_at(spot, @paths) == guard_of(test, @tests) }
 
 data Spot { path: Size, index: Size }
 
-// `guards` has the position of each test's guard.
-pub fn Guards.new(guards: [Size?], tests: [Test]) -> Guards {
-  proved require guards.size == tests.size
-  proved require every test, guard in guards { (guard else -1) == guard_of(test, tests) }
-  claim result.is_for(tests)
+// `guards` has the position of each test's guard, or none if it has no guard or an unknown one.
+pub fn Guards.new(guards: [Size?], tests: [Test]) -> Guards fails PlanError {
+  proved require are_guards_of(tests, guards)
+  claim succeeds == every test in tests { guards_end(test.name, tests, tests.size) }
+  claim if succeeds { result.is_for(tests) }
+
+  chains = find_chains(guards, tests)
 
   // Starting with the deepest tests makes the paths long, so that a chain crosses few of them.
-  depths = depths_of(guards)
   var order = List.filled_by(guards.size, test => test)
-  order.sort_by(test => -depths[test])
+  order.sort_by(test => -chains[test].waiting)
 
   var paths = List<List<Size>>(), spots = List<Spot?>.filled(guards.size, none)
   prove every test in 0..guards.size { order.has(test) }
@@ -42,32 +49,61 @@ pub fn Guards.new(guards: [Size?], tests: [Test]) -> Guards {
     if not path.is_empty() { paths.push(path) }
   }
 
-  Guards { paths, spots, tests: proof_only(tests) }
+  Guards { chains, paths, spots, tests: proof_only(tests) }
 }
 
-// How many guards each test has before it. A cycle gets numbers too, and is refused later.
-fn depths_of(guards: [Size?]) -> List<Size> {
-  proved require every guard in guards { (guard else -1) < guards.size }
-  claim result.size == guards.size
+// Climbs each test's guards, but only as far as a test whose chain is already known. Fails for the
+// first test whose guards lead to an unknown name, or go round in a circle.
+fn find_chains(guards: [Size?], tests: [Test]) -> List<Chain> fails PlanError {
+  proved require are_guards_of(tests, guards)
+  claim succeeds == every test in tests { guards_end(test.name, tests, tests.size) }
+  claim if succeeds {
+    result.size == tests.size and every test, chain in result { chain.is_whole(test, tests) }
+  }
 
-  var depths = List<Size>.filled(guards.size, 0), waiting = List<Size>()
-  for first in 0..guards.size {
-    var test = first
-    while depths[test] == 0 and guards[test] is some(guard) {
-      decreases depths.count(depth => depth == 0)
+  // Each chain starts as its test alone, which is already right for a test with no guard.
+  var chains = List.filled_by(tests.size, test => Chain { next: test, last: test })
+  for first, test in tests {
+    invariant are_right_so_far(chains, tests)
+    invariant every done in 0..first { is_found(done, chains, tests) }
 
-      depths[test] = 1
-      waiting.push(test)
-      test = guard
+    // Each test in `climbed` is guarded by the one after it, and the last by `top`.
+    var top = first, climbed = List<Size>()
+    while chains[top].waiting == 0 and tests[top].guard is some(guard) {
+      invariant top < tests.size and (climbed.first() else top) == first
+      invariant every at, guarded in climbed {
+        is_guarded_by(guarded, climbed.get(at + 1) else top, tests)
+      }
+
+      invariant guards_end(test.name, tests, tests.size)
+        == guards_end(tests[top].name, tests, tests.size - climbed.size)
+
+      if climbed.size >= tests.size { fail :guard_cycle(test.name) }
+      climbed.push(top)
+      top = guards[top] else fail :unknown_test(guard)
     }
 
-    while waiting.pop() is some(guarded) {
-      depths[guarded] = add_sizes(depths[test], 1)
-      test = guarded
+    for at, guarded in reverse climbed {
+      invariant are_right_so_far(chains, tests)
+      invariant every done in 0..first { is_found(done, chains, tests) }
+      invariant top == (climbed.get(at) else top) and is_found(top, chains, tests)
+      invariant at == 0 or is_guarded_by(climbed[at - 1], top, tests)
+
+      proof one_test_longer(chains[top], guarded, tests)
+      chains[guarded] = Chain { ..chains[top], last: guarded, waiting: chains[top].waiting + 1 }
+      top = guarded
     }
   }
 
-  depths
+  chains
+}
+
+// The test's chain, before any of it has run.
+pub fn Guards.chain_to(self, test: Size) -> Chain {
+  proved require test < @tests.size
+  claim result.is_whole(test, @tests)
+
+  @chains[test]
 }
 
 // The chain without its next test.
@@ -126,6 +162,40 @@ inline fn Guards.last_stretch(self, test: Size, steps: Size) -> [Size] {
 // What follows defines the terms that the claims use. -1 stands for no test.
 
 pub spec fn Guards.is_for(self, tests: [Test]) -> Bool { identical(@tests, tests) }
+
+spec fn are_guards_of(tests: [Test], guards: [Size?]) -> Bool {
+  have_different_names(tests)
+    and guards.size == tests.size
+    and every test, guard in guards { (guard else -1) == guard_of(test, tests) }
+}
+
+spec fn is_found(test: Int, chains: [Chain], tests: [Test]) -> Bool {
+  chains.get(test) is some(chain) and (chain.waiting > 0 or tests.get(test)?.guard is none)
+}
+
+// Each chain that's been found is right. None has more guards than there are guarded tests whose
+// chains have been found.
+spec fn are_right_so_far(chains: [Chain], tests: [Test]) -> Bool {
+  chains.size == tests.size and every test, chain in chains {
+    if is_found(test, chains, tests) {
+      is_chain_of(test, chain, tests) and chain.waiting <= chains.count(other => other.waiting > 0)
+    }
+  }
+}
+
+spec fn is_chain_of(test: Int, chain: Chain, tests: [Test]) -> Bool {
+  chain.is_whole(test, tests) and every steps: Int {
+    guards_end(tests[test].name, tests, steps) == (steps >= chain.waiting)
+  }
+}
+
+proof fn one_test_longer(chain: Chain, guarded: Size, tests: [Test]) {
+  require have_different_names(tests), chain.waiting < 1 << 56
+  require is_chain_of(chain.last, chain, tests), is_guarded_by(guarded, chain.last, tests)
+  claim is_chain_of(guarded, Chain { ..chain, last: guarded, waiting: chain.waiting + 1 }, tests)
+
+  one_guard_further(guarded, chain.waiting, tests)
+}
 
 spec fn is_path(path: [Size], tests: [Test]) -> Bool {
   every at in 1..path.size { path[at] == guard_of(path[at - 1], tests) }
