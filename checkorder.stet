@@ -1,9 +1,12 @@
 // Plans how to evaluate a condition whose tests have different costs and odds, so that the answer
 // is reached at low expected cost. Call `plan` once, and `evaluate` for each item to be checked.
+//
+// This file has the public calls. Its parts have the steps of a run (position.stet), the making of
+// batches (batches.stet) and the terms of the claims about runs (run_terms.stet).
 
 pub module
 
-part shortcut
+part batches, position, run_terms
 
 import ./catalog { Catalog }
 import ./costs { Costs, expected_from, is_bound, worst_from }
@@ -66,10 +69,6 @@ pub type Strategy {
       and is_bound(bound, start, @catalog.tests)
       and not @is_known_best
   }
-
-// How far a run has got. Without a table, that's its next test and the formula that's left. The
-// test is first so that positions that differ are quick to compare.
-type Position = planned(Link) | unplanned(Size, Remainder, SharedRanking)
 
 // `tests` has to have each test that the formula names, and their guards. It may have others.
 pub fn plan(formula: Formula, tests: [Test], limits: Limits = Limits {}) -> Strategy
@@ -134,23 +133,6 @@ fn without_table(start: Residual, formula: Formula, take catalog: Catalog) -> St
     first: by_ratio_rule(:open(:formula(start)), none, catalog),
     catalog,
     formula: proof_only(formula),
-  }
-}
-
-fn by_ratio_rule(
-  take state: State<Remainder>,
-  take ranking: SharedRanking,
-  catalog: Catalog,
-) -> Position {
-  proved require in_full(state, ranking) is some(full) and state_is_sound(full, catalog.tests)
-
-  match take state {
-    :settled(answer) => :planned(:settled(answer))
-    :open(remainder) => {
-      left = remainder.rank(:run, true, edit ranking, catalog) else remainder
-      test = left.next_test(ranking, catalog)
-      :unplanned(test, left, ranking)
-    }
   }
 }
 
@@ -282,65 +264,6 @@ fn run_batch<E>(names: [Text], results_of: fn([Text]) -> List<Bool> fails E) -> 
   results_of(names)
 }
 
-// The tests with no known result that the run would name from here on, if each gave its likelier
-// result.
-fn Run.next_batch(
-  self,
-  size: Int,
-  known: Map<Text, Bool>,
-  edit shortcuts: List<Shortcut>,
-) -> List<Text> {
-  proved require are_safe_to_take(shortcuts, @strategy)
-  proved require size >= 1 and are_known(@history, known)
-  proved require @next() is :check(name) and not known.has(name)
-  claim @next() is :check(name) and result.size >= 1 and result[0] == name
-  claim are_safe_to_take(shortcuts, @strategy)
-  claim result.size <= size and has_no_repeats(result)
-  claim every name in result { may_be_asked_for(name, known, @strategy.catalog.tests) }
-  claim terminates
-  claim never panics except ["deep recursion", "deep values"]
-
-  var ahead = copy self, batch = List<Text>()
-  while ahead.next_test() is some(test) {
-    invariant identical(ahead.strategy, @strategy) and are_safe_to_take(shortcuts, @strategy)
-    invariant batch.size < size and has_no_repeats(batch)
-    invariant if batch.is_empty() { identical(ahead, self) } else { @next() == :check(batch[0]) }
-    invariant every name in batch { has_run(name, ahead.history) }
-    invariant every name in batch { may_be_asked_for(name, known, @strategy.catalog.tests) }
-    decreases ahead.size_left()
-
-    if known.has(test.name) {
-      ahead.skip_known(known, edit shortcuts)
-      continue
-    }
-
-    // A guard that isn't known to allow its test is in this batch, and may yet rule it out.
-    if test.guard is some(guard) and known.get(guard) != (not test.guard_must_fail) { break }
-    batch.push(test.name)
-
-    // Stopping before the next step saves applying the ratio rule, where there's no table.
-    if batch.size == size { break }
-    ahead.record(test.chance >= 0.5)
-  }
-
-  batch
-}
-
-fn keep_results(edit known: Map<Text, Bool>, batch: [Text], results: [Bool]) {
-  proved require has_no_repeats(batch)
-  claim results.size == batch.size
-  claim every at, name in batch { known.get(name) == results[at] }
-  claim every other: Text {
-    batch.has(other) or known.get(other) == (old known).get(other)
-  }
-
-  if results.size != batch.size {
-    panic("a batch needs one result for each test: asked for {batch.size}, got {results.size}")
-  }
-
-  for at, name in batch { known[name] = results[at] }
-}
-
 // One evaluation, for a caller who runs the tests in a loop of their own. A copy carries on by
 // itself, so copies can explore both results of a test.
 pub type Run { strategy: read Strategy, position: Position, history: ProofOnly<List<Outcome>> }
@@ -373,20 +296,9 @@ pub fn Run.next(self) -> Next {
 
   claim never panics
 
-  match @position {
-    :planned(:settled(answer)) => :answer(answer)
-    :planned(:step(place)) =>
-      :check(@strategy.catalog.tests[@strategy.steps.step_at(place).test].name)
-    :unplanned(test, _, _) => :check(@strategy.catalog.tests[test].name)
-  }
-}
-
-// The test that `next` names. It's none once the run has its answer.
-fn Run.next_test(self) -> read Test? {
-  match @position {
-    :planned(:settled(_)) => none
-    :planned(:step(place)) => @strategy.catalog.tests[@strategy.steps.step_at(place).test]
-    :unplanned(test, _, _) => @strategy.catalog.tests[test]
+  match @position.next(@strategy) {
+    :settled(answer) => :answer(answer)
+    :open(test) => :check(@strategy.catalog.tests[test].name)
   }
 }
 
@@ -405,141 +317,4 @@ pub fn Run.record(edit self, passed: Bool) {
   prove (@history + outcomes)[@history.size..] == outcomes
   @history = proof_only(@history + outcomes)
   @position = position
-}
-
-fn Position.after(self, passed: Bool, strategy: Strategy) -> Position {
-  proved require state_at(self, strategy.steps) is some(:open(residual))
-    and residual.is_sound(strategy.catalog.tests)
-  claim size_at(result, strategy) < size_at(self, strategy)
-  claim if @unplanned_state() is some(state) {
-    result.unplanned_state() is some(left) and every test: Size {
-      if state_names(left, test, strategy.catalog.tests) {
-        state_names(state, test, strategy.catalog.tests)
-      }
-    }
-  }
-
-  claim every history: ProofOnly<List<Outcome>> {
-    if can_be_at(self, history, strategy) {
-      can_be_at(result, history + @outcomes(passed, strategy), strategy)
-    }
-  }
-
-  match self {
-    :planned(:settled(_)) => panic("a run that has its answer has no test to record")
-    :planned(:step(place)) => {
-      step = strategy.steps.step_at(place)
-      :planned(if passed { step.if_passed } else { step.if_failed })
-    }
-    :unplanned(test, remainder, ranking) => by_ratio_rule(
-      remainder.after(test, passed, ranking, strategy.catalog),
-      ranking,
-      strategy.catalog,
-    )
-  }
-}
-
-// What this result adds to a run's history.
-spec fn Position.outcomes(self, passed: Bool, strategy: Strategy) -> [Outcome] {
-  if @test_name(strategy) is some(name) { [Outcome { name, passed }] } else { [] }
-}
-
-// The name of the test that runs here. It's none at an answer.
-spec fn Position.test_name(self, strategy: Strategy) -> Text? {
-  test = match self {
-    :planned(link) => (try strategy.steps.step_from(link)).test
-    :unplanned(test, _, _) => test
-  }
-
-  (try strategy.catalog.tests.get(test)).name
-}
-
-// What's left to find out at a position. It's none for a position that makes no sense.
-spec fn state_at(position: Position, steps: Table) -> State<Residual>? {
-  match position {
-    :planned(link) => steps.state_at(link)
-    :unplanned(test, remainder, ranking) => if remainder.may_run(test, ranking) {
-      in_full(:open(remainder), ranking)
-    } else {
-      none
-    }
-  }
-}
-
-// Whether a run that has had these results can rightly be at this position.
-spec fn can_be_at(position: Position, history: [Outcome], strategy: Strategy) -> Bool {
-  opaque
-
-  state_at(position, strategy.steps) is some(state)
-    and follows(state, history, strategy.formula, strategy.catalog.tests)
-    and (every outcome in history {
-      guard_has_allowed(outcome.name, history, strategy.catalog.tests)
-    })
-    and if strategy.is_known_best { position is :planned(link) and strategy.steps.is_short(link) }
-}
-
-// Whether a batch has given this result for the test.
-spec fn was_given(name: Str, passed: Bool) -> Bool {
-  any run_batch(names, _) returned results {
-    any at, asked in names { asked == name and results.get(at) == passed }
-  }
-}
-
-spec fn has_no_repeats(names: [Text]) -> Bool {
-  every j in 0..names.size {
-    every i in 0..j { names[i] != names[j] }
-  }
-}
-
-spec fn are_known(history: [Outcome], known: Map<Text, Bool>) -> Bool {
-  every outcome in history { known.get(outcome.name) == outcome.passed }
-}
-
-// Whether the test has no result yet, and its guard is known to have given the one that it needs.
-spec fn may_be_asked_for(name: Str, known: Map<Text, Bool>, tests: [Test]) -> Bool {
-  not known.has(name) and every test in tests {
-    if test.name == name and test.guard is some(guard) {
-      known.get(guard) == (not test.guard_must_fail)
-    }
-  }
-}
-
-spec fn size_at(position: Position, strategy: Strategy) -> Int {
-  if state_at(position, strategy.steps) is some(state) { state_size(state) } else { 0 }
-}
-
-spec fn Run.size_left(self) -> Int { size_at(@position, @strategy) }
-
-internal spec fn Run.tests(self) -> [Test] { @strategy.catalog.tests }
-
-internal spec fn Run.outcomes(self) -> [Outcome] { @history }
-
-internal spec fn Run.is_known_best(self) -> Bool { @strategy.is_known_best }
-
-// Whether things could still turn out as `passing` says, and the whole formula would then have this
-// answer.
-internal spec fn Run.could_end_with(self, passing: Set<Text>, answer: Bool) -> Bool {
-  is_possible(passing, @strategy.catalog.tests)
-    and agrees_with(passing, @history)
-    and @strategy.formula.holds(passing) == answer
-}
-
-// The costs from here on, by the table. It's none for a run that's applying the ratio rule.
-internal spec fn Run.costs_left(self) -> Costs? {
-  :planned(link) = @position else return none
-  Costs {
-    expected: expected_from(link, @strategy.steps, @strategy.catalog.tests),
-    worst: worst_from(link, @strategy.steps, @strategy.catalog.tests),
-  }
-}
-
-// What's left to find out. It's none at a table's step.
-internal spec fn Run.unplanned_state(self) -> State<Residual>? { @position.unplanned_state() }
-
-spec fn Position.unplanned_state(self) -> State<Residual>? {
-  match self {
-    :planned(:step(_)) => none
-    :planned(:settled(answer)) => State.settled(answer)
-    :unplanned(_, remainder, ranking) => in_full(:open(remainder), ranking)
-  }
 }
