@@ -30,7 +30,7 @@ fn Run.next_batch(
   claim result.size <= size and has_no_repeats(result)
   claim every name in result { may_be_asked_for(name, known, @strategy.catalog.tests) }
   claim terminates
-  claim never panics except ["deep recursion", "deep values"]
+  claim never panics except ["deep recursion"]
 
   var ahead = copy self, batch = List<Text>()
   while ahead.next_test() is some(test) {
@@ -122,7 +122,7 @@ fn entrance_at(position: Position, shortcuts: [Shortcut]) -> (Size, Size)? {
 
   for which, shortcut in shortcuts {
     for at, entrance in shortcut.entrances {
-      if entrance.position == position { return (which, at) }
+      if entrance.position.is_same_as(position) { return (which, at) }
     }
   }
 

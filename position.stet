@@ -1,8 +1,7 @@
 // Where a run is, and how it moves on, with a table or without one.
 part of checkorder
 
-// How far a run has got. Without a table, that's its next test and what's left of the formula. The
-// test is first so that positions that differ are quick to compare.
+// How far a run has got. Without a table, that's its next test and what's left of the formula.
 type Position = planned(Link) | unplanned(Size, Remainder, SharedRanking)
 
 // A run without its strategy.
@@ -48,6 +47,19 @@ fn Position.after(self, passed: Bool, strategy: Strategy) -> Position {
       ranking,
       strategy.catalog,
     )
+  }
+}
+
+// The same as `==`, but compares formulas by `Residual.is_same_as`. Most positions that differ have
+// different tests, so those are compared first.
+inline fn Position.is_same_as(self, other: Position) -> Bool {
+  claim result == (self == other)
+
+  match (self, other) {
+    (:planned(link), :planned(other_link)) => link == other_link
+    (:unplanned(test, left, ranking), :unplanned(other_test, other_left, other_ranking)) =>
+      test == other_test and left.is_same_as(other_left) and ranking == other_ranking
+    else => false
   }
 }
 

@@ -27,7 +27,7 @@ pub fn failing_evaluation_ends(strategy: Strategy, results: Map<Text, Bool>) -> 
 // An evaluation in batches ends too, and without a panic if each test gets a result.
 pub fn batches_end(strategy: Strategy, size: Int, passing: Set<Text>) -> Bool {
   claim terminates
-  claim never panics except ["deep recursion", "deep values"]
+  claim never panics except ["deep recursion"]
 
   strategy.evaluate_in_batches(size, names => results_in(passing, names))
 }
@@ -57,7 +57,7 @@ pub fn batches_give_the_same_answer(strategy: Strategy, size: Int, passing: Set<
 // results. Each batch gets the next reply, whatever it asked for.
 pub fn failing_batches_end(strategy: Strategy, size: Int, take replies: List<List<Bool>>) -> Bool? {
   claim terminates
-  claim never panics except [checkorder.keep_results, "deep recursion", "deep values"]
+  claim never panics except [checkorder.keep_results, "deep recursion"]
 
   strategy.evaluate_in_batches(size, _ => replies.pop() else fail NoResult {}) catch _ { none }
 }

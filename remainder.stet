@@ -97,6 +97,16 @@ pub fn Remainder.size(self, ranking: SharedRanking) -> Size {
   }
 }
 
+pub fn Remainder.is_same_as(self, other: Remainder) -> Bool {
+  claim result == (self == other)
+
+  match (self, other) {
+    (:formula(residual), :formula(other_residual)) => residual.is_same_as(other_residual)
+    (:ranked(cursor), :ranked(other_cursor)) => cursor == other_cursor
+    else => false
+  }
+}
+
 fn ranking_in(shared: SharedRanking) -> read Ranking {
   (shared else panic("a cursor comes from a ranking")).value
 }

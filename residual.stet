@@ -236,6 +236,28 @@ pub fn Residual.size(self) -> Size {
   }
 }
 
+// The same as `==`, for code that claims to run out of stack only in a recursive function.
+pub fn Residual.is_same_as(self, other: Residual) -> Bool {
+  claim result == (self == other)
+
+  match (self, other) {
+    (:chain(chain), :chain(other_chain)) | (:not_chain(chain), :not_chain(other_chain)) =>
+      chain == other_chain
+    (:at_least(count, parts), :at_least(other_count, others))
+        | (:fewer_than(count, parts), :fewer_than(other_count, others)) => {
+      if count != other_count or parts.size != others.size { return false }
+      for at, part in parts {
+        invariant parts[..at] == others[..at]
+
+        if not part.is_same_as(others[at]) { return false }
+      }
+
+      true
+    }
+    else => false
+  }
+}
+
 // Adds two counts of things that are in memory. The proofs don't know that memory is finite, so
 // they allow this panic.
 pub fn add_sizes(a: Size, b: Size) -> Size {
