@@ -154,12 +154,6 @@ fn Run.jump(edit self, from: Snapshot, to: Snapshot) {
   @position = to.position
 }
 
-// It's none once the run has its answer.
-fn Run.next_test(self) -> read Test? {
-  :open(test) = @position.next(@strategy) else return none
-  @strategy.catalog.tests[test]
-}
-
 fn Run.known_result(self, known: Map<Text, Bool>) -> Bool? { known.get((try @next_test()).name) }
 
 // What follows defines the terms that the claims use.

@@ -125,12 +125,14 @@ fn with_table(
 fn without_table(start: Residual, formula: Formula, take catalog: Catalog) -> Strategy {
   proved require are_valid(catalog.tests) and follows(:open(start), [], formula, catalog.tests)
 
+  var left = Remainder.formula(start), ranking: SharedRanking = none
+  test = left.next_test_of_run(edit ranking, catalog)
   Strategy {
     expected_cost: :about(sampling.mean_cost(start, catalog)),
     worst_cost: :at_most(costs.of_every_test(start, catalog)),
     is_known_best: false,
     steps: Table.empty(catalog.tests),
-    first: by_ratio_rule(:open(:formula(start)), none, catalog),
+    first: :unplanned(test, left, ranking),
     catalog,
     formula: proof_only(formula),
   }
@@ -296,14 +298,13 @@ pub fn Run.next(self) -> Next {
 
   claim never panics
 
-  match @position.next(@strategy) {
-    :settled(answer) => :answer(answer)
-    :open(test) => :check(@strategy.catalog.tests[test].name)
-  }
+  if @position is :planned(:settled(answer)) { return :answer(answer) }
+  test = @next_test() else panic("a run with no answer has a next test")
+  :check(test.name)
 }
 
 // Moves on, given the result of the test that `next` names.
-pub fn Run.record(edit self, passed: Bool) {
+pub inline fn Run.record(edit self, passed: Bool) {
   require @next() is :check(_)
   claim (old self).next() is :check(name) and @history == old @history + [Outcome { name, passed }]
   claim identical(@strategy, old @strategy)
@@ -313,8 +314,7 @@ pub fn Run.record(edit self, passed: Bool) {
   claim never panics except ["deep recursion"]
 
   spec outcomes = @position.outcomes(passed, @strategy)
-  position = @position.after(passed, @strategy)
   prove (@history + outcomes)[@history.size..] == outcomes
   @history = proof_only(@history + outcomes)
-  @position = position
+  @position.advance(passed, @strategy)
 }

@@ -9,21 +9,22 @@ type Snapshot { position: Position, history: ProofOnly<List<Outcome>> }
 
 fn Run.snapshot(self) -> Snapshot { Snapshot { position: @position, history: @history } }
 
-// The answer, or else the test that runs here.
-inline fn Position.next(self, strategy: Strategy) -> State<Size> {
-  match self {
-    :planned(:settled(answer)) => :settled(answer)
-    :planned(:step(place)) => :open(strategy.steps.step_at(place).test)
-    :unplanned(test, _, _) => :open(test)
+// The test to run now. It's none once the run has its answer.
+inline fn Run.next_test(self) -> read Test? {
+  match @position {
+    :planned(:settled(_)) => none
+    :planned(:step(place)) => @strategy.catalog.tests[@strategy.steps.step_at(place).test]
+    :unplanned(test, _, _) => @strategy.catalog.tests[test]
   }
 }
 
-fn Position.after(self, passed: Bool, strategy: Strategy) -> Position {
+// Moves on, given the result of the test that runs here.
+inline fn Position.advance(edit self, passed: Bool, strategy: Strategy) {
   proved require state_at(self, strategy.steps) is some(:open(residual))
     and residual.is_sound(strategy.catalog.tests)
-  claim size_at(result, strategy) < size_at(self, strategy)
-  claim if @unplanned_state() is some(state) {
-    result.unplanned_state() is some(left) and every test: Size {
+  claim size_at(self, strategy) < size_at(old self, strategy)
+  claim if (old self).unplanned_state() is some(state) {
+    @unplanned_state() is some(left) and every test: Size {
       if state_names(left, test, strategy.catalog.tests) {
         state_names(state, test, strategy.catalog.tests)
       }
@@ -31,22 +32,26 @@ fn Position.after(self, passed: Bool, strategy: Strategy) -> Position {
   }
 
   claim every history: ProofOnly<List<Outcome>> {
-    if can_be_at(self, history, strategy) {
-      can_be_at(result, history + @outcomes(passed, strategy), strategy)
+    if can_be_at(old self, history, strategy) {
+      can_be_at(self, history + (old self).outcomes(passed, strategy), strategy)
     }
   }
 
-  match self {
-    :planned(:settled(_)) => panic("a run that has its answer has no test to record")
-    :planned(:step(place)) => {
+  match edit self {
+    :planned(link) => {
+      :step(place) = link else panic("a run that has its answer has no test to record")
       step = strategy.steps.step_at(place)
-      :planned(if passed { step.if_passed } else { step.if_failed })
+      link = if passed { step.if_passed } else { step.if_failed }
     }
-    :unplanned(test, remainder, ranking) => by_ratio_rule(
-      remainder.after(test, passed, ranking, strategy.catalog),
-      ranking,
-      strategy.catalog,
-    )
+    :unplanned(test, remainder, ranking) => match take remainder.after(
+      test, passed, ranking, strategy.catalog,
+    ) {
+      :settled(answer) => self = :planned(:settled(answer))
+      :open(left) => {
+        remainder = left
+        test = remainder.next_test_of_run(edit ranking, strategy.catalog)
+      }
+    }
   }
 }
 
@@ -60,23 +65,5 @@ inline fn Position.is_same_as(self, other: Position) -> Bool {
     (:unplanned(test, left, ranking), :unplanned(other_test, other_left, other_ranking)) =>
       test == other_test and left.is_same_as(other_left) and ranking == other_ranking
     else => false
-  }
-}
-
-// The position of a run with no table, once it's in this state.
-fn by_ratio_rule(
-  take state: State<Remainder>,
-  take ranking: SharedRanking,
-  catalog: Catalog,
-) -> Position {
-  proved require in_full(state, ranking) is some(full) and state_is_sound(full, catalog.tests)
-
-  match take state {
-    :settled(answer) => :planned(:settled(answer))
-    :open(remainder) => {
-      left = remainder.rank(:run, true, edit ranking, catalog) else remainder
-      test = left.next_test(ranking, catalog)
-      :unplanned(test, left, ranking)
-    }
   }
 }

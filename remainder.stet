@@ -21,7 +21,7 @@ const fewest_parts = 100
 
 // If this is a group that's worth ranking, sets `ranking` and returns the ranked form. `is_alone`
 // says that its holder has no other remainder to take steps through.
-pub fn Remainder.rank(
+pub inline fn Remainder.rank(
   self,
   purpose: Purpose,
   is_alone: Bool,
@@ -52,7 +52,7 @@ pub fn Remainder.rank(
 }
 
 // The ratio rule's choice.
-pub fn Remainder.next_test(self, ranking: SharedRanking, catalog: Catalog) -> Size {
+pub inline fn Remainder.next_test(self, ranking: SharedRanking, catalog: Catalog) -> Size {
   proved require @is_sound(ranking, catalog.tests)
   claim @may_run(result, ranking)
 
@@ -62,8 +62,21 @@ pub fn Remainder.next_test(self, ranking: SharedRanking, catalog: Catalog) -> Si
   }
 }
 
+// The same for a run that goes by itself, which first ranks what's left if that's worth it.
+pub inline fn Remainder.next_test_of_run(
+  edit self,
+  edit ranking: SharedRanking,
+  catalog: Catalog,
+) -> Size {
+  proved require @is_sound(ranking, catalog.tests)
+  claim @residual(ranking) == (old self).residual(old ranking) and @may_run(result, ranking)
+
+  if take @rank(:run, true, edit ranking, catalog) is some(ranked) { self = ranked }
+  @next_test(ranking, catalog)
+}
+
 // What's left once its next test has passed or failed.
-pub fn Remainder.after(
+pub inline fn Remainder.after(
   self,
   test: Size,
   passed: Bool,
@@ -87,7 +100,7 @@ pub fn Remainder.after(
   }
 }
 
-pub fn Remainder.size(self, ranking: SharedRanking) -> Size {
+pub inline fn Remainder.size(self, ranking: SharedRanking) -> Size {
   proved require @residual(ranking) is not none
   claim result == @exact_size(ranking)
 

@@ -101,8 +101,7 @@ fn run_cost(
     decreases left.exact_size(ranking)
 
     work += F64(left.size(ranking))
-    if take left.rank(:run, true, edit ranking, catalog) is some(ranked) { left = ranked }
-    test = left.next_test(ranking, catalog)
+    test = left.next_test_of_run(edit ranking, catalog)
     cost += catalog.tests[test].cost
     match take left.after(test, rng.chance(catalog.tests[test].chance), ranking, catalog) {
       :settled(_) => return cost
