@@ -55,6 +55,7 @@ pub fn tabulate(
   }
 
   var layers = List.filled(layer_count, List<Step>()), step_count: Size = 0
+  proof no_formulas(backlog.layers)
   first = backlog.link_to(:open(:formula(start)))
 
   // Nothing leads back to a layer that's done, so its formulas needn't be kept.
@@ -332,6 +333,13 @@ spec fn size_of(layers: [Set<Remainder>]) -> Int {
 
   top = layers.last() else return 0
   size_of(layers[..layers.size - 1]) + (layers.size - 1) * top.size
+}
+
+proof fn no_formulas(layers: [Set<Remainder>]) {
+  require every layer in layers { layer.is_empty() }
+  claim size_of(layers) == 0
+
+  if layers.size > 0 { no_formulas(layers[..layers.size - 1]) }
 }
 
 proof fn one_more_formula(before: [Set<Remainder>], after: [Set<Remainder>], layer: Int) {
