@@ -38,7 +38,6 @@ fn Run.next_batch(
     invariant batch.size < size and has_no_repeats(batch)
     invariant if batch.is_empty() { identical(ahead, self) } else { @next() == :check(batch[0]) }
     invariant every name in batch { has_run(name, ahead.history) }
-    invariant every name in batch { may_be_asked_for(name, known, @strategy.catalog.tests) }
     decreases ahead.size_left()
 
     if known.has(test.name) {

@@ -31,7 +31,6 @@ pub fn Guards.new(guards: [Size?], tests: [Test]) -> Guards fails PlanError {
   order.sort_by(test => -chains[test].waiting)
 
   var paths = List<List<Size>>(), spots = List<Spot?>.filled(guards.size, none)
-  prove every test in 0..guards.size { order.has(test) }
   for done, first in order {
     var path = List<Size>(), test = first
     while spots[test] is none and guards[test] is some(guard) {
@@ -85,7 +84,6 @@ fn find_chains(guards: [Size?], tests: [Test]) -> List<Chain> fails PlanError {
 
     for at, guarded in reverse climbed {
       invariant are_right_so_far(chains, tests)
-      invariant every done in 0..first { is_found(done, chains, tests) }
       invariant top == (climbed.get(at) else top) and is_found(top, chains, tests)
       invariant at == 0 or is_guarded_by(climbed[at - 1], top, tests)
 

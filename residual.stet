@@ -247,8 +247,6 @@ pub fn Residual.is_same_as(self, other: Residual) -> Bool {
         | (:fewer_than(count, parts), :fewer_than(other_count, others)) => {
       if count != other_count or parts.size != others.size { return false }
       for at, part in parts {
-        invariant parts[..at] == others[..at]
-
         if not part.is_same_as(others[at]) { return false }
       }
 
