@@ -198,5 +198,5 @@ From the package's folder, `stet run demo/main.stet` plans a spam filter, prints
 | The .tests files at the top | Each tests the module of the same name, and can see inside it. model.tests is the slow model. |
 | tests/ | These test the package as a user would, with a file for each topic. The shared helpers are in helpers.stet and checks.tests. |
 | test/ | These scripts run large formulas in built programs, and in a web page, to check time, memory and stack. They run only with `--scripts`. |
-| bench/ | This program plans one large formula, which its argument names. test/full_size.py measures it. |
+| bench/ | These are the programs that scripts in test/ have to time in an optimized build. |
 | slow/ | These scripts take over a minute, so run them by hand, from the package's folder. |

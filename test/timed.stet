@@ -1,4 +1,4 @@
-// Helpers for the scripts that check how long a call takes. They limit processor time, so a busy
+// Helpers for the programs that check how long a call takes. They limit processor time, so a busy
 // machine doesn't fail them.
 import checkorder { Formula, Strategy, Test }
 import tasks

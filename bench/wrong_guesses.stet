@@ -2,7 +2,7 @@
 import checkorder { Formula, Limits, Strategy, Test }
 import random
 import tasks
-import ./timed { check, cpu }
+import ../test/timed { check, cpu }
 import ../tests/helpers { alike, named }
 
 const no_table = Limits { table_size: 0 }
@@ -64,7 +64,12 @@ fn check_drawn_rules(seed: Int) {
   check(not answer and trips >= 500, "batches of drawn rules {seed}")
 }
 
-fn main() {
-  for seed in 0..4 { check_drawn_rules(seed) }
-  check_rules_and_votes()
+fn main() -> u8 {
+  match Env.args() {
+    ["drawn"] => for seed in 0..4 { check_drawn_rules(seed) }
+    ["fixed"] => check_rules_and_votes()
+    else => return 2
+  }
+
+  0
 }

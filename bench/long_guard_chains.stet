@@ -1,7 +1,7 @@
 // Plans and evaluates formulas over long chains of guards, where there's never a choice of test.
 import checkorder { Formula, Test }
 import random
-import ./timed { check, evaluate_in_time, plan_in_time }
+import ../test/timed { check, evaluate_in_time, plan_in_time }
 
 fn check_first_match_list() {
   var tests = List<Test>(), allowing = List<Formula>()
